@@ -1,0 +1,126 @@
+// Records who holds each unit of one resource, where a unit is a time slot or a page.
+//
+// One table gives each unit's holder, so a check is a single load. Each holder's units are also
+// linked in a ring, in the order they arrived, so finding a free unit or a victim needs no search.
+
+// An application, numbered from 0 in the order of admission.
+pub type App = distinct u32
+
+// The number of a time slot or a page.
+pub type Unit = u32
+
+// The units and the holders share one space of 32-bit links, and each gets half of it.
+pub type UnitCount = Int where 0 <= it <= 1 << 31
+pub const max_apps = (1 << 31) - 1
+
+// Holder 0 has the free units, and holder n + 1 is application n.
+const nobody: u32 = 0
+
+data Link { before: u32, after: u32 }
+
+// `holders` and `links` have an entry for each unit, and then one for each holder, which is where
+// its ring starts and ends.
+pub type Ledger {
+  pub readonly size: UnitCount,
+  holders: List<u32>,
+  links: List<Link>,
+  counts: List<Size>,
+}
+  claim 1 <= @counts.size <= max_apps + 1
+  claim @holders.size == @size + @counts.size and @links.size == @holders.size
+  claim every holder in @holders { holder < @counts.size }
+  claim every holder in 0..@counts.size { @holders[@size + holder] == holder }
+  claim forms_rings(@links, @holders)
+
+  // Each count is true, and no unit is left out of the counts or counted twice.
+  claim every holder, count in @counts { count == @holders[..@size].count(each => each == holder) }
+  claim @counts.sum() == @size
+
+// Every link has one that leads back, and none leaves its holder's ring.
+spec fn forms_rings(links: [Link], holders: [u32]) -> Bool {
+  links.size == holders.size and every at, link in links {
+    link.before < links.size
+      and links[link.before].after == at
+      and link.after < links.size
+      and links[link.after].before == at
+      and holders[link.after] == holders[at]
+  }
+}
+
+// Makes a ledger in which every unit is free.
+pub fn Ledger.new(size: UnitCount) -> Ledger {
+  claim result.size == size and result.app_count() == 0 and result.free() == size
+
+  links = List.filled_by(size + 1, at => Link {
+    before: u32(if at == 0 { size } else { at - 1 }),
+    after: u32(if at == size { 0 } else { at + 1 }),
+  })
+
+  Ledger { size, holders: List.filled(size + 1, nobody), links, counts: [size] }
+}
+
+pub fn Ledger.app_count(self) -> Int { @counts.size - 1 }
+
+// Adds the next application, which holds nothing.
+pub fn Ledger.add_app(edit self) {
+  require @app_count() < max_apps
+  claim @size == old @size and @counts == old @counts + [0]
+  claim every unit: Unit { @owner(unit) == (old self).owner(unit) }
+
+  head = u32(@links.size)
+  @holders.push(u32(@counts.size))
+  @links.push(Link { before: head, after: head })
+  @counts.push(0)
+}
+
+// Returns none if the unit is free or doesn't exist.
+pub fn Ledger.owner(self, unit: Unit) -> App? {
+  claim if result is some(app) { unit < @size and Int(app) < @app_count() }
+
+  if unit >= @size or @holders[unit] == nobody { none } else { App(@holders[unit] - 1) }
+}
+
+pub fn Ledger.held(self, app: App) -> Size { @counts[holder_of(app)] }
+pub fn Ledger.free(self) -> Size { @counts[nobody] }
+
+// Returns the unit that `owner` has had for longest. For none, it's the one that's been free
+// longest.
+pub fn Ledger.oldest(self, owner: App?) -> Unit? {
+  require holder_of(owner) < @counts.size
+  claim if result is some(unit) { unit < @size and @owner(unit) == owner }
+
+  first = @links[@size + holder_of(owner)].after
+  if first < @size { first } else { none }
+}
+
+// Gives a unit to an application as its newest, or frees it if `to` is none.
+pub fn Ledger.transfer(edit self, unit: Unit, to: App?) {
+  require unit < @size, holder_of(to) < @counts.size
+  claim @size == old @size and @app_count() == (old self).app_count()
+  claim @owner(unit) == to
+  claim every other: Unit { other == unit or @owner(other) == (old self).owner(other) }
+  claim every holder, count in @counts {
+    count
+      == (old @counts)[holder]
+        + Int(holder == holder_of(to))
+        - Int(holder == holder_of((old self).owner(unit)))
+  }
+
+  Link { before, after } = @links[unit]
+  @links[before].after = after
+  @links[after].before = before
+  @counts[@holders[unit]] -= 1
+
+  holder = holder_of(to)
+  head = u32(@size + holder)
+  newest = @links[head].before
+  @links[unit] = Link { before: newest, after: head }
+  @links[newest].after = unit
+  @links[head].before = unit
+  @holders[unit] = u32(holder)
+  @counts[holder] += 1
+}
+
+fn holder_of(owner: App?) -> Int {
+  if owner is some(app) { Int(app) + 1 } else { nobody }
+}
