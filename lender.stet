@@ -7,12 +7,18 @@ pub module
 
 import ./kernel/ledger
 import ./kernel/pool { Pool }
-import ./kernel/trace
+import ./kernel/processor { Processor }
+import ./kernel/refusal
+import ./kernel/trace { Trace }
 
 pub type App = ledger.App
 pub type Unit = ledger.Unit
 pub type UnitCount = ledger.UnitCount
-pub type Refusal = pool.Refusal
+pub type Refusal = refusal.Refusal
+pub type Ticks = processor.Ticks
+pub type Timing = processor.Timing
+pub type Activity = processor.Activity
+pub type Usage = processor.Usage
 pub type Resource = trace.Resource
 pub type Tick = trace.Tick
 pub type Event = trace.Event
@@ -21,6 +27,7 @@ pub type Entry = trace.Entry
 pub data Config {
   slots: UnitCount,  // The length of the time vector.
   pages: UnitCount,
+  timing: Timing = Timing {},
 } where slots >= 1
 
 // How many slots and pages the kernel will never take from an application.
@@ -28,20 +35,20 @@ pub data Guarantee { slots: Size = 0, pages: Size = 0 }
 
 pub type Kernel {
   pub readonly config: Config,
-  pub readonly now: Tick,
   slots: Pool,
   pages: Pool,
-  entries: List<Entry>,
+  processor: Processor,
+  trace: Trace,
 }
-  claim @slots.ledger.app_count() == @pages.ledger.app_count()
+  claim @slots.ledger.app_count() == @pages.ledger.app_count() == @processor.usage.size
 
 pub fn Kernel.new(config: Config) -> Kernel {
   Kernel {
     config,
-    now: 0,
     slots: Pool.new(config.slots),
     pages: Pool.new(config.pages),
-    entries: [],
+    processor: Processor.new(config.timing),
+    trace: Trace {},
   }
 }
 
@@ -52,9 +59,10 @@ pub fn Kernel.admit(edit self, guarantee: Guarantee = Guarantee {}) -> App fails
     fail :overcommitted
   }
 
-  app = App(u32(@slots.ledger.app_count()))
+  app = App(u32(@processor.usage.size))
   @slots.admit(guarantee.slots)
   @pages.admit(guarantee.pages)
+  @processor.admit()
   app
 }
 
@@ -74,32 +82,45 @@ pub fn Kernel.minimum(self, app: App, resource: Resource) -> Size { @pool(resour
 // Borrows one particular unit, such as a slot at a chosen place in the vector. It has to be free.
 pub fn Kernel.borrow(edit self, app: App, resource: Resource, unit: Unit) fails Refusal {
   @pool(resource).borrow(app, unit)
-  @record(app, :lent(resource, unit))
+  @trace.record(app, :lent(resource, unit))
 }
 
 // Borrows whichever unit has been free for longest.
 pub fn Kernel.borrow_any(edit self, app: App, resource: Resource) -> Unit fails Refusal {
   unit = @pool(resource).borrow_any(app)
-  @record(app, :lent(resource, unit))
+  @trace.record(app, :lent(resource, unit))
   unit
 }
 
 // Returns a unit of the application's own choosing.
 pub fn Kernel.give_back(edit self, app: App, resource: Resource, unit: Unit) fails Refusal {
   @pool(resource).give_back(app, unit)
-  @record(app, :gave_back(resource, unit))
+  @trace.record(app, :gave_back(resource, unit))
+}
+
+pub fn Kernel.now(self) -> Tick { @trace.now }
+pub fn Kernel.usage(self, app: App) -> Usage { @processor.usage[Int(app)] }
+
+// Starts the next tick, and says who has it. Whatever is called before the next `tick` happens
+// during this one.
+pub fn Kernel.tick(edit self) -> Activity {
+  @trace.now += 1
+  @processor.tick(@slots.ledger, edit @trace)
+}
+
+// Gives up the processor after this tick. An application that doesn't call this by the last tick of
+// its turn overstays. The kernel saves nothing for it either way.
+pub fn Kernel.end_turn(edit self, app: App) fails Refusal {
+  if @processor.running != app { fail :not_running }
+  @processor.end_turn(app, edit @trace)
 }
 
 // Returns what has happened since the last call, oldest first. The trace grows until it's taken.
-pub fn Kernel.take_trace(edit self) -> List<Entry> { replace(edit @entries, []) }
+pub fn Kernel.take_trace(edit self) -> List<Entry> { replace(edit @trace.entries, []) }
 
 fn Kernel.pool(self, resource: Resource) -> edit Pool {
   match resource {
     :slot => @slots
     :page => @pages
   }
-}
-
-fn Kernel.record(edit self, app: App, event: Event) {
-  @entries.push(Entry { at: @now, app, event })
 }

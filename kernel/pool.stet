@@ -1,19 +1,7 @@
 // Lends out the units of one resource. The kernel has a pool of time slots and a pool of pages.
 
 import ./ledger { App, Ledger, Unit, UnitCount, max_apps }
-
-// Why the kernel said no. A call that's refused changes nothing.
-pub table Refusal | reason: Str {
-  overcommitted   | "the guaranteed minimums wouldn't fit in the machine"
-  no_such_unit    | "there's no slot or page with that number"
-  not_free        | "it isn't free"
-  not_owner       | "the application doesn't own it"
-  none_to_spare   | "none is free, and nobody has one to spare"
-}
-
-Refusal is Shown {
-  fn text(self) -> Text { @reason }
-}
+import ./refusal { Refusal }
 
 type Account { minimum: Size }
 

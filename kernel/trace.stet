@@ -1,4 +1,4 @@
-// The kernel's record of what it did.
+// The kernel's clock, and its record of what it did and when.
 
 import ./ledger { App, Unit }
 
@@ -7,7 +7,21 @@ pub type Resource = slot | page
 // A moment. The kernel boots at 0, and its first tick is 1.
 pub type Tick = Size
 
-pub type Event = lent(Resource, Unit) | gave_back(Resource, Unit)
+pub type Event =
+  | lent(Resource, Unit)
+  | gave_back(Resource, Unit)
+  | turn_began(Unit)  // The slot whose turn it is.
+  | deducted(Size)    // The ticks that were cut from this turn.
+  | warned
+  | overstayed(Size)  // The ticks in all, recorded as the application leaves the processor.
+  | yielded
+  | evicted
 
 // `app` is the application that the event happened to.
 pub data Entry { at: Tick, app: App, event: Event }
+
+pub data Trace { now: Tick = 0, entries: List<Entry> = [] }
+
+pub fn Trace.record(edit self, app: App, event: Event) {
+  @entries.push(Entry { at: @now, app, event })
+}

@@ -1,0 +1,141 @@
+// Runs the time vector. Each slot gives its owner a turn, and the vector then repeats.
+//
+// An application that overstays makes the whole vector late. Its later turns are shortened by as
+// much, and that's what puts the vector back on time.
+
+import ./ledger { App, Ledger, Unit }
+import ./trace { Trace }
+
+// A length of time.
+pub type Ticks = u32
+
+pub data Timing {
+  turn: Ticks = 10,    // The length of a slot.
+  warning: Ticks = 2,  // The running application is warned on this many of a turn's last ticks.
+  grace: Ticks = 4,    // How long it may overstay before it's thrown off.
+} where 1 <= warning <= turn
+
+// Who has the processor for one tick.
+pub type Activity = idle | running(App) | warned(App) | overstaying(App)
+
+pub fn Activity.app(self) -> App? {
+  match self {
+    :idle => none
+    :running(app) | :warned(app) | :overstaying(app) => app
+  }
+}
+
+// One application's ticks since the kernel booted.
+pub data Usage {
+  given: Size = 0,      // The full length of its turns, before any deduction.
+  ran: Size = 0,        // This includes the ticks that it overstayed.
+  passed_up: Size = 0,  // What was left of the turns that it ended early.
+  overstayed: Size = 0,
+  deducted: Size = 0,
+}
+
+// The ticks that were overstayed and haven't been deducted yet.
+pub fn Usage.debt(self) -> Int { @overstayed - @deducted }
+
+pub type Processor {
+  pub readonly timing: Timing,
+  pub readonly usage: List<Usage> = [],
+  pub readonly running: App? = none,
+  pub readonly left: Size = 0,  // The ticks of this turn that are still to come.
+  pub readonly is_warned: Bool = false,
+  next_slot: Unit = 0,
+}
+  claim if @running is some(app) { Int(app) < @usage.size }
+
+  // No more is deducted than was overstayed, and a debt can't pile up.
+  claim every usage in @usage { 0 <= usage.debt() <= @timing.grace }
+
+  // Nobody uses a turn while they're in debt, or reaches its end without a warning.
+  claim if @running is some(app) {
+    if @left > 0 { @usage[Int(app)].debt() == 0 } else { @is_warned }
+  }
+
+  // What an application has had differs from what it was given by exactly its debt.
+  claim every number, usage in @usage {
+    usage.ran
+        + usage.passed_up
+        + (if @running is some(app) and Int(app) == number { @left } else { 0 })
+      == usage.given + usage.debt()
+  }
+
+pub fn Processor.new(timing: Timing) -> Processor { Processor { timing } }
+
+pub fn Processor.admit(edit self) { @usage.push(Usage {}) }
+
+// Decides who has the next tick, and charges it to them.
+pub fn Processor.tick(edit self, slots: Ledger, edit trace: Trace) -> Activity {
+  require slots.app_count() == @usage.size
+
+  if @left == 0 and @running is some(app) {
+    edit usage = @usage[Int(app)]
+    if usage.debt() < @timing.grace {
+      usage.ran += 1
+      usage.overstayed += 1
+      return :overstaying(app)
+    }
+
+    @vacate(edit trace)
+    trace.record(app, :evicted)
+  }
+
+  // A debt can swallow a turn whole, so it may take several to find a tick.
+  while @left == 0 { @begin_turn(slots, edit trace) }
+
+  @left -= 1
+  app = @running else return :idle
+  @usage[Int(app)].ran += 1
+  if @left >= @timing.warning { return :running(app) }
+  if not @is_warned { trace.record(app, :warned) }
+  @is_warned = true
+  :warned(app)
+}
+
+// Ends the running application's turn. The rest of it is idle, so that later slots keep their
+// times.
+pub fn Processor.end_turn(edit self, app: App, edit trace: Trace) {
+  require @running == app
+
+  @vacate(edit trace)
+  trace.record(app, :yielded)
+}
+
+fn Processor.begin_turn(edit self, slots: Ledger, edit trace: Trace) {
+  require @running is none, slots.app_count() == @usage.size
+
+  slot = @next_slot
+  @next_slot = if slot + 1 < slots.size { slot + 1 } else { 0 }
+  @left = @timing.turn
+  if slots.owner(slot) is some(app) {
+    trace.record(app, :turn_began(slot))
+    @seat(app, edit trace)
+  }
+}
+
+// Gives an application what's left of this turn, less what it owes.
+fn Processor.seat(edit self, app: App, edit trace: Trace) {
+  require @running is none, Int(app) < @usage.size
+
+  edit usage = @usage[Int(app)]
+  deduction = min(usage.debt(), @left)
+  usage.given += @left
+  usage.deducted += deduction
+  @left -= deduction
+  @running = if @left > 0 { app } else { none }
+  @is_warned = false
+  if deduction > 0 { trace.record(app, :deducted(deduction)) }
+}
+
+// Takes the running application off the processor.
+fn Processor.vacate(edit self, edit trace: Trace) {
+  app = @running.take() else panic("somebody is running")
+  edit usage = @usage[Int(app)]
+  usage.passed_up += @left
+
+  // It had no debt when it was seated, so all that it owes is from this turn.
+  if usage.debt() > 0 { trace.record(app, :overstayed(usage.debt())) }
+}
