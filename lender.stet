@@ -115,6 +115,15 @@ pub fn Kernel.end_turn(edit self, app: App) fails Refusal {
   @processor.end_turn(app, edit @trace)
 }
 
+// Gives the rest of this turn to another application, which needs no slot of its own. If the
+// recipient has a debt, it's deducted first, and if it overstays, the debt is its own.
+pub fn Kernel.donate(edit self, from: App, to: App) fails Refusal {
+  if @processor.running != from { fail :not_running }
+  if to == from { fail :own_turn }
+  if @processor.left == 0 { fail :turn_is_over }
+  @processor.donate(from, to, edit @trace)
+}
+
 // Returns what has happened since the last call, oldest first. The trace grows until it's taken.
 pub fn Kernel.take_trace(edit self) -> List<Entry> { replace(edit @trace.entries, []) }
 

@@ -27,9 +27,9 @@ pub fn Activity.app(self) -> App? {
 
 // One application's ticks since the kernel booted.
 pub data Usage {
-  given: Size = 0,      // The full length of its turns, before any deduction.
+  given: Size = 0,      // Its own and donated turns, before any deduction.
   ran: Size = 0,        // This includes the ticks that it overstayed.
-  passed_up: Size = 0,  // What was left of the turns that it ended early.
+  passed_up: Size = 0,  // What was left of the turns that it ended early or donated.
   overstayed: Size = 0,
   deducted: Size = 0,
 }
@@ -102,6 +102,15 @@ pub fn Processor.end_turn(edit self, app: App, edit trace: Trace) {
 
   @vacate(edit trace)
   trace.record(app, :yielded)
+}
+
+// Hands the rest of the running application's turn to another.
+pub fn Processor.donate(edit self, from: App, to: App, edit trace: Trace) {
+  require @running == from, @left > 0, Int(to) < @usage.size
+
+  @vacate(edit trace)
+  trace.record(from, :donated(to, @left))
+  @seat(to, edit trace)
 }
 
 fn Processor.begin_turn(edit self, slots: Ledger, edit trace: Trace) {

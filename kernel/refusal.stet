@@ -6,6 +6,8 @@ pub table Refusal | reason: Str {
   not_owner       | "the application doesn't own it"
   none_to_spare   | "none is free, and nobody has one to spare"
   not_running     | "the application doesn't have the processor"
+  turn_is_over    | "no ticks are left to donate"
+  own_turn        | "an application can't donate to itself"
 }
 
 Refusal is Shown {

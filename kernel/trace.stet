@@ -15,6 +15,7 @@ pub type Event =
   | warned
   | overstayed(Size)  // The ticks in all, recorded as the application leaves the processor.
   | yielded
+  | donated(App, Size)  // The recipient, and the ticks that were left.
   | evicted
 
 // `app` is the application that the event happened to.

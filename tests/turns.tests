@@ -99,3 +99,44 @@ test "only the running application can end its turn" {
   kernel.end_turn(ann)
   expect kernel.end_turn(ann) fails :not_running
 }
+
+test "the recipient of a donation pays for its own overstay, from the next donation" {
+  var kernel = kernel_with("a", Timing { turn: 5, warning: 1, grace: 2 })
+  expect run(edit kernel, 1) == "a"
+  kernel.donate(ann, bob)
+  expect run(edit kernel, 7, stubborn: [bob]) == "bbbB!!" + "a"
+  expect kernel.usage(ann).debt() == 0 and kernel.usage(bob).debt() == 2
+
+  _ = kernel.take_trace()
+  kernel.donate(ann, bob)
+  expect kernel.take_trace().map(entry => entry.event) == [:donated(bob, 4), :deducted(2)]
+  expect run(edit kernel, 7) == "bB" + "aaaaA"
+}
+
+test "a donation that's smaller than the debt only pays part of it" {
+  var kernel = kernel_with("ba", Timing { turn: 2, warning: 1, grace: 3 })
+  expect run(edit kernel, 6, stubborn: [bob]) == "bB!!!a"
+  kernel.donate(ann, bob)
+  expect kernel.usage(bob).debt() == 2
+  expect run(edit kernel, 4) == "aAbB"
+}
+
+test "a turn can be donated back, and it ends when it would have" {
+  var kernel = kernel_with("a.", Timing { turn: 4, warning: 1 })
+  expect run(edit kernel, 1) == "a"
+  kernel.donate(ann, bob)
+  expect run(edit kernel, 1) == "b"
+  kernel.donate(bob, ann)
+  expect run(edit kernel, 7) == "aA....a"
+}
+
+test "a donation needs the processor, somebody else and a tick to give" {
+  var kernel = kernel_with("ab", Timing { turn: 2, warning: 1 })
+  expect run(edit kernel, 1) == "a"
+  expect kernel.donate(bob, ann) fails :not_running
+  expect kernel.donate(ann, ann) fails :own_turn
+  for spelled in ["A", "!"] {
+    expect run(edit kernel, 1, stubborn: [ann]) == spelled
+    expect kernel.donate(ann, bob) fails :turn_is_over
+  }
+}
