@@ -6,7 +6,7 @@
 pub module
 
 import ./kernel/ledger
-import ./kernel/pool { Pool }
+import ./kernel/pool { Account, Pool }
 import ./kernel/processor { Processor }
 import ./kernel/refusal
 import ./kernel/trace { Trace }
@@ -14,8 +14,10 @@ import ./kernel/trace { Trace }
 pub type App = ledger.App
 pub type Unit = ledger.Unit
 pub type UnitCount = ledger.UnitCount
+pub type Offer = pool.Offer
+pub type Request = pool.Request
 pub type Refusal = refusal.Refusal
-pub type Ticks = processor.Ticks
+pub type Ticks = trace.Ticks
 pub type Timing = processor.Timing
 pub type Activity = processor.Activity
 pub type Usage = processor.Usage
@@ -28,7 +30,11 @@ pub data Config {
   slots: UnitCount,  // The length of the time vector.
   pages: UnitCount,
   timing: Timing = Timing {},
-} where slots >= 1
+
+  // The ticks from a request to its deadline. If that's less than a round of the vector, an
+  // application may get no turn in which to answer.
+  patience: Ticks = 100,
+} where slots >= 1 and patience >= 1
 
 // How many slots and pages the kernel will never take from an application.
 pub data Guarantee { slots: Size = 0, pages: Size = 0 }
@@ -45,8 +51,8 @@ pub type Kernel {
 pub fn Kernel.new(config: Config) -> Kernel {
   Kernel {
     config,
-    slots: Pool.new(config.slots),
-    pages: Pool.new(config.pages),
+    slots: Pool.new(:slot, config.slots),
+    pages: Pool.new(:page, config.pages),
     processor: Processor.new(config.timing),
     trace: Trace {},
   }
@@ -77,34 +83,47 @@ pub fn Kernel.owns(self, app: App, resource: Resource, unit: Unit) -> Bool {
 
 pub fn Kernel.held(self, app: App, resource: Resource) -> Size { @pool(resource).ledger.held(app) }
 pub fn Kernel.free(self, resource: Resource) -> Size { @pool(resource).ledger.free() }
-pub fn Kernel.minimum(self, app: App, resource: Resource) -> Size { @pool(resource).minimum(app) }
+
+pub fn Kernel.minimum(self, app: App, resource: Resource) -> Size {
+  @account(app, resource).minimum
+}
+
+// The requests that an application has yet to answer, oldest first. Each is for one unit.
+pub fn Kernel.requests(self, app: App, resource: Resource) -> read Deque<Request> {
+  @account(app, resource).requests
+}
+
+// How many units are on their way to an application.
+pub fn Kernel.promised(self, app: App, resource: Resource) -> Size {
+  @account(app, resource).promised
+}
 
 // Borrows one particular unit, such as a slot at a chosen place in the vector. It has to be free.
 pub fn Kernel.borrow(edit self, app: App, resource: Resource, unit: Unit) fails Refusal {
-  @pool(resource).borrow(app, unit)
-  @trace.record(app, :lent(resource, unit))
+  @pool(resource).borrow(app, unit, edit @trace)
 }
 
-// Borrows whichever unit has been free for longest.
-pub fn Kernel.borrow_any(edit self, app: App, resource: Resource) -> Unit fails Refusal {
-  unit = @pool(resource).borrow_any(app)
-  @trace.record(app, :lent(resource, unit))
-  unit
+// Borrows whichever unit has been free for longest. If none is free, the kernel asks the
+// application that's furthest above its minimum for one, and promises it to the borrower.
+pub fn Kernel.borrow_any(edit self, app: App, resource: Resource) -> Offer fails Refusal {
+  @pool(resource).borrow_any(app, @config.patience, edit @trace)
 }
 
-// Returns a unit of the application's own choosing.
+// Returns a unit of the application's own choosing. If it has been asked for one, this answers the
+// oldest request.
 pub fn Kernel.give_back(edit self, app: App, resource: Resource, unit: Unit) fails Refusal {
-  @pool(resource).give_back(app, unit)
-  @trace.record(app, :gave_back(resource, unit))
+  @pool(resource).give_back(app, unit, edit @trace)
 }
 
 pub fn Kernel.now(self) -> Tick { @trace.now }
 pub fn Kernel.usage(self, app: App) -> Usage { @processor.usage[Int(app)] }
 
-// Starts the next tick, and says who has it. Whatever is called before the next `tick` happens
-// during this one.
+// Starts the next tick, repossesses what's overdue, and says who has the processor. Whatever is
+// called before the next `tick` happens during this one.
 pub fn Kernel.tick(edit self) -> Activity {
   @trace.now += 1
+  @slots.repossess_overdue(edit @trace)
+  @pages.repossess_overdue(edit @trace)
   @processor.tick(@slots.ledger, edit @trace)
 }
 
@@ -126,6 +145,10 @@ pub fn Kernel.donate(edit self, from: App, to: App) fails Refusal {
 
 // Returns what has happened since the last call, oldest first. The trace grows until it's taken.
 pub fn Kernel.take_trace(edit self) -> List<Entry> { replace(edit @trace.entries, []) }
+
+fn Kernel.account(self, app: App, resource: Resource) -> read Account {
+  @pool(resource).accounts[Int(app)]
+}
 
 fn Kernel.pool(self, resource: Resource) -> edit Pool {
   match resource {

@@ -1,21 +1,41 @@
-// Lends out the units of one resource. The kernel has a pool of time slots and a pool of pages.
+// Lends out the units of one resource, and gets them back when they run short. The kernel has a
+// pool of time slots and a pool of pages.
+//
+// A request doesn't name a unit. The application that's asked chooses one, and the kernel only
+// chooses for it once the deadline has come.
 
 import ./ledger { App, Ledger, Unit, UnitCount, max_apps }
 import ./refusal { Refusal }
+import ./trace { Resource, Tick, Ticks, Trace }
 
-type Account { minimum: Size }
+// A request for one unit, which will go straight to `waiter`, so that nobody can snatch it back.
+pub data Request { waiter: App, deadline: Tick }
 
-pub type Pool { pub readonly ledger: Ledger, accounts: List<Account>, guaranteed: Size }
+// A unit now, or the tick by which one will arrive.
+pub type Offer = lent(Unit) | promised(Tick)
+
+pub type Account {
+  pub readonly minimum: Size,
+  pub readonly requests: Deque<Request> = Deque(),  // Those it has yet to answer, oldest first.
+  pub readonly promised: Size = 0,  // How many of the others' requests it's the waiter of.
+}
+
+pub type Pool {
+  resource: Resource,
+  pub readonly ledger: Ledger,
+  pub readonly accounts: List<Account> = [],
+  guaranteed: Size = 0,
+  open_requests: Size = 0,
+  alarm: Tick? = none,  // No deadline is earlier, so most ticks needn't look at the accounts.
+}
   claim @accounts.size == @ledger.app_count()
 
   // All the minimums can be met at once.
   claim @guaranteed == @accounts.sum(account => account.minimum) and @guaranteed <= @ledger.size
 
-pub fn Pool.new(size: UnitCount) -> Pool {
-  Pool { ledger: Ledger.new(size), accounts: [], guaranteed: 0 }
+pub fn Pool.new(resource: Resource, size: UnitCount) -> Pool {
+  Pool { resource, ledger: Ledger.new(size) }
 }
-
-pub fn Pool.minimum(self, app: App) -> Size { @accounts[Int(app)].minimum }
 
 pub fn Pool.can_guarantee(self, minimum: Size) -> Bool { minimum <= @ledger.size - @guaranteed }
 
@@ -28,19 +48,106 @@ pub fn Pool.admit(edit self, minimum: Size) {
   @guaranteed += minimum
 }
 
-pub fn Pool.borrow(edit self, app: App, unit: Unit) fails Refusal {
+pub fn Pool.borrow(edit self, app: App, unit: Unit, edit trace: Trace) fails Refusal {
   if unit >= @ledger.size { fail :no_such_unit }
   if @ledger.owner(unit) is not none { fail :not_free }
   @ledger.transfer(unit, app)
+  trace.record(app, :lent(@resource, unit))
 }
 
-pub fn Pool.borrow_any(edit self, app: App) -> Unit fails Refusal {
-  unit = @ledger.oldest(none) else fail :none_to_spare
-  @ledger.transfer(unit, app)
-  unit
+pub fn Pool.borrow_any(edit self, app: App, patience: Ticks, edit trace: Trace) -> Offer
+    fails Refusal {
+  if @ledger.oldest(none) is some(unit) {
+    @borrow(app, unit, edit trace)
+    return :lent(unit)
+  }
+
+  asked = @whom_to_ask(app) else fail :none_to_spare
+  request = Request { waiter: app, deadline: trace.now + patience }
+  @accounts[Int(asked)].requests.push_back(request)
+  @accounts[Int(app)].promised += 1
+  @open_requests += 1
+  @alarm = @alarm else request.deadline
+  trace.record(asked, :asked(@resource, app, request.deadline))
+  :promised(request.deadline)
 }
 
-pub fn Pool.give_back(edit self, app: App, unit: Unit) fails Refusal {
+pub fn Pool.give_back(edit self, app: App, unit: Unit, edit trace: Trace) fails Refusal {
   if @ledger.owner(unit) != app { fail :not_owner }
-  @ledger.transfer(unit, none)
+  if not @accounts[Int(app)].requests.is_empty() {
+    trace.record(app, :surrendered(@resource, unit))
+    @settle(app, unit, edit trace)
+    return
+  }
+
+  trace.record(app, :gave_back(@resource, unit))
+  if @most_pressed() is some(asked) {
+    // If the unit were left free, another would later be taken by force for no reason.
+    trace.record(asked, :excused(@resource))
+    @settle(asked, unit, edit trace)
+  } else {
+    @ledger.transfer(unit, none)
+  }
+}
+
+// Takes a unit for each request whose deadline has come.
+pub fn Pool.repossess_overdue(edit self, edit trace: Trace) {
+  if not (@alarm is some(alarm) and alarm <= trace.now) { return }
+
+  for number in 0..@accounts.size {
+    app = App(u32(number))
+    while @next_deadline(app) is some(deadline) and deadline <= trace.now {
+      // The kernel can't tell what a unit is for, so it may well take the one that matters most.
+      unit = @ledger.oldest(app) else panic("nobody is asked for more than they hold")
+      trace.record(app, :repossessed(@resource, unit))
+      @settle(app, unit, edit trace)
+    }
+  }
+
+  @alarm = if @most_pressed() is some(app) { @next_deadline(app) } else { none }
+}
+
+fn Pool.next_deadline(self, app: App) -> Tick? { @accounts[Int(app)].requests.first()?.deadline }
+
+// Closes the oldest request that `asked` has, by lending `unit` to its waiter.
+fn Pool.settle(edit self, asked: App, unit: Unit, edit trace: Trace) {
+  request = @accounts[Int(asked)].requests.pop_front() else panic("it has been asked")
+  @accounts[Int(request.waiter)].promised -= 1
+  @open_requests -= 1
+  @ledger.transfer(unit, request.waiter)
+  trace.record(request.waiter, :lent(@resource, unit))
+}
+
+// How far above its minimum an application will be once it has answered its requests.
+fn Pool.spare(self, app: App) -> Int {
+  account = @accounts[Int(app)]
+  @ledger.held(app) - account.requests.size - account.minimum
+}
+
+// Chooses the application with the most to spare. It must be left no worse off than the borrower
+// becomes, or the two would ask each other for the same unit forever.
+fn Pool.whom_to_ask(self, borrower: App) -> App? {
+  var richest: App? = none
+  var most = max(0, @spare(borrower) + @accounts[Int(borrower)].promised + 1)
+  for number in 0..@accounts.size {
+    app = App(u32(number))
+    if @spare(app) > most { (richest, most) = (app, @spare(app)) }
+  }
+
+  richest
+}
+
+// Returns the application whose deadline is nearest, if any has been asked.
+fn Pool.most_pressed(self) -> App? {
+  if @open_requests == 0 { return none }
+
+  var pressed: App? = none
+  var nearest = Int.max_value()
+  for number, account in @accounts {
+    if account.requests.first() is some(request) and request.deadline < nearest {
+      (pressed, nearest) = (App(u32(number)), request.deadline)
+    }
+  }
+
+  pressed
 }

@@ -4,10 +4,7 @@
 // much, and that's what puts the vector back on time.
 
 import ./ledger { App, Ledger, Unit }
-import ./trace { Trace }
-
-// A length of time.
-pub type Ticks = u32
+import ./trace { Ticks, Trace }
 
 pub data Timing {
   turn: Ticks = 10,    // The length of a slot.

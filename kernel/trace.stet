@@ -7,9 +7,16 @@ pub type Resource = slot | page
 // A moment. The kernel boots at 0, and its first tick is 1.
 pub type Tick = Size
 
+// A length of time.
+pub type Ticks = u32
+
 pub type Event =
   | lent(Resource, Unit)
   | gave_back(Resource, Unit)
+  | asked(Resource, App, Tick)   // For one unit, on behalf of that application, by that deadline.
+  | surrendered(Resource, Unit)  // It answered a request with a unit of its own choosing.
+  | excused(Resource)            // Somebody else's unit settled a request.
+  | repossessed(Resource, Unit)
   | turn_began(Unit)  // The slot whose turn it is.
   | deducted(Size)    // The ticks that were cut from this turn.
   | warned

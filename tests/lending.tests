@@ -23,7 +23,7 @@ test "a unit has one owner at a time, who alone can give it back" {
 test "slots and pages are numbered apart" {
   var kernel = Kernel.new(Config { slots: 1, pages: 1 })
   ann = kernel.admit()
-  expect kernel.borrow_any(ann, :page) == 0
+  expect kernel.borrow_any(ann, :page) == :lent(0)
   expect kernel.borrow_any(ann, :page) fails :none_to_spare
   expect kernel.owner(:slot, 0) is none
 }

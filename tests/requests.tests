@@ -1,0 +1,117 @@
+import lender { App, Config, Event, Guarantee, Kernel, Resource }
+
+const hog = App(0)
+const ann = App(1)
+const bob = App(2)
+
+// Boots a machine with six units of each kind, all of them the hog's, and a patience of five ticks.
+fn crowded(hog_minimum: Size, ann_minimum: Size) -> Kernel {
+  var kernel = Kernel.new(Config { slots: 6, pages: 6, patience: 5 })
+  for minimum in [hog_minimum, ann_minimum, 0] {
+    _ = kernel.admit(Guarantee { slots: minimum, pages: minimum })
+  }
+
+  for resource in Resource.all {
+    for _ in 0..6 { _ = kernel.borrow_any(hog, resource) }
+  }
+
+  _ = kernel.take_trace()
+  kernel
+}
+
+fn wait(edit kernel: Kernel, ticks: Int) {
+  for _ in 0..ticks { _ = kernel.tick() }
+}
+
+fn events(edit kernel: Kernel) -> List<(App, Event)> {
+  kernel.take_trace().map(entry => (entry.app, entry.event))
+}
+
+test "an application that answers in time chooses what it loses" {
+  resource = each(Resource.all)
+  var kernel = crowded(0, 0)
+  expect kernel.borrow_any(ann, resource) == :promised(5)
+  expect events(edit kernel) == [(hog, :asked(resource, ann, 5))]
+
+  wait(edit kernel, 4)
+  _ = kernel.take_trace()
+  kernel.give_back(hog, resource, 4)
+  expect events(edit kernel) == [(hog, :surrendered(resource, 4)), (ann, :lent(resource, 4))]
+
+  wait(edit kernel, 20)
+  expect kernel.held(hog, resource) == 5 and kernel.promised(ann, resource) == 0
+}
+
+test "one that stalls loses its oldest unit at each deadline, and not a tick sooner" {
+  resource = each(Resource.all)
+  var kernel = crowded(0, 0)
+  _ = kernel.borrow_any(ann, resource)
+  wait(edit kernel, 1)
+  expect kernel.borrow_any(bob, resource) == :promised(6)
+  wait(edit kernel, 3)
+  expect kernel.held(hog, resource) == 6
+
+  wait(edit kernel, 1)
+  expect kernel.owns(ann, resource, 0) and kernel.owns(hog, resource, 1)
+  expect events(edit kernel).has((hog, :repossessed(resource, 0)))
+  wait(edit kernel, 1)
+  expect kernel.owns(bob, resource, 1) and kernel.requests(hog, resource).is_empty()
+}
+
+test "open requests count against what can be spared above the minimum" {
+  var kernel = crowded(4, 2)
+  for _ in 0..2 { _ = kernel.borrow_any(ann, :page) }
+  expect kernel.borrow_any(bob, :page) fails :none_to_spare
+  wait(edit kernel, 5)
+  expect kernel.held(hog, :page) == 4 and kernel.held(ann, :page) == 2
+}
+
+test "two greedy applications settle on equal shares above their minimums" {
+  var kernel = crowded(2, 0)
+  for _ in 0..30 {
+    for app in [ann, hog] {
+      _ = kernel.borrow_any(app, :page) catch :none_to_spare { continue }
+    }
+
+    wait(edit kernel, 1)
+  }
+
+  expect kernel.held(hog, :page) == 4 and kernel.held(ann, :page) == 2
+  expect events(edit kernel).count(((_, event)) => event is :repossessed(_, _)) == 2
+}
+
+test "a unit that somebody else gives back excuses the application that was asked" {
+  var kernel = crowded(0, 0)
+  kernel.give_back(hog, :page, 5)
+  kernel.borrow(bob, :page, 5)
+  _ = kernel.borrow_any(ann, :page)
+  _ = kernel.take_trace()
+  kernel.give_back(bob, :page, 5)
+  expect events(edit kernel)
+    == [(bob, :gave_back(:page, 5)), (hog, :excused(:page)), (ann, :lent(:page, 5))]
+
+  wait(edit kernel, 20)
+  expect kernel.held(hog, :page) == 5
+}
+
+test "a minimum that's held up by promises to others can be had once they're kept" {
+  var kernel = crowded(0, 5)
+  for _ in 0..3 { _ = kernel.borrow_any(bob, :page) }
+  for _ in 0..3 { _ = kernel.borrow_any(ann, :page) }
+  expect kernel.borrow_any(ann, :page) fails :none_to_spare
+
+  wait(edit kernel, 5)
+  for _ in 0..2 { _ = kernel.borrow_any(ann, :page) }
+  wait(edit kernel, 5)
+  expect kernel.held(ann, :page) == 5
+}
+
+test "the longest patience doesn't wrap around to an early deadline" {
+  var kernel = Kernel.new(Config { slots: 1, pages: 2, patience: 0xffff_ffff })
+  _ = (kernel.admit(), kernel.admit())
+  for _ in 0..2 { _ = kernel.borrow_any(hog, :page) }
+  wait(edit kernel, 3)
+  expect kernel.borrow_any(ann, :page) == :promised(0x1_0000_0002)
+  wait(edit kernel, 3)
+  expect kernel.held(hog, :page) == 2
+}
