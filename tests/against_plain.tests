@@ -1,0 +1,143 @@
+import lender { App, Config, Guarantee, Kernel, Offer, Refusal, Resource, Timing }
+import random
+import ./plain { PlainPool, PlainProcessor }
+
+type Few = u32 where it < 8
+
+// A number that stands for an application picks among those that have been admitted.
+type Call =
+  | tick
+  | admit(Few, Few)
+  | borrow(Few, Resource, Few)
+  | borrow_any(Few, Resource)
+  | give_back(Few, Resource, Few)
+  | end_turn(Few)
+  | donate(Few, Few)
+
+type Pair { kernel: Kernel, pools: List<PlainPool>, processor: PlainProcessor, now: Size = 0 }
+
+fn Pair.new(config: Config) -> Pair {
+  var pair = Pair {
+    kernel: Kernel.new(config),
+    pools: [PlainPool.new(config.slots), PlainPool.new(config.pages)],
+    processor: PlainProcessor { timing: config.timing },
+  }
+
+  pair.admit(0, 0)
+  pair
+}
+
+fn Pair.app(self, pick: Few) -> App { App(pick % u32(@processor.debts.size)) }
+
+fn refusal_of(call: fn() fails Refusal) -> Refusal? {
+  call() catch refusal { return refusal }
+  none
+}
+
+fn Pair.admit(edit self, slots: Size, pages: Size) {
+  fits = @pools[0].has_room_for(slots) and @pools[1].has_room_for(pages)
+  refusal = refusal_of(() => { _ = @kernel.admit(Guarantee { slots, pages }) })
+  expect refusal == if fits { none } else { Refusal.overcommitted }
+  if fits {
+    @pools[0].minimums.push(slots)
+    @pools[1].minimums.push(pages)
+    @processor.debts.push(0)
+  }
+}
+
+// Makes a call of both kernels, and expects the same answer and the same state.
+fn Pair.make(edit self, call: Call) {
+  match call {
+    :tick => {
+      @now += 1
+      for edit pool in @pools { pool.tick(@now) }
+      expect @kernel.tick() == @processor.tick(@pools[0])
+    }
+    :admit(slots, pages) => @admit(slots, pages)
+    :borrow(pick, resource, unit) => {
+      app = @app(pick)
+      expected = @pools[Int(resource)].borrow(app, unit)
+      expect refusal_of(() => @kernel.borrow(app, resource, unit)) == expected
+    }
+    :borrow_any(pick, resource) => {
+      app = @app(pick)
+      match @pools[Int(resource)].borrow_any(app, @now + @kernel.config.patience) {
+        some(offer) => expect @kernel.borrow_any(app, resource) == offer
+        none => expect @kernel.borrow_any(app, resource) fails :none_to_spare
+      }
+    }
+    :give_back(pick, resource, unit) => {
+      app = @app(pick)
+      expected = @pools[Int(resource)].give_back(app, unit)
+      expect refusal_of(() => @kernel.give_back(app, resource, unit)) == expected
+    }
+    :end_turn(pick) => {
+      app = @app(pick)
+      expect refusal_of(() => @kernel.end_turn(app)) == @processor.end_turn(app)
+    }
+    :donate(giver, taker) => {
+      (from, to) = (@app(giver), @app(taker))
+      expect refusal_of(() => @kernel.donate(from, to)) == @processor.donate(from, to)
+    }
+  }
+
+  for number, debt in @processor.debts { expect @kernel.usage(App(u32(number))).debt() == debt }
+  for resource in Resource.all { expect_same(@kernel, resource, @pools[Int(resource)]) }
+}
+
+fn expect_same(kernel: Kernel, resource: Resource, pool: PlainPool) {
+  for (unit, owner) in pool.units { expect kernel.owner(resource, unit) == owner }
+  expect kernel.free(resource) == pool.units_of(none).size
+  expect pool.demands.is_empty() or kernel.free(resource) == 0
+  for number in 0..pool.minimums.size {
+    app = App(u32(number))
+    expect kernel.held(app, resource) == pool.units_of(app).size
+    expect kernel.promised(app, resource) == pool.demands.count(demand => demand.waiter == app)
+    expect kernel.requests(app, resource).map(request => (request.waiter, Int(request.deadline)))
+      == pool.demands
+        .filter(demand => demand.asked == app)
+        .map(demand => (demand.waiter, demand.deadline))
+  }
+}
+
+fn config_of(sizes: [Few; 6]) -> Config {
+  [slots, pages, warning, unwarned, grace, patience] = sizes
+  timing = Timing { turn: warning + 1 + unwarned, warning: warning + 1, grace }
+  Config { slots: slots + 1, pages, timing, patience: patience + 1 }
+}
+
+test "any calls get the plain kernel's answers" (sizes: [Few; 6], calls: List<Call>) {
+  var pair = Pair.new(config_of(sizes))
+  for call in calls { pair.make(call) }
+}
+
+fn few(edit rng: random.Rng) -> Few { u32(rng.below(8)) }
+
+// Generated lists are too short to reach many deadlines.
+test "so do long runs on a crowded machine" {
+  set_time_limit(120s)
+  var rng = random.new(1), seen = Set<Text>()
+  for _ in 0..100 {
+    var sizes: [Few; 6] = [0; 6]
+    for edit size in sizes { size = few(edit rng) }
+    var pair = Pair.new(config_of(sizes))
+    for _ in 0..400 {
+      (first, second, resource) = (few(edit rng), few(edit rng), Resource.all[rng.below(2)])
+      pair.make(match rng.below(40) {
+        0 => :admit(first / 3, second / 3)
+        1..=2 => :borrow(first, resource, second)
+        3..=12 => :borrow_any(first, resource)
+        13..=19 => :give_back(first, resource, second)
+        20..=21 => :end_turn(first)
+        22..=24 => :donate(first, second)
+        else => :tick
+      })
+    }
+
+    for entry in pair.kernel.take_trace() { seen.add("{entry.event}".cut('(').0) }
+  }
+
+  expect seen.has_all(Set.of([
+    "surrendered", "excused", "repossessed", "deducted", "donated", "evicted",
+  ]))
+}

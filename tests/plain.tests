@@ -1,0 +1,138 @@
+// A slow, obvious kernel that's written from the rules. It keeps no counts, and searches for
+// everything.
+
+import lender { Activity, App, Offer, Refusal, Timing, Unit }
+
+pub data Demand { asked: App, waiter: App, deadline: Int }
+
+pub data PlainPool {
+  units: List<(Unit, App?)>,  // In the order that they last changed hands.
+  minimums: List<Int> = [],
+  demands: List<Demand> = [],
+}
+
+pub fn PlainPool.new(size: Size) -> PlainPool {
+  PlainPool { units: List.filled_by(size, unit => (u32(unit), none)) }
+}
+
+pub fn PlainPool.units_of(self, owner: App?) -> List<Unit> {
+  @units.filter(entry => entry.1 == owner).map(entry => entry.0)
+}
+
+pub fn PlainPool.owner(self, unit: Unit) -> App? {
+  (try @units.first_where(entry => entry.0 == unit)).1
+}
+
+pub fn PlainPool.has_room_for(self, minimum: Int) -> Bool {
+  @minimums.sum() + minimum <= @units.size
+}
+
+pub fn PlainPool.borrow(edit self, app: App, unit: Unit) -> Refusal? {
+  if unit >= @units.size { return :no_such_unit }
+  if not @units_of(none).has(unit) { return :not_free }
+  @move(unit, app)
+  none
+}
+
+pub fn PlainPool.borrow_any(edit self, app: App, deadline: Size) -> Offer? {
+  if @units_of(none).first() is some(unit) {
+    @move(unit, app)
+    return :lent(unit)
+  }
+
+  apps = List.filled_by(@minimums.size, number => App(u32(number)))
+  richest = try apps.sorted_by(other => -@surplus(other)).first()
+  keeps = @surplus(richest) - 1
+  reaches = @surplus(app) + @demands.count(demand => demand.waiter == app) + 1
+  if keeps < 0 or keeps < reaches { return none }
+  @demands.push(Demand { asked: richest, waiter: app, deadline })
+  :promised(deadline)
+}
+
+pub fn PlainPool.give_back(edit self, app: App, unit: Unit) -> Refusal? {
+  if not @units_of(app).has(unit) { return :not_owner }
+  @sort_demands()
+  if @demands.is_empty() {
+    @move(unit, none)
+  } else {
+    @move(unit, @demands.remove(@demands.find_where(demand => demand.asked == app) else 0).waiter)
+  }
+
+  none
+}
+
+pub fn PlainPool.tick(edit self, now: Int) {
+  @sort_demands()
+  due = @demands.filter(demand => demand.deadline == now)
+  for demand in due { @move(@units_of(demand.asked)[0], demand.waiter) }
+  @demands.retain(demand => demand.deadline != now)
+}
+
+fn PlainPool.sort_demands(edit self) {
+  @demands.sort_by(demand => (demand.deadline, Int(demand.asked)))
+}
+
+fn PlainPool.surplus(self, app: App) -> Int {
+  @units_of(app).size - @demands.count(demand => demand.asked == app) - @minimums[Int(app)]
+}
+
+fn PlainPool.move(edit self, unit: Unit, to: App?) {
+  @units.retain(entry => entry.0 != unit)
+  @units.push((unit, to))
+}
+
+// It plans each turn in full, as a list of ticks, and then plays it.
+pub data PlainProcessor {
+  timing: Timing,
+  debts: List<Int> = [],
+  turns: Int = 0,
+  plan: List<Activity> = [],
+  holder: App? = none,
+}
+
+pub fn PlainProcessor.tick(edit self, slots: PlainPool) -> Activity {
+  while @plan.is_empty() {
+    @plan_turn(slots.owner(u32(@turns % slots.units.size)), @timing.turn)
+    @turns += 1
+  }
+
+  activity = @plan.remove(0)
+  if activity is :overstaying(app) { @debts[Int(app)] += 1 }
+  activity
+}
+
+pub fn PlainProcessor.end_turn(edit self, app: App) -> Refusal? {
+  if @holder != app { return :not_running }
+  @plan_turn(none, @ticks_left())
+  none
+}
+
+pub fn PlainProcessor.donate(edit self, from: App, to: App) -> Refusal? {
+  if @holder != from { return :not_running }
+  if from == to { return :own_turn }
+  if @ticks_left() == 0 { return :turn_is_over }
+  @plan_turn(to, @ticks_left())
+  none
+}
+
+fn PlainProcessor.ticks_left(self) -> Int {
+  @plan.count(activity => activity is not :overstaying(_))
+}
+
+fn PlainProcessor.plan_turn(edit self, owner: App?, length: Int) {
+  @plan = List.filled(length, Activity.idle)
+  @holder = none
+  app = owner else return
+  while @debts[Int(app)] > 0 and @plan.pop() is not none { @debts[Int(app)] -= 1 }
+  if @plan.is_empty() { return }
+
+  @holder = app
+  size = @plan.size
+  @plan = List.filled_by(size, at => if at < size - @timing.warning {
+    :running(app)
+  } else {
+    :warned(app)
+  })
+
+  @plan.grow_by(@timing.grace, :overstaying(app))
+}
