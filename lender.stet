@@ -48,6 +48,24 @@ pub type Kernel {
 }
   claim @slots.ledger.app_count() == @pages.ledger.app_count() == @processor.usage.size
 
+  // Only a tick takes anything, and nothing can alter a minimum or a deadline.
+  claim every pub method except [tick, give_back] {
+    every resource: Resource {
+      pool.takes_nothing((old self).pool(resource), @pool(resource))
+    }
+  }
+
+  claim every pub method {
+    every resource: Resource {
+      pool.keeps_minimums((old self).pool(resource), @pool(resource))
+        and pool.adds_requests_only_for(
+          (old self).pool(resource),
+          @pool(resource),
+          (old self).now() + @config.patience,
+        )
+    }
+  }
+
 pub fn Kernel.new(config: Config) -> Kernel {
   Kernel {
     config,
@@ -100,6 +118,10 @@ pub fn Kernel.promised(self, app: App, resource: Resource) -> Size {
 
 // Borrows one particular unit, such as a slot at a chosen place in the vector. It has to be free.
 pub fn Kernel.borrow(edit self, app: App, resource: Resource, unit: Unit) fails Refusal {
+  claim succeeds
+    == (unit < (old self).pool(resource).ledger.size and (old self).owner(resource, unit) is none)
+  claim if succeeds { @owns(app, resource, unit) } else { identical(self, old self) }
+
   @pool(resource).borrow(app, unit, edit @trace)
 }
 
@@ -112,6 +134,14 @@ pub fn Kernel.borrow_any(edit self, app: App, resource: Resource) -> Offer fails
 // Returns a unit of the application's own choosing. If it has been asked for one, this answers the
 // oldest request.
 pub fn Kernel.give_back(edit self, app: App, resource: Resource, unit: Unit) fails Refusal {
+  claim succeeds == (old self).owns(app, resource, unit)
+  claim if fails { identical(self, old self) }
+  claim every kind: Resource {
+    every other: Unit {
+      (kind == resource and other == unit) or @owner(kind, other) == (old self).owner(kind, other)
+    }
+  }
+
   @pool(resource).give_back(app, unit, edit @trace)
 }
 
@@ -121,6 +151,13 @@ pub fn Kernel.usage(self, app: App) -> Usage { @processor.usage[Int(app)] }
 // Starts the next tick, repossesses what's overdue, and says who has the processor. Whatever is
 // called before the next `tick` happens during this one.
 pub fn Kernel.tick(edit self) -> Activity {
+  claim @now() == (old self).now() + 1
+  claim every resource: Resource {
+    pool.takes_only_overdue((old self).pool(resource), @pool(resource), @now())
+      and pool.closes_only_overdue((old self).pool(resource), @pool(resource), @now())
+      and pool.spares_minimums((old self).pool(resource), @pool(resource))
+  }
+
   @trace.now += 1
   @slots.repossess_overdue(edit @trace)
   @pages.repossess_overdue(edit @trace)

@@ -33,6 +33,12 @@ pub type Pool {
   // All the minimums can be met at once.
   claim @guaranteed == @accounts.sum(account => account.minimum) and @guaranteed <= @ledger.size
 
+  // An application is only ever asked for what it holds above its minimum.
+  claim every number, account in @accounts {
+    account.requests.size == 0
+      or @ledger.held(App(u32(number))) - account.requests.size >= account.minimum
+  }
+
 pub fn Pool.new(resource: Resource, size: UnitCount) -> Pool {
   Pool { resource, ledger: Ledger.new(size) }
 }
@@ -57,6 +63,12 @@ pub fn Pool.borrow(edit self, app: App, unit: Unit, edit trace: Trace) fails Ref
 
 pub fn Pool.borrow_any(edit self, app: App, patience: Ticks, edit trace: Trace) -> Offer
     fails Refusal {
+  claim takes_nothing(old self, self)
+    and spares_minimums(old self, self)
+    and keeps_minimums(old self, self)
+  claim adds_requests_only_for(old self, self, old trace.now + patience)
+  claim trace.now == old trace.now
+
   if @ledger.oldest(none) is some(unit) {
     @borrow(app, unit, edit trace)
     return :lent(unit)
@@ -73,6 +85,15 @@ pub fn Pool.borrow_any(edit self, app: App, patience: Ticks, edit trace: Trace) 
 }
 
 pub fn Pool.give_back(edit self, app: App, unit: Unit, edit trace: Trace) fails Refusal {
+  claim fails == ((old self).ledger.owner(unit) != app)
+  claim if fails { identical(self, old self) and identical(trace, old trace) }
+  claim every other: Unit {
+    other == unit or @ledger.owner(other) == (old self).ledger.owner(other)
+  }
+
+  claim adds_no_requests(old self, self) and keeps_minimums(old self, self)
+  claim trace.now == old trace.now
+
   if @ledger.owner(unit) != app { fail :not_owner }
   if not @accounts[Int(app)].requests.is_empty() {
     trace.record(app, :surrendered(@resource, unit))
@@ -92,11 +113,26 @@ pub fn Pool.give_back(edit self, app: App, unit: Unit, edit trace: Trace) fails 
 
 // Takes a unit for each request whose deadline has come.
 pub fn Pool.repossess_overdue(edit self, edit trace: Trace) {
+  claim takes_only_overdue(old self, self, trace.now) and spares_minimums(old self, self)
+  claim closes_only_overdue(old self, self, trace.now)
+  claim adds_no_requests(old self, self) and keeps_minimums(old self, self)
+  claim trace.now == old trace.now
+
   if not (@alarm is some(alarm) and alarm <= trace.now) { return }
 
   for number in 0..@accounts.size {
+    invariant takes_only_overdue(old self, self, trace.now)
+      and closes_only_overdue(old self, self, trace.now)
+    invariant spares_minimums(old self, self) and keeps_minimums(old self, self)
+    invariant adds_no_requests(old self, self) and trace.now == old trace.now
+
     app = App(u32(number))
     while @next_deadline(app) is some(deadline) and deadline <= trace.now {
+      invariant takes_only_overdue(old self, self, trace.now)
+        and closes_only_overdue(old self, self, trace.now)
+      invariant spares_minimums(old self, self) and keeps_minimums(old self, self)
+      invariant adds_no_requests(old self, self) and trace.now == old trace.now
+
       // The kernel can't tell what a unit is for, so it may well take the one that matters most.
       unit = @ledger.oldest(app) else panic("nobody is asked for more than they hold")
       trace.record(app, :repossessed(@resource, unit))
@@ -111,6 +147,10 @@ fn Pool.next_deadline(self, app: App) -> Tick? { @accounts[Int(app)].requests.fi
 
 // Closes the oldest request that `asked` has, by lending `unit` to its waiter.
 fn Pool.settle(edit self, asked: App, unit: Unit, edit trace: Trace) {
+  proved require Int(asked) < @accounts.size
+  proved require @ledger.owner(unit) is some(owner)
+    and (owner == asked or @accounts[Int(owner)].requests.size == 0)
+
   request = @accounts[Int(asked)].requests.pop_front() else panic("it has been asked")
   @accounts[Int(request.waiter)].promised -= 1
   @open_requests -= 1
@@ -127,6 +167,8 @@ fn Pool.spare(self, app: App) -> Int {
 // Chooses the application with the most to spare. It must be left no worse off than the borrower
 // becomes, or the two would ask each other for the same unit forever.
 fn Pool.whom_to_ask(self, borrower: App) -> App? {
+  claim if result is some(app) { Int(app) < @accounts.size and @spare(app) > 0 }
+
   var richest: App? = none
   var most = max(0, @spare(borrower) + @accounts[Int(borrower)].promised + 1)
   for number in 0..@accounts.size {
@@ -139,6 +181,8 @@ fn Pool.whom_to_ask(self, borrower: App) -> App? {
 
 // Returns the application whose deadline is nearest, if any has been asked.
 fn Pool.most_pressed(self) -> App? {
+  claim if result is some(app) { Int(app) < @accounts.size }
+
   if @open_requests == 0 { return none }
 
   var pressed: App? = none
@@ -150,4 +194,67 @@ fn Pool.most_pressed(self) -> App? {
   }
 
   pressed
+}
+
+// The kernel's claims are written in these terms, each of which compares a pool before and after a
+// call.
+
+pub spec fn takes_nothing(before: Pool, after: Pool) -> Bool {
+  every unit: Unit {
+    before.ledger.owner(unit) is none or after.ledger.owner(unit) == before.ledger.owner(unit)
+  }
+}
+
+// Whoever loses a unit had been asked, and had run out of time.
+pub spec fn takes_only_overdue(before: Pool, after: Pool, now: Int) -> Bool {
+  every unit: Unit {
+    if before.ledger.owner(unit) is some(app) and after.ledger.owner(unit) != app {
+      before.accounts[Int(app)].requests.first() is some(request) and request.deadline <= now
+    }
+  }
+}
+
+// The requests that are closed are overdue ones, and each costs its application at most one unit.
+pub spec fn closes_only_overdue(before: Pool, after: Pool, now: Int) -> Bool {
+  after.accounts.size == before.accounts.size and every number, account in before.accounts {
+    app = App(u32(number))
+    still_open = after.accounts[number].requests
+    closed = account.requests.size - still_open.size
+    closed >= 0
+      and after.ledger.held(app) >= before.ledger.held(app) - closed
+      and (every at in 0..closed { account.requests[at].deadline <= now })
+      and every at in 0..still_open.size { still_open[at] == account.requests[closed + at] }
+  }
+}
+
+// Nobody is pushed below their minimum, and nobody who was already below it loses anything.
+pub spec fn spares_minimums(before: Pool, after: Pool) -> Bool {
+  after.accounts.size >= before.accounts.size and every number, account in before.accounts {
+    app = App(u32(number))
+    after.ledger.held(app) >= min(before.ledger.held(app), account.minimum)
+  }
+}
+
+pub spec fn keeps_minimums(before: Pool, after: Pool) -> Bool {
+  after.accounts.size >= before.accounts.size and every number, account in before.accounts {
+    after.accounts[number].minimum == account.minimum
+  }
+}
+
+pub spec fn adds_no_requests(before: Pool, after: Pool) -> Bool {
+  every number, account in after.accounts {
+    every request in account.requests { before.has_request(number, request) }
+  }
+}
+
+pub spec fn adds_requests_only_for(before: Pool, after: Pool, deadline: Int) -> Bool {
+  every number, account in after.accounts {
+    every request in account.requests {
+      request.deadline == deadline or before.has_request(number, request)
+    }
+  }
+}
+
+spec fn Pool.has_request(self, number: Int, request: Request) -> Bool {
+  0 <= number < @accounts.size and @accounts[number].requests.has(request)
 }
