@@ -5,6 +5,7 @@
 
 pub module
 
+import cost
 import ./kernel/ledger
 import ./kernel/pool { Account, Pool }
 import ./kernel/processor { Processor }
@@ -47,6 +48,15 @@ pub type Kernel {
   trace: Trace,
 }
   claim @slots.ledger.app_count() == @pages.ledger.app_count() == @processor.usage.size
+
+  // The vector is late by exactly the ticks that are owed, so a deduction makes up for its
+  // overstay.
+  claim @trace.now == @processor.scheduled_time()
+
+  // Only a tick passes time or charges for it.
+  claim every pub method except [tick] {
+    @now() == (old self).now() and processor.charges((old self).processor, @processor, :idle)
+  }
 
   // Only a tick takes anything, and nothing can alter a minimum or a deadline.
   claim every pub method except [tick, give_back] {
@@ -96,6 +106,10 @@ pub fn Kernel.owner(self, resource: Resource, unit: Unit) -> App? {
 }
 
 pub fn Kernel.owns(self, app: App, resource: Resource, unit: Unit) -> Bool {
+  claim never panics
+  claim never allocates
+  claim cost.steps() <= 20
+
   @owner(resource, unit) == app
 }
 
@@ -152,6 +166,8 @@ pub fn Kernel.usage(self, app: App) -> Usage { @processor.usage[Int(app)] }
 // called before the next `tick` happens during this one.
 pub fn Kernel.tick(edit self) -> Activity {
   claim @now() == (old self).now() + 1
+  claim processor.follows_the_clock(old @processor, @processor, result)
+  claim processor.charges(old @processor, @processor, result)
   claim every resource: Resource {
     pool.takes_only_overdue((old self).pool(resource), @pool(resource), @now())
       and pool.closes_only_overdue((old self).pool(resource), @pool(resource), @now())

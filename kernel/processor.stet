@@ -40,6 +40,7 @@ pub type Processor {
   pub readonly running: App? = none,
   pub readonly left: Size = 0,  // The ticks of this turn that are still to come.
   pub readonly is_warned: Bool = false,
+  pub readonly turns: Size = 0,  // How many have begun, counting those of free slots.
   next_slot: Unit = 0,
 }
   claim if @running is some(app) { Int(app) < @usage.size }
@@ -67,6 +68,9 @@ pub fn Processor.admit(edit self) { @usage.push(Usage {}) }
 // Decides who has the next tick, and charges it to them.
 pub fn Processor.tick(edit self, slots: Ledger, edit trace: Trace) -> Activity {
   require slots.app_count() == @usage.size
+  claim follows_the_clock(old self, self, result) and charges(old self, self, result)
+  claim @scheduled_time() == (old self).scheduled_time() + 1
+  claim @timing == old @timing and trace.now == old trace.now
 
   if @left == 0 and @running is some(app) {
     edit usage = @usage[Int(app)]
@@ -81,7 +85,14 @@ pub fn Processor.tick(edit self, slots: Ledger, edit trace: Trace) -> Activity {
   }
 
   // A debt can swallow a turn whole, so it may take several to find a tick.
-  while @left == 0 { @begin_turn(slots, edit trace) }
+  while @left == 0 {
+    invariant charges(old self, self, :idle) and @scheduled_time() == (old self).scheduled_time()
+    invariant @left > 0 or @running is none
+    invariant old @left == 0 or identical(self, old self)
+    invariant @timing == old @timing and trace.now == old trace.now
+
+    @begin_turn(slots, edit trace)
+  }
 
   @left -= 1
   app = @running else return :idle
@@ -115,6 +126,7 @@ fn Processor.begin_turn(edit self, slots: Ledger, edit trace: Trace) {
 
   slot = @next_slot
   @next_slot = if slot + 1 < slots.size { slot + 1 } else { 0 }
+  @turns += 1
   @left = @timing.turn
   if slots.owner(slot) is some(app) {
     trace.record(app, :turn_began(slot))
@@ -144,4 +156,38 @@ fn Processor.vacate(edit self, edit trace: Trace) {
 
   // It had no debt when it was seated, so all that it owes is from this turn.
   if usage.debt() > 0 { trace.record(app, :overstayed(usage.debt())) }
+}
+
+// The claims are written in these terms.
+
+// What the time would be if every turn so far had its full length, plus the ticks that are owed.
+pub spec fn Processor.scheduled_time(self) -> Int {
+  @turns * @timing.turn - @left + @usage.sum(usage => usage.overstayed - usage.deducted)
+}
+
+// Says who may have a tick, given how things stood before it.
+pub spec fn follows_the_clock(before: Processor, after: Processor, activity: Activity) -> Bool {
+  keeps_it = if before.running is some(app) and before.left > 0 {
+    activity == :running(app) or activity == :warned(app)
+  } else if before.running is some(app) and before.usage[Int(app)].debt() < before.timing.grace {
+    activity == :overstaying(app)
+  } else {
+    activity is not :overstaying(_)
+  }
+
+  keeps_it
+    and activity.app() == after.running
+    and (before.left == 0 or (after.left == before.left - 1 and after.turns == before.turns))
+    and (activity is :running(_))
+      == (after.running is not none and after.left >= after.timing.warning)
+}
+
+// A tick is charged to the application that has it, and to no other.
+pub spec fn charges(before: Processor, after: Processor, activity: Activity) -> Bool {
+  after.usage.size >= before.usage.size and every number, usage in before.usage {
+    has_it = activity.app() is some(app) and Int(app) == number
+    after.usage[number].ran == usage.ran + Int(has_it)
+      and after.usage[number].overstayed
+        == usage.overstayed + Int(has_it and activity is :overstaying(_))
+  }
 }
