@@ -1,0 +1,33 @@
+// What a scripted application does, and how well it behaves.
+
+import ../lender { Guarantee, Ticks, Unit }
+
+// How long something takes.
+pub type Effort = Ticks where it >= 1
+
+// A step takes one tick, apart from work and saving.
+pub type Step =
+  | work(Effort)      // Work is lost if the application is evicted before it has saved.
+  | claim_slot(Unit)  // Borrows that slot of the vector, unless it already has it.
+  | donate(Text)      // Saves, and gives the rest of the turn to the application with that name.
+  | end_turn          // Saves, and gives up the rest of the turn.
+
+// How soon an application does what the kernel wants. Until then it carries on with its steps.
+pub type Reaction = at_once | after(Ticks) | ignore
+
+pub fn Reaction.is_due(self, waited: Int) -> Bool {
+  match self {
+    :at_once => true
+    :after(delay) => waited >= delay
+    :ignore => false
+  }
+}
+
+pub data Script {
+  name: Text,
+  steps: List<Step>,       // These repeat forever.
+  slots: List<Unit> = [],  // It's given these at boot. With none, it only runs on donations.
+  guarantee: Guarantee = Guarantee {},
+  save_time: Effort = 1,
+  on_warning: Reaction = :at_once,  // When it starts to save, so as to end its turn.
+} where steps.size >= 1

@@ -1,0 +1,86 @@
+import lender { App, Config, Guarantee, Timing }
+import lender/scripted { BootError, Machine, Outcome, Script }
+
+const first = App(0)
+const second = App(1)
+const config = Config { slots: 2, pages: 0, timing: Timing { turn: 6, warning: 2, grace: 3 } }
+
+fn worker(name: Str, slot: u32) -> Script { Script { name, slots: [slot], steps: [:work(100)] } }
+
+test "one that saves when warned keeps its work, and one that doesn't loses it all" {
+  var machine =
+    Machine.new(config, [worker("ann", 0), Script { ..worker("mule", 1), on_warning: :ignore }])
+  _ = machine.run(15 + 12 + 1)
+  expect machine.outcome(first) == Outcome { saved_work: 8, unsaved_work: 1 }
+  expect machine.outcome(second) == Outcome { lost_work: 9 + 6, evictions: 2 }
+}
+
+test "a late save is kept if it ends within the grace" {
+  (delay, save_time, saved): (u32, u32, Int) =
+    each((0, 5, 4), (0, 6, 0), (4, 1, 8), (5, 1, 0), (2, 3, 6))
+  var machine =
+    Machine.new(config, [Script { ..worker("ann", 0), on_warning: :after(delay), save_time }])
+  _ = machine.run(10)
+  expect machine.outcome(first).saved_work == saved
+  expect machine.outcome(first).evictions == Int(saved == 0)
+  expect machine.kernel.usage(first).overstayed == 3
+}
+
+test "a client saves, and then its server runs on the rest of the turn" {
+  client = Script { name: "client", slots: [0], steps: [:work(1), :donate("server")] }
+  var machine = Machine.new(config, [client, Script { name: "server", steps: [:work(9)] }])
+  run = machine.run(6)
+  expect run.ticks.map(activity => activity.app()) == [first, first, second, second, second, none]
+  expect machine.outcome(first).saved_work == 1 and machine.outcome(second).saved_work == 2
+}
+
+test "a donation that comes too late just ends the turn" {
+  client = Script {
+    name: "client",
+    slots: [0],
+    steps: [:work(5), :donate("server")],
+    on_warning: :ignore,
+  }
+
+  var machine = Machine.new(config, [client, Script { name: "server", steps: [:work(9)] }])
+  expect machine.run(7).notes.any(note => note.what == :refused(:turn_is_over))
+  expect machine.kernel.usage(first).overstayed == 0 and machine.kernel.usage(second).ran == 0
+}
+
+test "a script can claim a free slot, and carries on if it's taken" {
+  steps: List<scripted.Step> = [:claim_slot(1), :claim_slot(2), :end_turn]
+  var machine = Machine.new(Config { ..config, slots: 3 }, [
+    Script { name: "ann", slots: [0], steps },
+    worker("bob", 1),
+  ])
+  run = machine.run(18)
+  expect machine.kernel.owns(first, :slot, 2) and machine.app("bob") == second
+  expect run.notes.count(note => note.what == :refused(:not_free)) == 2
+  expect machine.kernel.usage(first).ran == 6
+}
+
+test "a machine that can't boot says which script is at fault" {
+  ann = worker("ann", 0)
+  expect Machine.new(config, [ann, worker("ann", 1)]) fails BootError {
+    name: "ann",
+    problem: :name_taken,
+  }
+
+  expect Machine.new(config, [ann, worker("bob", 0)]) fails BootError {
+    name: "bob",
+    problem: :refused(:not_free),
+  }
+
+  expect Machine.new(config, [
+    Script { ..ann, guarantee: Guarantee { pages: 1 } },
+  ]) fails BootError { name: "ann", problem: :refused(:overcommitted) }
+
+  for name in ["ann", "nobody"] {
+    _ = Machine.new(config, [Script { ..ann, steps: [:donate(name)] }]) catch error {
+      expect "{error}" == "can't start ann: it donates to {name}, and no other script has that name"
+      continue
+    }
+
+    panic("it booted")
+  }
+}
