@@ -2,6 +2,7 @@
 
 pub module
 
+import ./apps/holdings
 import ./apps/note
 import ./apps/process { Process }
 import ./apps/script
@@ -10,6 +11,7 @@ import ./lender { Activity, App, Config, Kernel, Refusal, Tick }
 pub type Script = script.Script
 pub type Step = script.Step
 pub type Effort = script.Effort
+pub type Purpose = holdings.Purpose
 pub type Reaction = script.Reaction
 pub type Outcome = process.Outcome
 pub type Note = note.Note
@@ -71,6 +73,10 @@ pub fn Machine.run(edit self, ticks: Size) -> Run {
     run.ticks.push(activity)
     @deliver_events(edit run.notes)
     if activity.app() is some(app) {
+      while @processes[Int(app)].answer_request(edit @kernel, edit run.notes) {
+        @deliver_events(edit run.notes)
+      }
+
       @processes[Int(app)].run(activity, edit @kernel, @apps, edit run.notes)
       @deliver_events(edit run.notes)
     }
@@ -86,9 +92,10 @@ pub fn Machine.outcome(self, app: App) -> Outcome { @processes[Int(app)].outcome
 
 fn Machine.start(edit self, script: Script) fails Refusal {
   app = @kernel.admit(script.guarantee)
-  for slot in script.slots { @kernel.borrow(app, :slot, slot) }
+  var process = Process.new(app, script)
+  for slot in script.slots { process.claim_slot(slot, edit @kernel) }
   @apps[script.name] = app
-  @processes.push(Process.new(app, script))
+  @processes.push(process)
 }
 
 // Moves the kernel's latest events to the notes, and tells each application of its own.

@@ -1,6 +1,7 @@
 // Plays one script, using only the calls that the kernel offers to everybody.
 
-import ../lender { Activity, App, Entry, Kernel }
+import ../lender { Activity, App, Entry, Kernel, Refusal, Resource, Unit }
+import ./holdings { Holdings, Purpose }
 import ./note { Happening, Note }
 import ./script { Script }
 
@@ -10,12 +11,17 @@ pub data Outcome {
   unsaved_work: Size = 0,
   lost_work: Size = 0,
   evictions: Size = 0,
+  surrendered: Size = 0,  // This and the next two count slots and pages together.
+  repossessed: Size = 0,
+  essentials_lost: Size = 0,  // Whether they were surrendered or repossessed.
 }
 
 pub type Process {
   app: App,
   pub readonly script: Script,
   pub readonly outcome: Outcome = Outcome {},
+  slots: Holdings = Holdings.new(),
+  pages: Holdings = Holdings.new(),
   step: Size = 0,
   ticks_into_step: Size = 0,
   ticks_into_save: Size = 0,
@@ -23,6 +29,33 @@ pub type Process {
 }
 
 pub fn Process.new(app: App, take script: Script) -> Process { Process { app, script } }
+
+// Borrows a particular slot, unless it already has it.
+pub fn Process.claim_slot(edit self, slot: Unit, edit kernel: Kernel) fails Refusal {
+  if kernel.owns(@app, :slot, slot) { return }
+  kernel.borrow(@app, :slot, slot)
+  @slots.await_one(:essential)
+}
+
+// Surrenders a unit for one request that it's ready to answer. Returns false if there's none.
+pub fn Process.answer_request(edit self, edit kernel: Kernel, edit notes: List<Note>) -> Bool {
+  for resource in Resource.all {
+    request = kernel.requests(@app, resource).first() else continue
+    asked_at = request.deadline - kernel.config.patience
+    if not @script.on_request.is_due(kernel.now() - asked_at) { continue }
+
+    unit = @holdings(resource).take_newest(:spare) else {
+      @note(:nothing_spare(resource), kernel, edit notes)
+      @outcome.essentials_lost += 1
+      @holdings(resource).take_newest(:essential) else panic("it's only asked for what it holds")
+    }
+
+    @give_back(resource, unit, edit kernel)
+    return true
+  }
+
+  false
+}
 
 // Uses one tick of the processor. `apps` finds the recipient of a donation.
 pub fn Process.run(
@@ -47,10 +80,11 @@ pub fn Process.run(
       @ticks_into_step += 1
       if @ticks_into_step < effort { return }
     }
-    :claim_slot(slot) => if not kernel.owns(@app, :slot, slot) {
-      kernel.borrow(@app, :slot, slot) catch refusal {
-        @note(:refused(refusal), kernel, edit notes)
-      }
+    :hold(count, purpose, resource) => @hold(count, purpose, resource, edit kernel) catch refusal {
+      @note(:refused(refusal), kernel, edit notes)
+    }
+    :claim_slot(slot) => @claim_slot(slot, edit kernel) catch refusal {
+      @note(:refused(refusal), kernel, edit notes)
     }
     :donate(name) => {
       recipient = apps.get(name) else panic("the names were checked at boot")
@@ -73,6 +107,15 @@ pub fn Process.run(
 // Learns of something that the kernel did to this application.
 pub fn Process.notice(edit self, entry: Entry, kernel: Kernel, edit notes: List<Note>) {
   match entry.event {
+    :lent(resource, unit) => @holdings(resource).receive(unit)
+    :surrendered(_, _) => @outcome.surrendered += 1
+    :repossessed(resource, unit) => {
+      @outcome.repossessed += 1
+      if @holdings(resource).lose(unit) is :essential {
+        @outcome.essentials_lost += 1
+        @note(:lost_essential(resource, unit), kernel, edit notes)
+      }
+    }
     :warned => @ticks_since_warning = 0
     :evicted => {
       lost = replace(edit @outcome.unsaved_work, 0)
@@ -83,6 +126,32 @@ pub fn Process.notice(edit self, entry: Entry, kernel: Kernel, edit notes: List<
     }
     else => {}
   }
+}
+
+// If it's refused, it keeps what it has borrowed so far.
+fn Process.hold(edit self, count: Size, purpose: Purpose, resource: Resource, edit kernel: Kernel)
+    fails Refusal {
+  while @holdings(resource).count(purpose) < count {
+    _ = kernel.borrow_any(@app, resource)
+    @holdings(resource).await_one(purpose)
+  }
+
+  while @holdings(resource).count(purpose) > count {
+    // What's only promised can't be given back until it has arrived.
+    unit = @holdings(resource).take_newest(purpose) else return
+    @give_back(resource, unit, edit kernel)
+  }
+}
+
+fn Process.holdings(self, resource: Resource) -> edit Holdings {
+  match resource {
+    :slot => @slots
+    :page => @pages
+  }
+}
+
+fn Process.give_back(self, resource: Resource, unit: Unit, edit kernel: Kernel) {
+  kernel.give_back(@app, resource, unit) catch _ { panic("it owns all that its holdings list") }
 }
 
 // Spends this tick on saving, and says whether everything is now saved.

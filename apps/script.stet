@@ -1,14 +1,17 @@
 // What a scripted application does, and how well it behaves.
 
-import ../lender { Guarantee, Ticks, Unit }
+import ../lender { Guarantee, Resource, Ticks, Unit }
+import ./holdings { Purpose }
 
 // How long something takes.
 pub type Effort = Ticks where it >= 1
 
 // A step takes one tick, apart from work and saving.
 pub type Step =
-  | work(Effort)      // Work is lost if the application is evicted before it has saved.
-  | claim_slot(Unit)  // Borrows that slot of the vector, unless it already has it.
+  | work(Effort)  // Work is lost if the application is evicted before it has saved.
+  // Borrows or gives back, so as to have that many for the purpose.
+  | hold(Size, Purpose, Resource)
+  | claim_slot(Unit)  // Borrows that slot of the vector, as an essential one, if it lacks it.
   | donate(Text)      // Saves, and gives the rest of the turn to the application with that name.
   | end_turn          // Saves, and gives up the rest of the turn.
 
@@ -26,8 +29,9 @@ pub fn Reaction.is_due(self, waited: Int) -> Bool {
 pub data Script {
   name: Text,
   steps: List<Step>,       // These repeat forever.
-  slots: List<Unit> = [],  // It's given these at boot. With none, it only runs on donations.
+  slots: List<Unit> = [],  // Essential ones, lent at boot. With none, it only runs on donations.
   guarantee: Guarantee = Guarantee {},
   save_time: Effort = 1,
   on_warning: Reaction = :at_once,  // When it starts to save, so as to end its turn.
+  on_request: Reaction = :at_once,  // When it surrenders a unit, which takes no time.
 } where steps.size >= 1

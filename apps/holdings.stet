@@ -1,0 +1,46 @@
+// An application's own record of what its slots, or its pages, are for. The kernel doesn't know
+// this, which is why an application chooses better than it does.
+
+import ../lender { Unit }
+
+// A spare unit is one that's cheap to lose, such as a page of a cache.
+pub type Purpose = essential | spare
+
+type Shelf { units: Deque<Unit> = Deque(), awaited: Size = 0 }  // The units are oldest first.
+
+pub type Holdings { essential: Shelf = Shelf {}, spare: Shelf = Shelf {} }
+
+pub fn Holdings.new() -> Holdings { Holdings {} }
+
+// Counts the units that are on their way, as well as those that it has.
+pub fn Holdings.count(self, purpose: Purpose) -> Int {
+  @shelf(purpose).units.size + @shelf(purpose).awaited
+}
+
+// Records what a unit will be for, once the kernel has agreed to lend it.
+pub fn Holdings.await_one(edit self, purpose: Purpose) { @shelf(purpose).awaited += 1 }
+
+// Puts a unit that has arrived to the most pressing use that's waiting for one.
+pub fn Holdings.receive(edit self, unit: Unit) {
+  edit shelf = @shelf(if @essential.awaited > 0 { :essential } else { :spare })
+  shelf.awaited -= 1
+  shelf.units.push_back(unit)
+}
+
+pub fn Holdings.take_newest(edit self, purpose: Purpose) -> Unit? {
+  @shelf(purpose).units.pop_back()
+}
+
+// Forgets a unit that was repossessed, and says what it was for.
+pub fn Holdings.lose(edit self, unit: Unit) -> Purpose {
+  purpose: Purpose = if @essential.units.first() == unit { :essential } else { :spare }
+  if @shelf(purpose).units.pop_front() != unit { panic("the kernel takes the oldest unit") }
+  purpose
+}
+
+fn Holdings.shelf(self, purpose: Purpose) -> edit Shelf {
+  match purpose {
+    :essential => @essential
+    :spare => @spare
+  }
+}

@@ -1,0 +1,119 @@
+// Runs random scripts side by side, and audits the trace as an outsider would.
+
+import lender { App, Config, Guarantee, Resource, Timing, Unit }
+import random
+import lender/scripted { Machine, Note, Reaction, Script, Step }
+
+const names: List<Text> = ["ann", "bob", "cy", "di"]
+
+fn between(edit rng: random.Rng, low: Int, high: Int) -> u32 {
+  u32(low + rng.below(high - low + 1))
+}
+
+fn any_reaction(edit rng: random.Rng) -> Reaction {
+  match rng.below(3) {
+    0 => :at_once
+    1 => :after(between(edit rng, 0, 8))
+    else => :ignore
+  }
+}
+
+fn any_step(edit rng: random.Rng, number: Int) -> Step {
+  match rng.below(8) {
+    0 => :claim_slot(between(edit rng, 0, 8))
+    1 => :donate(names[(number + between(edit rng, 1, 3)) % 4])
+    2 => :end_turn
+    3 => :work(between(edit rng, 1, 9))
+    else =>
+      :hold(between(edit rng, 0, 7), scripted.Purpose.all[rng.below(2)], Resource.all[rng.below(2)])
+  }
+}
+
+fn any_machine(edit rng: random.Rng) -> Machine {
+  turn = between(edit rng, 2, 6)
+  timing = Timing { turn, warning: between(edit rng, 1, turn - 1), grace: between(edit rng, 0, 8) }
+  config = Config { slots: 8, pages: 12, timing, patience: between(edit rng, 1, 40) }
+  Machine.new(config, List.filled_by(4, number => Script {
+    name: names[number],
+    slots: [u32(number)],
+    guarantee: Guarantee { slots: between(edit rng, 0, 2), pages: between(edit rng, 0, 3) },
+    steps: List.filled_by(between(edit rng, 1, 7), _ => any_step(edit rng, number)),
+    save_time: between(edit rng, 1, 3),
+    on_warning: any_reaction(edit rng),
+    on_request: any_reaction(edit rng),
+  }))
+}
+
+// Replays what the trace says of one resource.
+fn audit_lending(machine: Machine, notes: [Note], audited: Resource) {
+  var owners = Map<Unit, App>(), deadlines = List.filled(4, Deque<Int>()), promises = copy deadlines
+  for note in notes {
+    :kernel(event) = note.what else continue
+    number = Int(note.app)
+    match event {
+      :lent(resource, unit) if resource == audited => {
+        expect not owners.has(unit)
+        owners[unit] = note.app
+        if promises[number].pop_front() is some(promised) { expect note.at <= promised }
+      }
+      :gave_back(resource, unit) if resource == audited =>
+        expect owners.swap_remove(unit) == note.app
+      :asked(resource, waiter, deadline) if resource == audited => {
+        expect deadline == note.at + machine.kernel.config.patience
+        deadlines[number].push_back(deadline)
+        promises[Int(waiter)].push_back(deadline)
+      }
+      :excused(resource) if resource == audited => expect deadlines[number].pop_front() is not none
+      :surrendered(resource, unit) if resource == audited => {
+        expect owners.swap_remove(unit) == note.app
+        expect deadlines[number].pop_front() is some(deadline) and note.at < deadline
+      }
+      :repossessed(resource, unit) if resource == audited => {
+        expect owners.swap_remove(unit) == note.app
+        expect deadlines[number].pop_front() == note.at
+        expect owners.count((_, owner) => owner == note.app)
+          >= machine.kernel.minimum(note.app, resource)
+      }
+      else => {}
+    }
+  }
+
+  for unit in 0..12 {
+    expect machine.kernel.owner(audited, u32(unit)) == owners.get(u32(unit))
+  }
+
+  expect promises.all(waiting => waiting.all(promised => promised > machine.kernel.now()))
+}
+
+test "whatever the scripts do, the trace shows that the rules were kept" {
+  set_time_limit(120s)
+  var rng = random.new(2), repossessed = 0, evictions = 0
+  for _ in 0..200 {
+    var machine = any_machine(edit rng)
+    run = machine.run(400)
+    for resource in Resource.all { audit_lending(machine, run.notes, resource) }
+    for number in 0..4 {
+      app = App(u32(number))
+      var deducted = 0
+      for note in run.notes {
+        if note.app == app and note.what is :kernel(:deducted(ticks)) { deducted += ticks }
+      }
+
+      overstayed = run.ticks.count(activity => activity == :overstaying(app))
+      expect overstayed == deducted + machine.kernel.usage(app).debt()
+      repossessed += machine.outcome(app).repossessed
+      evictions += machine.outcome(app).evictions
+    }
+  }
+
+  expect repossessed > 100 and evictions > 100
+}
+
+test "a run can be made in pieces" (seed: u32, split: u8) {
+  var rng = random.new(seed)
+  var whole = any_machine(edit rng)
+  var pieces = copy whole
+  expected = whole.run(255)
+  (start, rest) = (pieces.run(split), pieces.run(255 - split))
+  expect start.ticks + rest.ticks == expected.ticks and start.notes + rest.notes == expected.notes
+}

@@ -1,0 +1,63 @@
+import lender { App, Config, Guarantee, Resource, Timing }
+import lender/scripted { Machine, Reaction, Script, Step }
+
+const hog = App(0)
+const newcomer = App(1)
+
+// The hog fills all six pages, two of them essential, and at tick 5 the newcomer wants some. The
+// hog next runs on ticks 9 to 12, and the deadline is at 12.
+fn shortage(on_request: Reaction, wanted: Size) -> Machine {
+  timing = Timing { turn: 4, warning: 1 }
+  var machine = Machine.new(Config { slots: 2, pages: 6, timing, patience: 7 }, [
+    Script {
+      name: "hog",
+      slots: [0],
+      guarantee: Guarantee { pages: 1 },
+      steps: [:hold(2, :essential, :page), :hold(4, :spare, :page), :work(1000)],
+      on_request,
+    },
+    Script {
+      name: "newcomer",
+      slots: [1],
+      guarantee: Guarantee { pages: 5 },
+      steps: [:hold(wanted, :essential, :page), :work(1000)],
+    },
+  ])
+
+  _ = machine.run(12)
+  machine
+}
+
+test "an application that answers in time gives up only spare pages" {
+  machine = shortage(each(Reaction.at_once, Reaction.after(6)), 2)
+  outcome = machine.outcome(hog)
+  expect (outcome.surrendered, outcome.repossessed, outcome.essentials_lost) == (2, 0, 0)
+  expect machine.kernel.owns(newcomer, :page, 5) and machine.kernel.owns(newcomer, :page, 4)
+}
+
+test "one that's late or stubborn loses its essential pages" {
+  machine = shortage(each(Reaction.ignore, Reaction.after(7)), 3)
+  outcome = machine.outcome(hog)
+  expect (outcome.surrendered, outcome.repossessed, outcome.essentials_lost) == (0, 3, 2)
+  expect [0, 1, 2].all(page => machine.kernel.owns(newcomer, :page, u32(page)))
+}
+
+test "either kind keeps its minimum, however much is wanted" {
+  machine = shortage(each(Reaction.at_once, Reaction.ignore), 1000)
+  expect machine.kernel.held(hog, :page) == 1 and machine.kernel.held(newcomer, :page) == 5
+}
+
+test "an application with nothing spare surrenders an essential page" {
+  machine = shortage(:at_once, 5)
+  expect machine.outcome(hog).essentials_lost == 1 and machine.kernel.owns(hog, :page, 0)
+}
+
+test "holding fewer gives the newest back" {
+  steps: List<Step> = [:hold(3, :spare, :slot), :hold(1, :spare, :slot), :work(9)]
+  var machine =
+    Machine.new(Config { slots: 4, pages: 0 }, [Script { name: "ann", slots: [0], steps }])
+  _ = machine.run(1)
+  expect machine.kernel.free(:slot) == 0
+  _ = machine.run(1)
+  expect machine.kernel.free(:slot) == 2 and machine.kernel.owns(App(0), :slot, 1)
+}
