@@ -2,11 +2,13 @@
 
 pub module
 
+import unicode
 import ./apps/holdings
 import ./apps/note
 import ./apps/process { Process }
+import ./apps/run
 import ./apps/script
-import ./lender { Activity, App, Config, Kernel, Refusal, Tick }
+import ./lender { Activity, App, Config, Kernel, Refusal }
 
 pub type Script = script.Script
 pub type Step = script.Step
@@ -14,6 +16,7 @@ pub type Effort = script.Effort
 pub type Purpose = holdings.Purpose
 pub type Reaction = script.Reaction
 pub type Outcome = process.Outcome
+pub type Run = run.Run
 pub type Note = note.Note
 pub type Happening = note.Happening
 
@@ -32,14 +35,6 @@ BootError is Shown {
 
     "can't start {@name}: {reason}"
   }
-}
-
-// What happened during one call of `run`.
-pub data Run {
-  names: List<Text>,  // Indexed by each App's number.
-  first_tick: Tick,
-  ticks: List<Activity>,
-  notes: List<Note>,
 }
 
 pub type Machine { pub readonly kernel: Kernel, processes: List<Process>, apps: Map<Text, App> }
@@ -67,22 +62,16 @@ pub fn Machine.new(config: Config, scripts: [Script]) -> Machine fails BootError
 
 // Runs for some more ticks. The result has an item for each, so make a very long run in pieces.
 pub fn Machine.run(edit self, ticks: Size) -> Run {
-  var run = Run { names: @apps.keys(), first_tick: @kernel.now() + 1, ticks: [], notes: [] }
+  first_tick = @kernel.now() + 1
+  var activities = List<Activity>(), notes = List<Note>()
   for _ in 0..ticks {
     activity = @kernel.tick()
-    run.ticks.push(activity)
-    @deliver_events(edit run.notes)
-    if activity.app() is some(app) {
-      while @processes[Int(app)].answer_request(edit @kernel, edit run.notes) {
-        @deliver_events(edit run.notes)
-      }
-
-      @processes[Int(app)].run(activity, edit @kernel, @apps, edit run.notes)
-      @deliver_events(edit run.notes)
-    }
+    activities.push(activity)
+    @deliver_events(edit notes)
+    if activity.app() is some(app) { @resume(app, activity, edit notes) }
   }
 
-  run
+  Run { names: @apps.keys(), first_tick, ticks: activities, notes }
 }
 
 // Finds an application by the name of its script.
@@ -90,12 +79,51 @@ pub fn Machine.app(self, name: Str) -> App? { @apps.get(name) }
 
 pub fn Machine.outcome(self, app: App) -> Outcome { @processes[Int(app)].outcome }
 
+// Sets the applications side by side, with a column for each.
+pub fn Machine.scoreboard(self) -> Text {
+  rows: List<List<Text>> = [
+    [""] + @apps.keys(),
+    @score_row("ticks run", app => @kernel.usage(app).ran),
+    @score_row("ticks overstayed", app => @kernel.usage(app).overstayed),
+    @score_row("ticks deducted", app => @kernel.usage(app).deducted),
+    @score_row("evictions", app => @outcome(app).evictions),
+    @score_row("work saved", app => @outcome(app).saved_work),
+    @score_row("work lost", app => @outcome(app).lost_work),
+    @score_row("surrendered", app => @outcome(app).surrendered),
+    @score_row("repossessed", app => @outcome(app).repossessed),
+    @score_row("essentials lost", app => @outcome(app).essentials_lost),
+    @score_row("slots held", app => @kernel.held(app, :slot)),
+    @score_row("pages held", app => @kernel.held(app, :page)),
+  ]
+
+  alignments =
+    List.filled_by(@apps.size + 1, column => if column == 0 { unicode.Align.left } else { :right })
+  unicode.format_table(rows, alignments)
+}
+
+fn Machine.score_row(self, title: Str, score: fn(App) -> Int) -> List<Text> {
+  [Text(title)] + @apps.map((_, app) => "{score(app)}")
+}
+
 fn Machine.start(edit self, script: Script) fails Refusal {
   app = @kernel.admit(script.guarantee)
   var process = Process.new(app, script)
   for slot in script.slots { process.claim_slot(slot, edit @kernel) }
   @apps[script.name] = app
   @processes.push(process)
+}
+
+// Lets the application that has this tick answer its requests, and then take a step.
+fn Machine.resume(edit self, app: App, activity: Activity, edit notes: List<Note>) {
+  while @processes[Int(app)].answer_request(edit @kernel, edit notes) {
+    @deliver_events(edit notes)
+  }
+
+  refused = @processes[Int(app)].run(activity, edit @kernel, @apps, edit notes)
+  @deliver_events(edit notes)
+  if refused is some(refusal) {
+    notes.push(Note { at: @kernel.now(), app, what: :refused(refusal) })
+  }
 }
 
 // Moves the kernel's latest events to the notes, and tells each application of its own.

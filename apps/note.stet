@@ -11,3 +11,36 @@ pub type Happening =
   | lost_essential(Resource, Unit)  // The unit that was just repossessed was essential.
 
 pub data Note { at: Tick, app: App, what: Happening }
+
+// Says what happened, as the rest of a sentence that begins with the application's name.
+pub fn Happening.describe(self, names: [Text]) -> Text {
+  match self {
+    :kernel(event) => describe_event(event, names)
+    :refused(refusal) => "is refused: {refusal}"
+    :saved_work(work) => "saves {ticks(work)} of work"
+    :lost_work(work) => "loses {ticks(work)} of unsaved work"
+    :nothing_spare(resource) => "has no spare {resource.name}, so an essential one has to go"
+    :lost_essential(resource, unit) => "needed {resource.name} {unit}, which was essential"
+  }
+}
+
+fn describe_event(event: Event, names: [Text]) -> Text {
+  match event {
+    :lent(resource, unit) => "borrows {resource.name} {unit}"
+    :gave_back(resource, unit) => "gives back {resource.name} {unit}"
+    :asked(resource, waiter, deadline) =>
+      "is asked for a {resource.name} for {names[Int(waiter)]}, before tick {deadline}"
+    :surrendered(resource, unit) => "surrenders {resource.name} {unit}"
+    :excused(resource) => "is excused from a request, since another {resource.name} came back"
+    :repossessed(resource, unit) => "has {resource.name} {unit} repossessed"
+    :turn_began(slot) => "gets its turn in slot {slot}"
+    :deducted(count) => "has {ticks(count)} deducted"
+    :warned => "is warned that its turn is ending"
+    :overstayed(count) => "overstayed by {ticks(count)}"
+    :yielded => "ends its turn"
+    :donated(recipient, count) => "donates {ticks(count)} to {names[Int(recipient)]}"
+    :evicted => "is evicted"
+  }
+}
+
+fn ticks(count: Size) -> Text { count.with_noun("tick", "ticks") }

@@ -57,51 +57,52 @@ pub fn Process.answer_request(edit self, edit kernel: Kernel, edit notes: List<N
   false
 }
 
-// Uses one tick of the processor. `apps` finds the recipient of a donation.
+// Uses one tick of the processor. `apps` finds the recipient of a donation. If it was refused a
+// slot or a page, it returns why, so that the caller can note that after the events that led to it.
 pub fn Process.run(
   edit self,
   activity: Activity,
   edit kernel: Kernel,
   apps: Map<Text, App>,
   edit notes: List<Note>,
-) {
+) -> Refusal? {
   if activity is not :running(_) {
     is_leaving = @script.on_warning.is_due(@ticks_since_warning)
     @ticks_since_warning += 1
     if is_leaving {
       if @save(kernel, edit notes) { @end_turn(edit kernel) }
-      return
+      return none
     }
   }
 
+  var refused: Refusal? = none
   match @script.steps[@step] {
     :work(effort) => {
       @outcome.unsaved_work += 1
       @ticks_into_step += 1
-      if @ticks_into_step < effort { return }
+      if @ticks_into_step < effort { return none }
     }
     :hold(count, purpose, resource) => @hold(count, purpose, resource, edit kernel) catch refusal {
-      @note(:refused(refusal), kernel, edit notes)
+      refused = refusal
     }
-    :claim_slot(slot) => @claim_slot(slot, edit kernel) catch refusal {
-      @note(:refused(refusal), kernel, edit notes)
-    }
+    :claim_slot(slot) => @claim_slot(slot, edit kernel) catch refusal { refused = refusal }
     :donate(name) => {
       recipient = apps.get(name) else panic("the names were checked at boot")
-      if not @save(kernel, edit notes) { return }
+      if not @save(kernel, edit notes) { return none }
       kernel.donate(@app, recipient) catch refusal {
         @note(:refused(refusal), kernel, edit notes)
         @end_turn(edit kernel)
       }
     }
     :end_turn => {
-      if not @save(kernel, edit notes) { return }
+      if not @save(kernel, edit notes) { return none }
       @end_turn(edit kernel)
     }
   }
 
   @ticks_into_step = 0
   @step = if @step + 1 < @script.steps.size { @step + 1 } else { 0 }
+  refused
 }
 
 // Learns of something that the kernel did to this application.

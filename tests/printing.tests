@@ -1,0 +1,54 @@
+import lender { Config, Timing }
+import lender/scripted { Machine, Script }
+
+fn mule_and_ann() -> Machine {
+  config = Config {
+    slots: 2,
+    pages: 2,
+    timing: Timing { turn: 3, warning: 1, grace: 1 },
+    patience: 2,
+  }
+
+  Machine.new(config, [
+    Script {
+      name: "mule",
+      slots: [0],
+      steps: [:hold(2, :essential, :page), :work(9)],
+      on_warning: :ignore,
+    },
+    Script { name: "ann", slots: [1], steps: [:hold(2, :spare, :page), :work(9)] },
+  ])
+}
+
+test "the log tells who did what, and when" {
+  var machine = mule_and_ann()
+  _ = machine.run(4)
+  expect machine.run(3).log().lines() == [
+    "5  mule  overstayed by 1 tick",
+    "5  mule  is evicted",
+    "5  mule  loses 3 ticks of unsaved work",
+    "5  ann   gets its turn in slot 1",
+    "5  mule  is asked for a page for ann, before tick 7",
+    "5  ann   is refused: none is free, and nobody has one to spare",
+    "7  mule  has page 0 repossessed",
+    "7  mule  needed page 0, which was essential",
+    "7  ann   borrows page 0",
+    "7  ann   is warned that its turn is ending",
+    "7  ann   saves 1 tick of work",
+    "7  ann   ends its turn",
+  ]
+}
+
+test "the chart wraps, and counts on from an earlier run" {
+  var machine = mule_and_ann()
+  _ = machine.run(1)
+  expect machine.run(9).chart(6).lines()
+    == ["tick  2", "mule  #w!...", "ann   ...##w", "", "tick  8", "mule  #w!", "ann   ..."]
+}
+
+test "a machine with no applications idles, and a run of no ticks prints nothing" {
+  var machine = Machine.new(Config { slots: 1, pages: 0 }, [])
+  expect machine.run(0).chart() == "" and machine.run(0).log() == ""
+  expect machine.run(2).ticks == [:idle, :idle]
+  expect machine.scoreboard().contains("work saved")
+}
