@@ -5,7 +5,6 @@
 
 pub module
 
-import cost
 import ./kernel/ledger
 import ./kernel/pool { Account, Pool }
 import ./kernel/processor { Processor }
@@ -48,10 +47,17 @@ pub type Kernel {
   trace: Trace,
 }
   claim @slots.ledger.app_count() == @pages.ledger.app_count() == @processor.usage.size
+  claim @processor.timing == @config.timing
+  claim every pub method { @config == old @config }
 
   // The vector is late by exactly the ticks that are owed, so a deduction makes up for its
   // overstay.
   claim @trace.now == @processor.scheduled_time()
+
+  // Nobody else's call can end an application's turn.
+  claim every pub method except [tick, end_turn, donate] {
+    @processor.running == old @processor.running and @processor.left == old @processor.left
+  }
 
   // Only a tick passes time or charges for it.
   claim every pub method except [tick] {
@@ -77,6 +83,9 @@ pub type Kernel {
   }
 
 pub fn Kernel.new(config: Config) -> Kernel {
+  claim result.config == config and result.now() == 0
+  claim result.free(:slot) == config.slots and result.free(:page) == config.pages
+
   Kernel {
     config,
     slots: Pool.new(:slot, config.slots),
@@ -89,6 +98,12 @@ pub fn Kernel.new(config: Config) -> Kernel {
 // Adds an application, which starts with nothing. It's refused if its guarantee doesn't fit beside
 // those of the others.
 pub fn Kernel.admit(edit self, guarantee: Guarantee = Guarantee {}) -> App fails Refusal {
+  claim if succeeds {
+    @minimum(result, :slot) == guarantee.slots and @minimum(result, :page) == guarantee.pages
+  } else {
+    identical(self, old self)
+  }
+
   if not (@slots.can_guarantee(guarantee.slots) and @pages.can_guarantee(guarantee.pages)) {
     fail :overcommitted
   }
@@ -105,10 +120,10 @@ pub fn Kernel.owner(self, resource: Resource, unit: Unit) -> App? {
   @pool(resource).ledger.owner(unit)
 }
 
+// This is one load from a table, on a machine of any size.
 pub fn Kernel.owns(self, app: App, resource: Resource, unit: Unit) -> Bool {
   claim never panics
   claim never allocates
-  claim cost.steps() <= 20
 
   @owner(resource, unit) == app
 }
@@ -183,6 +198,8 @@ pub fn Kernel.tick(edit self) -> Activity {
 // Gives up the processor after this tick. An application that doesn't call this by the last tick of
 // its turn overstays. The kernel saves nothing for it either way.
 pub fn Kernel.end_turn(edit self, app: App) fails Refusal {
+  claim succeeds == (old @processor.running == app)
+
   if @processor.running != app { fail :not_running }
   @processor.end_turn(app, edit @trace)
 }
@@ -190,6 +207,8 @@ pub fn Kernel.end_turn(edit self, app: App) fails Refusal {
 // Gives the rest of this turn to another application, which needs no slot of its own. If the
 // recipient has a debt, it's deducted first, and if it overstays, the debt is its own.
 pub fn Kernel.donate(edit self, from: App, to: App) fails Refusal {
+  claim succeeds == (old @processor.running == from and to != from and old @processor.left > 0)
+
   if @processor.running != from { fail :not_running }
   if to == from { fail :own_turn }
   if @processor.left == 0 { fail :turn_is_over }

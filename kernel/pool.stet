@@ -40,6 +40,8 @@ pub type Pool {
   }
 
 pub fn Pool.new(resource: Resource, size: UnitCount) -> Pool {
+  claim result.ledger.free() == size and result.accounts.is_empty()
+
   Pool { resource, ledger: Ledger.new(size) }
 }
 
