@@ -199,6 +199,7 @@ pub fn Kernel.tick(edit self) -> Activity {
 // its turn overstays. The kernel saves nothing for it either way.
 pub fn Kernel.end_turn(edit self, app: App) fails Refusal {
   claim succeeds == (old @processor.running == app)
+  claim if fails { identical(self, old self) }
 
   if @processor.running != app { fail :not_running }
   @processor.end_turn(app, edit @trace)
@@ -208,6 +209,7 @@ pub fn Kernel.end_turn(edit self, app: App) fails Refusal {
 // recipient has a debt, it's deducted first, and if it overstays, the debt is its own.
 pub fn Kernel.donate(edit self, from: App, to: App) fails Refusal {
   claim succeeds == (old @processor.running == from and to != from and old @processor.left > 0)
+  claim if fails { identical(self, old self) }
 
   if @processor.running != from { fail :not_running }
   if to == from { fail :own_turn }
