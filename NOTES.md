@@ -16,3 +16,25 @@
 5. I'm warned before my turn ends, and I'm not thrown off the processor before the grace is over.
 6. What I'm promised arrives by its deadline, however stubborn the others are.
 7. Checking who owns a slot or a page takes the same few steps on a machine of any size.
+
+## Other rules
+- Slots are asked for and repossessed just as pages are. Losing a slot doesn't cut short a turn
+  that has begun in it.
+- The kernel asks whoever is furthest above their minimum, counting their open requests, and only
+  if that leaves them at least as far above it as the borrower. A tie goes to the first admitted.
+- A unit that's surrendered or repossessed goes straight to the application it was asked for.
+- A unit that's given back unasked during a shortage settles the request whose deadline is nearest,
+  even if the giver is the one waiting. So nothing is repossessed while a unit is free.
+- Repossession comes at the very start of the deadline's tick. Deadlines run on the clock, whether
+  or not the application gets a turn in which to answer.
+- An application may choose to give back units that take it below its own minimum.
+- A free slot, and the rest of a turn that's ended early, are idle. Deducted ticks aren't: the next
+  turn starts that much sooner.
+- A debt that's longer than a turn swallows it, and the rest carries over. A debt never lapses.
+- Applications never exit, and a guarantee doesn't hold units empty. Others may use them until
+  they're wanted.
+- The kernel lets any application borrow or give back at any time. A script only does so while it
+  has the processor.
+- A script that's refused goes on to its next step. If its donation is refused, it ends its turn.
+- A script's slots from boot and from `:claim_slot` are essential. An eviction loses its unsaved
+  work, but not its place in its steps.
