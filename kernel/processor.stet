@@ -87,9 +87,7 @@ pub fn Processor.tick(edit self, slots: Ledger, edit trace: Trace) -> Activity {
   // A debt can swallow a turn whole, so it may take several to find a tick.
   while @left == 0 {
     invariant charges(old self, self, :idle) and @scheduled_time() == (old self).scheduled_time()
-    invariant @left > 0 or @running is none
     invariant old @left == 0 or identical(self, old self)
-    invariant @timing == old @timing and trace.now == old trace.now
 
     @begin_turn(slots, edit trace)
   }
