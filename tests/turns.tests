@@ -5,6 +5,8 @@ const bob = App(1)
 
 // Boots a kernel whose vector is spelled with a for Ann, b for Bob and . for a free slot.
 fn kernel_with(vector: Str, timing: Timing) -> Kernel {
+  require vector.size >= 1, vector.bytes.all(letter => letter is 'a' | 'b' | '.')
+
   var kernel = Kernel.new(Config { slots: vector.size, pages: 0, timing })
   _ = (kernel.admit(), kernel.admit())
   for slot, letter in vector.bytes {
