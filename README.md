@@ -106,7 +106,9 @@ These hold for the kernel, for every call that returns.
   that each turn goes to its slot's owner. The tests compare the kernel with a slow, plain one.
 - The trace, the scripted applications and what's printed. The tests run random scripts side by
   side, and audit their traces against the rules.
-- That a check takes constant time is plain from its code, and is only measured.
+- That an ownership check takes constant time. test/constant_time.sh counts its instructions with
+  valgrind, and they have to be the same with a million units and 65,536 applications as with four
+  and two. Without valgrind that's skipped, and a test still fails if a check searches.
 
 It's checked at run time that an application has a unit to repossess, and that a script's own
 records agree with the kernel. Passing an App that the kernel never admitted may panic.

@@ -45,3 +45,20 @@ test "the guarantees have to fit together, and one that's refused reserves nothi
   expect kernel.admit(Guarantee { slots: 2, pages: 1 }) fails :overcommitted
   expect Int(kernel.admit(Guarantee { slots: 1, pages: 1 })) == 1
 }
+
+// A check that searched the units or the applications would take billions of steps here, which is
+// far beyond a test's limit. test/constant_time.sh is exact, but needs valgrind.
+test "every unit of a large machine can be checked without a search" {
+  resource = each(lender.Resource.all)
+  size = 100_000
+  var kernel = Kernel.new(Config { slots: size, pages: size })
+  apps = List.filled_by(size / 2, _ => kernel.admit())
+
+  // The first application has half of the units, and every application has one of the rest.
+  owners = List.filled(size / 2, apps[0]) + apps
+  for unit, app in owners { kernel.borrow(app, resource, u32(unit)) }
+  for unit, app in owners {
+    expect kernel.owns(app, resource, u32(unit)) and kernel.owner(resource, u32(unit)) == app
+    expect kernel.owns(apps[1], resource, u32(unit)) == (app == apps[1])
+  }
+}
