@@ -97,13 +97,16 @@ These hold for the kernel, for every call that returns.
 - Each tick is charged to the application that has it. What it has run, passed up or still has to
   run equals what it was given plus its debt. Nobody uses a turn before their debt is deducted, no
   more is deducted than was overstayed, and the vector is late by exactly the ticks that are owed.
+- Turns go round the slots in order, and each is given in full to whoever owns the slot as it
+  begins, or is idle if nobody does. A donation gives the rest of the turn to the recipient, less the
+  recipient's debt. Nobody gets the processor in any other way.
 - An application is warned on the last ticks of its turn. Unless it gives up the processor, it keeps
   it to the end of the turn and the grace, and no longer.
 - An ownership check can't panic, and doesn't allocate.
 
 ## What's only tested
-- That a promise is kept by its deadline, whom the kernel asks, which unit it lends or takes, and
-  that each turn goes to its slot's owner. The tests compare the kernel with a slow, plain one.
+- That a promise is kept by its deadline, whom the kernel asks, and which unit it lends or takes.
+  The tests compare the kernel with a slow, plain one.
 - The trace, the scripted applications and what's printed. The tests run random scripts side by
   side, and audit their traces against the rules.
 - That an ownership check takes constant time. test/constant_time.sh counts its instructions with

@@ -47,16 +47,20 @@ pub type Kernel {
   trace: Trace,
 }
   claim @slots.ledger.app_count() == @pages.ledger.app_count() == @processor.usage.size
-  claim @processor.timing == @config.timing
+  claim @slots.ledger.size == @config.slots and @pages.ledger.size == @config.pages
+  claim @processor.timing == @config.timing and @processor.is_in_step_with(@slots.ledger)
   claim every pub method { @config == old @config }
 
   // The vector is late by exactly the ticks that are owed, so a deduction makes up for its
   // overstay.
   claim @trace.now == @processor.scheduled_time()
 
-  // Nobody else's call can end an application's turn.
+  // Nobody else's call can end an application's turn, give it one or touch its debt.
   claim every pub method except [tick, end_turn, donate] {
-    @processor.running == old @processor.running and @processor.left == old @processor.left
+    @processor.running == old @processor.running
+      and @processor.left == old @processor.left
+      and @processor.turns == old @processor.turns
+      and (old @processor.usage).is_prefix_of(@processor.usage)
   }
 
   // Only a tick passes time or charges for it.
@@ -84,6 +88,7 @@ pub type Kernel {
 
 pub fn Kernel.new(config: Config) -> Kernel {
   claim result.config == config and result.now() == 0
+  claim result.processor.turns == 0 and result.processor.usage.is_empty()
   claim result.free(:slot) == config.slots and result.free(:page) == config.pages
 
   Kernel {
@@ -99,7 +104,10 @@ pub fn Kernel.new(config: Config) -> Kernel {
 // those of the others.
 pub fn Kernel.admit(edit self, guarantee: Guarantee = Guarantee {}) -> App fails Refusal {
   claim if succeeds {
-    @minimum(result, :slot) == guarantee.slots and @minimum(result, :page) == guarantee.pages
+    @minimum(result, :slot) == guarantee.slots
+      and @minimum(result, :page) == guarantee.pages
+      and Int(result) == old @processor.usage.size
+      and @processor.usage == old @processor.usage + [Usage {}]
   } else {
     identical(self, old self)
   }
@@ -183,6 +191,8 @@ pub fn Kernel.tick(edit self) -> Activity {
   claim @now() == (old self).now() + 1
   claim processor.follows_the_clock(old @processor, @processor, result)
   claim processor.charges(old @processor, @processor, result)
+  claim processor.gives_turns_to_owners(old @processor, @processor, @slots.ledger)
+  claim processor.seats_the_owner(old @processor, @processor, @slots.ledger)
   claim every resource: Resource {
     pool.takes_only_overdue((old self).pool(resource), @pool(resource), @now())
       and pool.closes_only_overdue((old self).pool(resource), @pool(resource), @now())
@@ -199,6 +209,7 @@ pub fn Kernel.tick(edit self) -> Activity {
 // its turn overstays. The kernel saves nothing for it either way.
 pub fn Kernel.end_turn(edit self, app: App) fails Refusal {
   claim succeeds == (old @processor.running == app)
+  claim if succeeds { processor.hands_over(old @processor, @processor, app, none) }
   claim if fails { identical(self, old self) }
 
   if @processor.running != app { fail :not_running }
@@ -209,6 +220,7 @@ pub fn Kernel.end_turn(edit self, app: App) fails Refusal {
 // recipient has a debt, it's deducted first, and if it overstays, the debt is its own.
 pub fn Kernel.donate(edit self, from: App, to: App) fails Refusal {
   claim succeeds == (old @processor.running == from and to != from and old @processor.left > 0)
+  claim if succeeds { processor.hands_over(old @processor, @processor, from, to) }
   claim if fails { identical(self, old self) }
 
   if @processor.running != from { fail :not_running }

@@ -41,7 +41,7 @@ pub type Processor {
   pub readonly left: Size = 0,  // The ticks of this turn that are still to come.
   pub readonly is_warned: Bool = false,
   pub readonly turns: Size = 0,  // How many have begun, counting those of free slots.
-  next_slot: Unit = 0,
+  pub readonly next_slot: Unit = 0,
 }
   claim if @running is some(app) { Int(app) < @usage.size }
 
@@ -68,7 +68,10 @@ pub fn Processor.admit(edit self) { @usage.push(Usage {}) }
 // Decides who has the next tick, and charges it to them.
 pub fn Processor.tick(edit self, slots: Ledger, edit trace: Trace) -> Activity {
   require slots.app_count() == @usage.size
+  proved require @is_in_step_with(slots)
   claim follows_the_clock(old self, self, result) and charges(old self, self, result)
+  claim gives_turns_to_owners(old self, self, slots) and seats_the_owner(old self, self, slots)
+  claim @is_in_step_with(slots)
   claim @scheduled_time() == (old self).scheduled_time() + 1
   claim @timing == old @timing and trace.now == old trace.now
 
@@ -88,6 +91,8 @@ pub fn Processor.tick(edit self, slots: Ledger, edit trace: Trace) -> Activity {
   while @left == 0 {
     invariant charges(old self, self, :idle) and @scheduled_time() == (old self).scheduled_time()
     invariant old @left == 0 or identical(self, old self)
+    invariant gives_turns_to_owners(old self, self, slots) and @is_in_step_with(slots)
+    invariant @left == 0 or seats_the_owner(old self, self, slots)
 
     @begin_turn(slots, edit trace)
   }
@@ -161,6 +166,66 @@ fn Processor.vacate(edit self, edit trace: Trace) {
 // What the time would be if every turn so far had its full length, plus the ticks that are owed.
 pub spec fn Processor.scheduled_time(self) -> Int {
   @turns * @timing.turn - @left + @usage.sum(usage => usage.overstayed - usage.deducted)
+}
+
+// Turns are numbered from 0, and go round the slots in order.
+pub spec fn Processor.is_in_step_with(self, slots: Ledger) -> Bool {
+  slots.size >= 1 and @next_slot == @turns % slots.size
+}
+
+spec fn owner_of_turn(slots: Ledger, turn: Int) -> App? {
+  if turn >= 0 and slots.size >= 1 { slots.owner(u32(turn % slots.size)) } else { none }
+}
+
+// Each turn that begins is given in full to its slot's owner, even one that a debt then swallows.
+// Nobody is given anything else, or made to pass anything up.
+pub spec fn gives_turns_to_owners(before: Processor, after: Processor, slots: Ledger) -> Bool {
+  after.turns >= before.turns
+    and after.usage.size == before.usage.size
+    and every number, usage in before.usage {
+      ticks = range_list(before.turns, after.turns).sum(turn => {
+        if owner_of_turn(slots, turn) is some(app) and Int(app) == number {
+          before.timing.turn
+        } else {
+          0
+        }
+      })
+
+      after.usage[number].given == usage.given + ticks
+        and after.usage[number].passed_up == usage.passed_up
+    }
+}
+
+// The processor only changes hands when a turn begins, and then it goes to the slot's owner.
+pub spec fn seats_the_owner(before: Processor, after: Processor, slots: Ledger) -> Bool {
+  after.running
+    == if after.turns == before.turns {
+      before.running
+    } else {
+      owner_of_turn(slots, after.turns - 1)
+    }
+}
+
+// The rest of a turn goes from `from` to `to`, or is idle if that's none. The recipient's debt
+// comes out of it first, and nobody else gains or loses a tick.
+pub spec fn hands_over(before: Processor, after: Processor, from: App, to: App?) -> Bool {
+  deduction = if to is some(app) and before.usage.get(Int(app)) is some(usage) {
+    min(usage.debt(), before.left)
+  } else {
+    0
+  }
+
+  after.turns == before.turns
+    and after.left == before.left - deduction
+    and after.running == (if after.left > 0 { to } else { none })
+    and after.usage.size == before.usage.size
+    and every number, usage in before.usage {
+      receives = to is some(app) and Int(app) == number
+      after.usage[number].given == usage.given + (if receives { before.left } else { 0 })
+        and after.usage[number].deducted == usage.deducted + (if receives { deduction } else { 0 })
+        and after.usage[number].passed_up
+          == usage.passed_up + (if Int(from) == number { before.left } else { 0 })
+    }
 }
 
 // Says who may have a tick, given how things stood before it.
