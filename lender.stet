@@ -11,6 +11,8 @@ import ./kernel/processor { Processor }
 import ./kernel/refusal
 import ./kernel/trace { Trace }
 
+pub type Total = processor.Total
+
 pub type App = ledger.App
 pub type Unit = ledger.Unit
 pub type UnitCount = ledger.UnitCount

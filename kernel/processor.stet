@@ -22,11 +22,14 @@ pub fn Activity.app(self) -> App? {
   }
 }
 
+// A total of ticks that can outrun the clock, since a turn may be donated any number of times.
+pub type Total = i128 where it >= 0
+
 // One application's ticks since the kernel booted.
 pub data Usage {
-  given: Size = 0,      // Its own and donated turns, before any deduction.
-  ran: Size = 0,        // This includes the ticks that it overstayed.
-  passed_up: Size = 0,  // What was left of the turns that it ended early or donated.
+  given: Total = 0,      // Its own and donated turns, before any deduction.
+  ran: Size = 0,         // This includes the ticks that it overstayed.
+  passed_up: Total = 0,  // What was left of the turns that it ended early or donated.
   overstayed: Size = 0,
   deducted: Size = 0,
 }

@@ -142,3 +142,20 @@ test "a donation needs the processor, somebody else and a tick to give" {
     expect kernel.donate(ann, bob) fails :turn_is_over
   }
 }
+
+// Each donation adds the rest of the turn to both totals, though no time passes.
+test "the longest turn can be passed back and forth until the totals outgrow a Size" {
+  set_time_limit(120s)
+  var kernel = kernel_with("a", Timing { turn: 0xffff_ffff })
+  expect run(edit kernel, 1) == "a"
+  rounds = (1 << 24) + 1
+  for round in 0..rounds {
+    kernel.donate(ann, bob)
+    kernel.donate(bob, ann)
+    if round % 1024 == 0 { _ = kernel.take_trace() }
+  }
+
+  expect kernel.usage(bob).given == rounds * 0xffff_fffe and kernel.usage(bob).given > 1 << 56
+  expect kernel.usage(bob).passed_up == kernel.usage(bob).given
+  expect run(edit kernel, 1) == "a"
+}
