@@ -18,6 +18,9 @@ const nobody: u32 = 0
 
 data Link { before: u32, after: u32 }
 
+// A unit ranks above whatever is before it in its ring.
+spec data Rank { value: Int }
+
 // `holders` and `links` have an entry for each unit, and then one for each holder, which is where
 // its ring starts and ends.
 pub type Ledger {
@@ -25,12 +28,17 @@ pub type Ledger {
   holders: List<u32>,
   links: List<Link>,
   counts: List<Size>,
+  ranks: ProofOnly<List<Rank>>,
 }
   claim 1 <= @counts.size <= max_apps + 1
   claim @holders.size == @size + @counts.size and @links.size == @holders.size
   claim every holder in @holders { holder < @counts.size }
   claim every holder in 0..@counts.size { @holders[@size + holder] == holder }
   claim forms_rings(@links, @holders)
+
+  // Ranks can't rise all the way round, so no units form a ring that's cut off from their holder.
+  claim @ranks.size == @links.size and every rank in @ranks { rank.value >= 0 }
+  claim every unit in 0..@size { @ranks[@links[unit].before].value < @ranks[unit].value }
 
   // Each count is true, and no unit is left out of the counts or counted twice.
   claim every holder, count in @counts { count == @holders[..@size].count(each => each == holder) }
@@ -56,7 +64,15 @@ pub fn Ledger.new(size: UnitCount) -> Ledger {
     after: u32(if at == size { 0 } else { at + 1 }),
   })
 
-  Ledger { size, holders: List.filled(size + 1, nobody), links, counts: [size] }
+  Ledger {
+    size,
+    holders: List.filled(size + 1, nobody),
+    links,
+    counts: [size],
+    ranks: proof_only(
+      range_list(0, size + 1).map(at => Rank { value: if at == size { 0 } else { at + 1 } })
+    ),
+  }
 }
 
 pub fn Ledger.app_count(self) -> Int { @counts.size - 1 }
@@ -71,6 +87,7 @@ pub fn Ledger.add_app(edit self) {
   @holders.push(u32(@counts.size))
   @links.push(Link { before: head, after: head })
   @counts.push(0)
+  @ranks = proof_only(@ranks + [Rank { value: 0 }])
 }
 
 // Returns none if the unit is free or doesn't exist.
@@ -88,6 +105,11 @@ pub fn Ledger.free(self) -> Size { @counts[nobody] }
 pub fn Ledger.oldest(self, owner: App?) -> Unit? {
   require holder_of(owner) < @counts.size
   claim if result is some(unit) { unit < @size and @owner(unit) == owner }
+  claim (result is none) == (@counts[holder_of(owner)] == 0)
+
+  prove every unit in 0..@size { @links[@size + @holders[unit]].after < @size } by {
+    ring_reaches_holder(self, unit)
+  }
 
   first = @links[@size + holder_of(owner)].after
   if first < @size { first } else { none }
@@ -119,6 +141,17 @@ pub fn Ledger.transfer(edit self, unit: Unit, to: App?) {
   @links[head].before = unit
   @holders[unit] = u32(holder)
   @counts[holder] += 1
+  @ranks = proof_only(@ranks.with_item_at(unit, Rank { value: @ranks[newest].value + 1 }))
+}
+
+// Walking back from a unit leads to its holder's entry, so that holder's ring isn't empty.
+proof fn ring_reaches_holder(ledger: Ledger, unit: Int) {
+  require 0 <= unit < ledger.size
+  decreases ledger.ranks[unit].value
+  claim ledger.links[ledger.size + ledger.holders[unit]].after < ledger.size
+
+  before = ledger.links[unit].before
+  if before < ledger.size { ring_reaches_holder(ledger, before) }
 }
 
 fn holder_of(owner: App?) -> Int {
