@@ -89,6 +89,8 @@ costs 12 bytes, and there can be 2^31. bench/main.stet measures the times.
 These hold for the kernel, for every call that returns.
 - Every slot and page has one owner or is free. The counts of what's held and free are true, and add
   up to the whole machine.
+- The count of what an application has been promised is true, and no request is open while a unit of
+  its kind is free.
 - An application loses a unit only by giving that unit back, or on a tick that's at or after the
   deadline of a request to it, and it ends up with at most one fewer for each such request. A
   deadline is always the full patience after the request was made.

@@ -39,6 +39,19 @@ pub type Pool {
       or @ledger.held(App(u32(number))) - account.requests.size >= account.minimum
   }
 
+  // A request is always on behalf of some other application, and the counts of them are true.
+  claim every number, account in @accounts {
+    every request in account.requests {
+      Int(request.waiter) < @accounts.size and Int(request.waiter) != number
+    }
+  }
+
+  claim @open_requests == @accounts.sum(account => account.requests.size)
+  claim every number, account in @accounts { account.promised == promised_to(@accounts, number) }
+
+  // Nobody is kept waiting, or has to give anything up, while a unit is free.
+  claim @open_requests == 0 or @ledger.free() == 0
+
 pub fn Pool.new(resource: Resource, size: UnitCount) -> Pool {
   claim result.ledger.free() == size and result.accounts.is_empty()
 
@@ -169,11 +182,16 @@ fn Pool.spare(self, app: App) -> Int {
 // Chooses the application with the most to spare. It must be left no worse off than the borrower
 // becomes, or the two would ask each other for the same unit forever.
 fn Pool.whom_to_ask(self, borrower: App) -> App? {
-  claim if result is some(app) { Int(app) < @accounts.size and @spare(app) > 0 }
+  claim if result is some(app) {
+    Int(app) < @accounts.size and @spare(app) > 0 and app != borrower
+  }
 
   var richest: App? = none
   var most = max(0, @spare(borrower) + @accounts[Int(borrower)].promised + 1)
   for number in 0..@accounts.size {
+    invariant most >= 0 and most > @spare(borrower)
+    invariant if richest is some(app) { Int(app) < number and @spare(app) > 0 and app != borrower }
+
     app = App(u32(number))
     if @spare(app) > most { (richest, most) = (app, @spare(app)) }
   }
@@ -183,19 +201,34 @@ fn Pool.whom_to_ask(self, borrower: App) -> App? {
 
 // Returns the application whose deadline is nearest, if any has been asked.
 fn Pool.most_pressed(self) -> App? {
-  claim if result is some(app) { Int(app) < @accounts.size }
+  claim if result is some(app) {
+    Int(app) < @accounts.size and @accounts[Int(app)].requests.size > 0
+  } else {
+    @open_requests == 0
+  }
 
   if @open_requests == 0 { return none }
 
   var pressed: App? = none
   var nearest = Int.max_value()
   for number, account in @accounts {
+    invariant if pressed is some(app) {
+      Int(app) < number and @accounts[Int(app)].requests.size > 0
+    } else {
+      nearest == Int.max_value()
+        and every earlier in 0..number { @accounts[earlier].requests.size == 0 }
+    }
+
     if account.requests.first() is some(request) and request.deadline < nearest {
       (pressed, nearest) = (App(u32(number)), request.deadline)
     }
   }
 
   pressed
+}
+
+spec fn promised_to(accounts: [Account], number: Int) -> Int {
+  accounts.sum(account => account.requests.items().count(request => Int(request.waiter) == number))
 }
 
 // The kernel's claims are written in these terms, each of which compares a pool before and after a
