@@ -57,6 +57,10 @@ pub type Kernel {
   // overstay.
   claim @trace.now == @processor.scheduled_time()
 
+  // No request outlives its deadline, or has longer to run than the patience.
+  claim @slots.is_due_after(@trace.now) and @slots.is_due_by(@trace.now + @config.patience)
+  claim @pages.is_due_after(@trace.now) and @pages.is_due_by(@trace.now + @config.patience)
+
   // Nobody else's call can end an application's turn, give it one or touch its debt.
   claim every pub method except [tick, end_turn, donate] {
     @processor.running == old @processor.running

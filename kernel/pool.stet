@@ -52,6 +52,12 @@ pub type Pool {
   // Nobody is kept waiting, or has to give anything up, while a unit is free.
   claim @open_requests == 0 or @ledger.free() == 0
 
+  // The oldest request is the first to fall due, and the alarm rings no later than any deadline.
+  claim every account in @accounts { is_in_deadline_order(account.requests.items()) }
+  claim every account in @accounts {
+    every request in account.requests { @alarm is some(alarm) and alarm <= request.deadline }
+  }
+
 pub fn Pool.new(resource: Resource, size: UnitCount) -> Pool {
   claim result.ledger.free() == size and result.accounts.is_empty()
 
@@ -78,6 +84,8 @@ pub fn Pool.borrow(edit self, app: App, unit: Unit, edit trace: Trace) fails Ref
 
 pub fn Pool.borrow_any(edit self, app: App, patience: Ticks, edit trace: Trace) -> Offer
     fails Refusal {
+  proved require @is_due_by(trace.now + patience)
+  claim @is_due_by(trace.now + patience)
   claim takes_nothing(old self, self)
     and spares_minimums(old self, self)
     and keeps_minimums(old self, self)
@@ -94,7 +102,7 @@ pub fn Pool.borrow_any(edit self, app: App, patience: Ticks, edit trace: Trace) 
   @accounts[Int(asked)].requests.push_back(request)
   @accounts[Int(app)].promised += 1
   @open_requests += 1
-  @alarm = @alarm else request.deadline
+  @alarm = min(@alarm else request.deadline, request.deadline)
   trace.record(asked, :asked(@resource, app, request.deadline))
   :promised(request.deadline)
 }
@@ -129,7 +137,7 @@ pub fn Pool.give_back(edit self, app: App, unit: Unit, edit trace: Trace) fails 
 // Takes a unit for each request whose deadline has come.
 pub fn Pool.repossess_overdue(edit self, edit trace: Trace) {
   claim takes_only_overdue(old self, self, trace.now) and spares_minimums(old self, self)
-  claim closes_only_overdue(old self, self, trace.now)
+  claim closes_only_overdue(old self, self, trace.now) and @is_due_after(trace.now)
   claim adds_no_requests(old self, self) and keeps_minimums(old self, self)
   claim trace.now == old trace.now
 
@@ -140,6 +148,9 @@ pub fn Pool.repossess_overdue(edit self, edit trace: Trace) {
       and closes_only_overdue(old self, self, trace.now)
     invariant spares_minimums(old self, self) and keeps_minimums(old self, self)
     invariant adds_no_requests(old self, self) and trace.now == old trace.now
+    invariant every done in 0..number {
+      every request in @accounts[done].requests { request.deadline > trace.now }
+    }
 
     app = App(u32(number))
     while @next_deadline(app) is some(deadline) and deadline <= trace.now {
@@ -147,6 +158,9 @@ pub fn Pool.repossess_overdue(edit self, edit trace: Trace) {
         and closes_only_overdue(old self, self, trace.now)
       invariant spares_minimums(old self, self) and keeps_minimums(old self, self)
       invariant adds_no_requests(old self, self) and trace.now == old trace.now
+      invariant every done in 0..number {
+        every request in @accounts[done].requests { request.deadline > trace.now }
+      }
 
       // The kernel can't tell what a unit is for, so it may well take the one that matters most.
       unit = @ledger.oldest(app) else panic("nobody is asked for more than they hold")
@@ -167,6 +181,8 @@ fn Pool.settle(edit self, asked: App, unit: Unit, edit trace: Trace) {
     and (owner == asked or @accounts[Int(owner)].requests.size == 0)
 
   request = @accounts[Int(asked)].requests.pop_front() else panic("it has been asked")
+  prove @accounts[Int(asked)].requests.items() == (old @accounts)[Int(asked)].requests.items()[1..]
+  prove is_in_deadline_order(@accounts[Int(asked)].requests.items())
   @accounts[Int(request.waiter)].promised -= 1
   @open_requests -= 1
   @ledger.transfer(unit, request.waiter)
@@ -202,7 +218,7 @@ fn Pool.whom_to_ask(self, borrower: App) -> App? {
 // Returns the application whose deadline is nearest, if any has been asked.
 fn Pool.most_pressed(self) -> App? {
   claim if result is some(app) {
-    Int(app) < @accounts.size and @accounts[Int(app)].requests.size > 0
+    Int(app) < @accounts.size and is_most_pressed(@accounts, Int(app), @accounts.size)
   } else {
     @open_requests == 0
   }
@@ -213,7 +229,9 @@ fn Pool.most_pressed(self) -> App? {
   var nearest = Int.max_value()
   for number, account in @accounts {
     invariant if pressed is some(app) {
-      Int(app) < number and @accounts[Int(app)].requests.size > 0
+      Int(app) < number
+        and is_most_pressed(@accounts, Int(app), number)
+        and nearest == @accounts[Int(app)].requests[0].deadline
     } else {
       nearest == Int.max_value()
         and every earlier in 0..number { @accounts[earlier].requests.size == 0 }
@@ -229,6 +247,33 @@ fn Pool.most_pressed(self) -> App? {
 
 spec fn promised_to(accounts: [Account], number: Int) -> Int {
   accounts.sum(account => account.requests.items().count(request => Int(request.waiter) == number))
+}
+
+spec fn is_in_deadline_order(requests: [Request]) -> Bool {
+  every later in 0..requests.size {
+    every at in 0..later { requests[at].deadline <= requests[later].deadline }
+  }
+}
+
+// Says that none of the first `count` accounts has a nearer deadline than this one.
+spec fn is_most_pressed(accounts: [Account], number: Int, count: Int) -> Bool {
+  accounts.get(number) is some(account)
+    and account.requests.first() is some(nearest)
+    and every other in 0..min(count, accounts.size) {
+      if accounts[other].requests.first() is some(request) { nearest.deadline <= request.deadline }
+    }
+}
+
+pub spec fn Pool.is_due_after(self, now: Int) -> Bool {
+  every account in @accounts {
+    every request in account.requests { request.deadline > now }
+  }
+}
+
+pub spec fn Pool.is_due_by(self, latest: Int) -> Bool {
+  every account in @accounts {
+    every request in account.requests { request.deadline <= latest }
+  }
 }
 
 // The kernel's claims are written in these terms, each of which compares a pool before and after a
