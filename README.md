@@ -94,6 +94,11 @@ These hold for the kernel, for every call that returns.
 - An application loses a unit only by giving that unit back, or on a tick that's at or after the
   deadline of a request to it, and it ends up with at most one fewer for each such request. A
   deadline is always the full patience after the request was made.
+- What's promised arrives by its deadline. Each promise is backed by a request with that deadline,
+  no request outlives its deadline, and one is only closed by giving its waiter a unit. A tick takes
+  exactly one unit for each request that's due, and a surrender answers the giver's oldest.
+- `borrow_any` is never refused while a unit is free, or to an application that's short of its
+  minimum, counting its promises, while another has a unit to spare that hasn't been asked for.
 - A tick never takes an application below its minimum, and takes nothing from one that's already
   there. The minimums fit in the machine together, and never change.
 - Each tick is charged to the application that has it. What it has run, passed up or still has to
@@ -107,8 +112,8 @@ These hold for the kernel, for every call that returns.
 - An ownership check can't panic, and doesn't allocate.
 
 ## What's only tested
-- That a promise is kept by its deadline, whom the kernel asks, and which unit it lends or takes.
-  The tests compare the kernel with a slow, plain one.
+- Whom the kernel asks or excuses, whether it asks at all for an application that has its minimum,
+  and which unit it lends or takes. The tests compare the kernel with a slow, plain one.
 - The trace, the scripted applications and what's printed. The tests run random scripts side by
   side, and audit their traces against the rules.
 - That an ownership check takes constant time. test/constant_time.sh counts its instructions with

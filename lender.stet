@@ -74,6 +74,13 @@ pub type Kernel {
     @now() == (old self).now() and processor.charges((old self).processor, @processor, :idle)
   }
 
+  // A promise can't be withdrawn. The calls that are left out say how they make or keep one.
+  claim every pub method except [tick, borrow_any, give_back] {
+    every resource: Resource {
+      pool.keeps_requests((old self).pool(resource), @pool(resource))
+    }
+  }
+
   // Only a tick takes anything, and nothing can alter a minimum or a deadline.
   claim every pub method except [tick, give_back] {
     every resource: Resource {
@@ -171,6 +178,19 @@ pub fn Kernel.borrow(edit self, app: App, resource: Resource, unit: Unit) fails 
 // Borrows whichever unit has been free for longest. If none is free, the kernel asks the
 // application that's furthest above its minimum for one, and promises it to the borrower.
 pub fn Kernel.borrow_any(edit self, app: App, resource: Resource) -> Offer fails Refusal {
+  claim if succeeds {
+    pool.makes_good((old self).pool(resource), @pool(resource), app, result)
+      and if result is :promised(deadline) { deadline == @now() + @config.patience }
+  } else {
+    identical(self, old self)
+      and @free(resource) == 0
+      and not @pool(resource).could_raise_to_minimum(app)
+  }
+
+  claim every kind: Resource {
+    kind == resource or identical(@pool(kind), (old self).pool(kind))
+  }
+
   @pool(resource).borrow_any(app, @config.patience, edit @trace)
 }
 
@@ -179,6 +199,14 @@ pub fn Kernel.borrow_any(edit self, app: App, resource: Resource) -> Offer fails
 pub fn Kernel.give_back(edit self, app: App, resource: Resource, unit: Unit) fails Refusal {
   claim succeeds == (old self).owns(app, resource, unit)
   claim if fails { identical(self, old self) }
+  claim if succeeds {
+    pool.passes_on((old self).pool(resource), @pool(resource), app, unit)
+  }
+
+  claim every kind: Resource {
+    kind == resource or identical(@pool(kind), (old self).pool(kind))
+  }
+
   claim every kind: Resource {
     every other: Unit {
       (kind == resource and other == unit) or @owner(kind, other) == (old self).owner(kind, other)
@@ -202,6 +230,7 @@ pub fn Kernel.tick(edit self) -> Activity {
   claim every resource: Resource {
     pool.takes_only_overdue((old self).pool(resource), @pool(resource), @now())
       and pool.closes_only_overdue((old self).pool(resource), @pool(resource), @now())
+      and pool.delivers_overdue((old self).pool(resource), @pool(resource), @now())
       and pool.spares_minimums((old self).pool(resource), @pool(resource))
   }
 

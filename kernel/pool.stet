@@ -86,6 +86,9 @@ pub fn Pool.borrow_any(edit self, app: App, patience: Ticks, edit trace: Trace) 
     fails Refusal {
   proved require @is_due_by(trace.now + patience)
   claim @is_due_by(trace.now + patience)
+  claim if succeeds { makes_good(old self, self, app, result) } else { identical(self, old self) }
+  claim if fails { @ledger.free() == 0 and not @could_raise_to_minimum(app) }
+  claim if succeeds and result is :promised(deadline) { deadline == trace.now + patience }
   claim takes_nothing(old self, self)
     and spares_minimums(old self, self)
     and keeps_minimums(old self, self)
@@ -110,6 +113,7 @@ pub fn Pool.borrow_any(edit self, app: App, patience: Ticks, edit trace: Trace) 
 pub fn Pool.give_back(edit self, app: App, unit: Unit, edit trace: Trace) fails Refusal {
   claim fails == ((old self).ledger.owner(unit) != app)
   claim if fails { identical(self, old self) and identical(trace, old trace) }
+  claim if succeeds { passes_on(old self, self, app, unit) }
   claim every other: Unit {
     other == unit or @ledger.owner(other) == (old self).ledger.owner(other)
   }
@@ -138,6 +142,7 @@ pub fn Pool.give_back(edit self, app: App, unit: Unit, edit trace: Trace) fails 
 pub fn Pool.repossess_overdue(edit self, edit trace: Trace) {
   claim takes_only_overdue(old self, self, trace.now) and spares_minimums(old self, self)
   claim closes_only_overdue(old self, self, trace.now) and @is_due_after(trace.now)
+  claim delivers_overdue(old self, self, trace.now)
   claim adds_no_requests(old self, self) and keeps_minimums(old self, self)
   claim trace.now == old trace.now
 
@@ -148,6 +153,10 @@ pub fn Pool.repossess_overdue(edit self, edit trace: Trace) {
       and closes_only_overdue(old self, self, trace.now)
     invariant spares_minimums(old self, self) and keeps_minimums(old self, self)
     invariant adds_no_requests(old self, self) and trace.now == old trace.now
+    invariant every each in 0..@accounts.size {
+      @once_settled(each, trace.now) == (old self).once_settled(each, trace.now)
+    }
+
     invariant every done in 0..number {
       every request in @accounts[done].requests { request.deadline > trace.now }
     }
@@ -158,6 +167,10 @@ pub fn Pool.repossess_overdue(edit self, edit trace: Trace) {
         and closes_only_overdue(old self, self, trace.now)
       invariant spares_minimums(old self, self) and keeps_minimums(old self, self)
       invariant adds_no_requests(old self, self) and trace.now == old trace.now
+      invariant every each in 0..@accounts.size {
+        @once_settled(each, trace.now) == (old self).once_settled(each, trace.now)
+      }
+
       invariant every done in 0..number {
         every request in @accounts[done].requests { request.deadline > trace.now }
       }
@@ -200,13 +213,20 @@ fn Pool.spare(self, app: App) -> Int {
 fn Pool.whom_to_ask(self, borrower: App) -> App? {
   claim if result is some(app) {
     Int(app) < @accounts.size and @spare(app) > 0 and app != borrower
+  } else {
+    not @could_raise_to_minimum(borrower)
   }
 
   var richest: App? = none
   var most = max(0, @spare(borrower) + @accounts[Int(borrower)].promised + 1)
   for number in 0..@accounts.size {
     invariant most >= 0 and most > @spare(borrower)
-    invariant if richest is some(app) { Int(app) < number and @spare(app) > 0 and app != borrower }
+    invariant if richest is some(app) {
+      Int(app) < number and @spare(app) > 0 and app != borrower
+    } else {
+      most == max(0, @spare(borrower) + @accounts[Int(borrower)].promised + 1)
+        and every earlier in 0..number { @spare(App(u32(earlier))) <= most }
+    }
 
     app = App(u32(number))
     if @spare(app) > most { (richest, most) = (app, @spare(app)) }
@@ -305,6 +325,80 @@ pub spec fn closes_only_overdue(before: Pool, after: Pool, now: Int) -> Bool {
       and (every at in 0..closed { account.requests[at].deadline <= now })
       and every at in 0..still_open.size { still_open[at] == account.requests[closed + at] }
   }
+}
+
+// What an application will hold once the requests that are due by `now` have been settled.
+spec fn Pool.once_settled(self, number: Int, now: Int) -> Int {
+  arriving = @accounts.sum(
+    account => account.requests.items()
+      .count(request => Int(request.waiter) == number and request.deadline <= now)
+  )
+  leaving = @accounts[number].requests.items().count(request => request.deadline <= now)
+  @ledger.held(App(u32(number))) + arriving - leaving
+}
+
+// Each request that's due costs the application that was asked one unit, and its waiter gains one.
+pub spec fn delivers_overdue(before: Pool, after: Pool, now: Int) -> Bool {
+  after.accounts.size == before.accounts.size and every number in 0..before.accounts.size {
+    after.ledger.held(App(u32(number))) == before.once_settled(number, now)
+  }
+}
+
+// An offer is backed by a unit that was free, or else by a new request to somebody.
+pub spec fn makes_good(before: Pool, after: Pool, borrower: App, offer: Offer) -> Bool {
+  match offer {
+    :lent(unit) => before.ledger.owner(unit) is none
+      and after.ledger.owner(unit) == borrower
+      and keeps_requests(before, after)
+    :promised(deadline) => any asked in 0..before.accounts.size {
+      keeps_requests_but_for(before, after, asked)
+        and after.accounts[asked].requests.items()
+          == before.accounts[asked].requests.items() + [Request { waiter: borrower, deadline }]
+    }
+  }
+}
+
+// A unit that's given back answers the giver's oldest request, or else somebody else's. It's only
+// freed if nobody is waiting.
+pub spec fn passes_on(before: Pool, after: Pool, giver: App, unit: Unit) -> Bool {
+  if before.accounts.get(Int(giver)) is some(account) and account.requests.size > 0 {
+    settles(before, after, Int(giver), unit)
+  } else if any account in before.accounts { account.requests.size > 0 } {
+    any asked in 0..before.accounts.size { settles(before, after, asked, unit) }
+  } else {
+    after.ledger.owner(unit) is none and keeps_requests(before, after)
+  }
+}
+
+// One application's oldest request is closed, and its waiter gets the unit.
+spec fn settles(before: Pool, after: Pool, asked: Int, unit: Unit) -> Bool {
+  before.accounts.get(asked) is some(account)
+    and account.requests.first() is some(request)
+    and after.ledger.owner(unit) == request.waiter
+    and keeps_requests_but_for(before, after, asked)
+    and after.accounts[asked].requests.items() == account.requests.items()[1..]
+}
+
+pub spec fn keeps_requests(before: Pool, after: Pool) -> Bool {
+  keeps_requests_but_for(before, after, -1)
+}
+
+spec fn keeps_requests_but_for(before: Pool, after: Pool, changed: Int) -> Bool {
+  after.accounts.size >= before.accounts.size and every number, account in after.accounts {
+    number == changed
+      or account.requests.items()
+        == if number < before.accounts.size { before.accounts[number].requests.items() } else { [] }
+  }
+}
+
+// The application is short of its minimum, even with what it's been promised, and another has a
+// unit above its own that hasn't been asked for.
+pub spec fn Pool.could_raise_to_minimum(self, app: App) -> Bool {
+  @accounts.get(Int(app)) is some(account)
+    and @ledger.held(app) + account.promised < account.minimum
+    and any number, other in @accounts {
+      @ledger.held(App(u32(number))) - other.requests.size > other.minimum
+    }
 }
 
 // Nobody is pushed below their minimum, and nobody who was already below it loses anything.
