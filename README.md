@@ -86,7 +86,8 @@ application, so asking and repossessing takes about 90 ns with 8 of them and 3 Â
 costs 12 bytes, and there can be 2^31. bench/main.stet measures the times.
 
 ## What's proved
-These hold for the kernel, for every call that returns.
+These hold for the kernel. `tick` always ends and never panics, until the clock reaches `last_tick`,
+which is nearly 2^56. What's said of other calls is for those that return.
 - Every slot and page has one owner or is free. The counts of what's held and free are true, and add
   up to the whole machine.
 - The count of what an application has been promised is true, and no request is open while a unit of
@@ -120,5 +121,5 @@ These hold for the kernel, for every call that returns.
   valgrind, and they have to be the same with a million units and 65,536 applications as with four
   and two. Without valgrind that's skipped, and a test still fails if a check searches.
 
-It's checked at run time that an application has a unit to repossess, and that a script's own
-records agree with the kernel. Passing an App that the kernel never admitted may panic.
+It's checked at run time that a script's own records agree with the kernel.
+Passing an App that the kernel never admitted may panic.

@@ -28,6 +28,9 @@ pub type Tick = trace.Tick
 pub type Event = trace.Event
 pub type Entry = trace.Entry
 
+// Ticking past this is a bug in the caller. At 10 ns a tick, it's over 20 years away.
+pub const last_tick = trace.last_tick
+
 pub data Config {
   slots: UnitCount,  // The length of the time vector.
   pages: UnitCount,
@@ -56,6 +59,9 @@ pub type Kernel {
   // The vector is late by exactly the ticks that are owed, so a deduction makes up for its
   // overstay.
   claim @trace.now == @processor.scheduled_time()
+
+  // Nobody has run for more ticks than there have been.
+  claim every usage in @processor.usage { usage.ran <= @trace.now }
 
   // No request outlives its deadline, or has longer to run than the patience.
   claim @slots.is_due_after(@trace.now) and @slots.is_due_by(@trace.now + @config.patience)
@@ -222,6 +228,9 @@ pub fn Kernel.usage(self, app: App) -> Usage { @processor.usage[Int(app)] }
 // Starts the next tick, repossesses what's overdue, and says who has the processor. Whatever is
 // called before the next `tick` happens during this one.
 pub fn Kernel.tick(edit self) -> Activity {
+  require @now() < last_tick
+  claim never panics
+  claim terminates
   claim @now() == (old self).now() + 1
   claim processor.follows_the_clock(old @processor, @processor, result)
   claim processor.charges(old @processor, @processor, result)

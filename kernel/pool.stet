@@ -163,6 +163,7 @@ pub fn Pool.repossess_overdue(edit self, edit trace: Trace) {
 
     app = App(u32(number))
     while @next_deadline(app) is some(deadline) and deadline <= trace.now {
+      decreases @accounts[number].requests.size
       invariant takes_only_overdue(old self, self, trace.now)
         and closes_only_overdue(old self, self, trace.now)
       invariant spares_minimums(old self, self) and keeps_minimums(old self, self)

@@ -4,7 +4,7 @@
 // much, and that's what puts the vector back on time.
 
 import ./ledger { App, Ledger, Unit }
-import ./trace { Ticks, Trace }
+import ./trace { Ticks, Trace, last_tick }
 
 pub data Timing {
   turn: Ticks = 10,    // The length of a slot.
@@ -45,8 +45,15 @@ pub type Processor {
   pub readonly is_warned: Bool = false,
   pub readonly turns: Size = 0,  // How many have begun, counting those of free slots.
   pub readonly next_slot: Unit = 0,
+  donations: Size = 0,  // It limits the totals, so that they're proved not to overflow.
 }
   claim if @running is some(app) { Int(app) < @usage.size }
+
+  // These keep the totals in range. Nobody is given more than a full turn at a time.
+  claim @left <= @timing.turn
+  claim every usage in @usage {
+    usage.given <= @most_given() and usage.overstayed <= usage.ran
+  }
 
   // No more is deducted than was overstayed, and a debt can't pile up.
   claim every usage in @usage { 0 <= usage.debt() <= @timing.grace }
@@ -71,7 +78,10 @@ pub fn Processor.admit(edit self) { @usage.push(Usage {}) }
 // Decides who has the next tick, and charges it to them.
 pub fn Processor.tick(edit self, slots: Ledger, edit trace: Trace) -> Activity {
   require slots.app_count() == @usage.size
-  proved require @is_in_step_with(slots)
+  proved require @is_in_step_with(slots) and @scheduled_time() < last_tick
+  proved require every usage in @usage { usage.ran < last_tick }
+  claim never panics
+  claim terminates
   claim follows_the_clock(old self, self, result) and charges(old self, self, result)
   claim gives_turns_to_owners(old self, self, slots) and seats_the_owner(old self, self, slots)
   claim @is_in_step_with(slots)
@@ -92,11 +102,15 @@ pub fn Processor.tick(edit self, slots: Ledger, edit trace: Trace) -> Activity {
 
   // A debt can swallow a turn whole, so it may take several to find a tick.
   while @left == 0 {
+    decreases @usage.sum(usage => usage.overstayed - usage.deducted) + Int(@left == 0)
     invariant charges(old self, self, :idle) and @scheduled_time() == (old self).scheduled_time()
+    invariant @left > 0 or @running is none
     invariant old @left == 0 or identical(self, old self)
     invariant gives_turns_to_owners(old self, self, slots) and @is_in_step_with(slots)
     invariant @left == 0 or seats_the_owner(old self, self, slots)
 
+    prove @usage.sum(usage => usage.overstayed - usage.deducted) >= 0
+    prove @turns <= @scheduled_time()
     @begin_turn(slots, edit trace)
   }
 
@@ -122,6 +136,7 @@ pub fn Processor.end_turn(edit self, app: App, edit trace: Trace) {
 pub fn Processor.donate(edit self, from: App, to: App, edit trace: Trace) {
   require @running == from, @left > 0, Int(to) < @usage.size
 
+  @donations += 1
   @vacate(edit trace)
   trace.record(from, :donated(to, @left))
   @seat(to, edit trace)
@@ -143,6 +158,7 @@ fn Processor.begin_turn(edit self, slots: Ledger, edit trace: Trace) {
 // Gives an application what's left of this turn, less what it owes.
 fn Processor.seat(edit self, app: App, edit trace: Trace) {
   require @running is none, Int(app) < @usage.size
+  proved require @usage[Int(app)].given + @left <= @most_given()
 
   edit usage = @usage[Int(app)]
   deduction = min(usage.debt(), @left)
@@ -170,6 +186,8 @@ fn Processor.vacate(edit self, edit trace: Trace) {
 pub spec fn Processor.scheduled_time(self) -> Int {
   @turns * @timing.turn - @left + @usage.sum(usage => usage.overstayed - usage.deducted)
 }
+
+spec fn Processor.most_given(self) -> Int { (@turns + @donations) * (1 << 32) }
 
 // Turns are numbered from 0, and go round the slots in order.
 pub spec fn Processor.is_in_step_with(self, slots: Ledger) -> Bool {

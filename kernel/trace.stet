@@ -10,6 +10,9 @@ pub type Tick = Size
 // A length of time.
 pub type Ticks = u32
 
+// The clock stops here, so that even the furthest deadline is a Tick.
+pub const last_tick = (1 << 56) - (1 << 32)
+
 pub type Event =
   | lent(Resource, Unit)
   | gave_back(Resource, Unit)
