@@ -74,6 +74,7 @@ fn main() {
 | `tick()` | Repossesses what's overdue, and says who has the processor. |
 | `end_turn(app)`, `donate(from, to)` | Gives up the rest of a turn, or gives it away. |
 | `owns`, `owner`, `held`, `free`, `minimum`, `requests`, `promised`, `usage`, `now` | Say how things stand. |
+| `app_count()`, `has_admitted(app)` | Say who has been admitted. |
 | `take_trace()` | Returns the events since it was last called. They pile up until then. |
 
 A call that's refused fails with a `Refusal`. NOTES.md has the finer rules.
@@ -86,8 +87,10 @@ application, so asking and repossessing takes about 90 ns with 8 of them and 3 Â
 costs 12 bytes, and there can be 2^31. bench/main.stet measures the times.
 
 ## What's proved
-These hold for the kernel. `tick` always ends and never panics, until the clock reaches `last_tick`,
-which is nearly 2^56. What's said of other calls is for those that return.
+These hold for the kernel, after any sequence of calls.
+- `new`, `admit`, `borrow`, `borrow_any`, `give_back`, `tick`, `end_turn` and `donate` always end.
+  They never panic, if every application that's named was admitted, up to three limits: `last_tick`
+  (nearly 2^56), `max_apps` (2^31 - 1) and 2^56 donations. Running out of memory isn't covered.
 - Every slot and page has one owner or is free. The counts of what's held and free are true, and add
   up to the whole machine.
 - The count of what an application has been promised is true, and no request is open while a unit of
@@ -101,7 +104,7 @@ which is nearly 2^56. What's said of other calls is for those that return.
 - `borrow_any` is never refused while a unit is free, or to an application that's short of its
   minimum, counting its promises, while another has a unit to spare that hasn't been asked for.
 - A tick never takes an application below its minimum, and takes nothing from one that's already
-  there. The minimums fit in the machine together, and never change.
+  there. The minimums never change, and `admit` refuses just those that wouldn't fit in the machine.
 - Each tick is charged to the application that has it. What it has run, passed up or still has to
   run equals what it was given plus its debt. Nobody uses a turn before their debt is deducted, no
   more is deducted than was overstayed, and the vector is late by exactly the ticks that are owed.
@@ -121,5 +124,6 @@ which is nearly 2^56. What's said of other calls is for those that return.
   valgrind, and they have to be the same with a million units and 65,536 applications as with four
   and two. Without valgrind that's skipped, and a test still fails if a check searches.
 
-It's checked at run time that a script's own records agree with the kernel.
-Passing an App that the kernel never admitted may panic.
+It's checked at run time that a script's own records agree with the kernel, that those three limits
+aren't passed, and that a borrower or the recipient of a donation was admitted. Each is a panic, and
+so is asking for the counts or the requests of an application that wasn't.

@@ -1,7 +1,8 @@
 // A teaching kernel that lends raw time slots and memory pages to applications, and leaves it to
 // them to decide what they're for.
 //
-// Passing an App that this kernel never admitted is a bug in the caller, and may panic.
+// Passing an App that this kernel never admitted is a bug in the caller, which `has_admitted` tests
+// for.
 
 pub module
 
@@ -31,6 +32,9 @@ pub type Entry = trace.Entry
 // Ticking past this is a bug in the caller. At 10 ns a tick, it's over 20 years away.
 pub const last_tick = trace.last_tick
 
+// So is admitting more applications than this.
+pub const max_apps = ledger.max_apps
+
 pub data Config {
   slots: UnitCount,  // The length of the time vector.
   pages: UnitCount,
@@ -58,7 +62,7 @@ pub type Kernel {
 
   // The vector is late by exactly the ticks that are owed, so a deduction makes up for its
   // overstay.
-  claim @trace.now == @processor.scheduled_time()
+  claim @trace.now == @processor.scheduled_time() and @trace.now <= last_tick
 
   // Nobody has run for more ticks than there have been.
   claim every usage in @processor.usage { usage.ran <= @trace.now }
@@ -106,6 +110,8 @@ pub type Kernel {
   }
 
 pub fn Kernel.new(config: Config) -> Kernel {
+  claim never panics
+  claim terminates
   claim result.config == config and result.now() == 0
   claim result.processor.turns == 0 and result.processor.usage.is_empty()
   claim result.free(:slot) == config.slots and result.free(:page) == config.pages
@@ -122,6 +128,12 @@ pub fn Kernel.new(config: Config) -> Kernel {
 // Adds an application, which starts with nothing. It's refused if its guarantee doesn't fit beside
 // those of the others.
 pub fn Kernel.admit(edit self, guarantee: Guarantee = Guarantee {}) -> App fails Refusal {
+  require @app_count() < max_apps
+  claim never panics
+  claim terminates
+  claim succeeds
+    == ((old self).has_room_for(:slot, guarantee.slots)
+      and (old self).has_room_for(:page, guarantee.pages))
   claim if succeeds {
     @minimum(result, :slot) == guarantee.slots
       and @minimum(result, :page) == guarantee.pages
@@ -135,12 +147,15 @@ pub fn Kernel.admit(edit self, guarantee: Guarantee = Guarantee {}) -> App fails
     fail :overcommitted
   }
 
-  app = App(u32(@processor.usage.size))
+  app = App(u32(@app_count()))
   @slots.admit(guarantee.slots)
   @pages.admit(guarantee.pages)
   @processor.admit()
   app
 }
+
+pub fn Kernel.app_count(self) -> Size { @processor.usage.size }
+pub fn Kernel.has_admitted(self, app: App) -> Bool { Int(app) < @app_count() }
 
 // Returns none if the unit is free or doesn't exist.
 pub fn Kernel.owner(self, resource: Resource, unit: Unit) -> App? {
@@ -174,6 +189,9 @@ pub fn Kernel.promised(self, app: App, resource: Resource) -> Size {
 
 // Borrows one particular unit, such as a slot at a chosen place in the vector. It has to be free.
 pub fn Kernel.borrow(edit self, app: App, resource: Resource, unit: Unit) fails Refusal {
+  require @has_admitted(app)
+  claim never panics
+  claim terminates
   claim succeeds
     == (unit < (old self).pool(resource).ledger.size and (old self).owner(resource, unit) is none)
   claim if succeeds { @owns(app, resource, unit) } else { identical(self, old self) }
@@ -184,6 +202,9 @@ pub fn Kernel.borrow(edit self, app: App, resource: Resource, unit: Unit) fails 
 // Borrows whichever unit has been free for longest. If none is free, the kernel asks the
 // application that's furthest above its minimum for one, and promises it to the borrower.
 pub fn Kernel.borrow_any(edit self, app: App, resource: Resource) -> Offer fails Refusal {
+  require @has_admitted(app)
+  claim never panics
+  claim terminates
   claim if succeeds {
     pool.makes_good((old self).pool(resource), @pool(resource), app, result)
       and if result is :promised(deadline) { deadline == @now() + @config.patience }
@@ -203,6 +224,8 @@ pub fn Kernel.borrow_any(edit self, app: App, resource: Resource) -> Offer fails
 // Returns a unit of the application's own choosing. If it has been asked for one, this answers the
 // oldest request.
 pub fn Kernel.give_back(edit self, app: App, resource: Resource, unit: Unit) fails Refusal {
+  claim never panics
+  claim terminates
   claim succeeds == (old self).owns(app, resource, unit)
   claim if fails { identical(self, old self) }
   claim if succeeds {
@@ -252,6 +275,8 @@ pub fn Kernel.tick(edit self) -> Activity {
 // Gives up the processor after this tick. An application that doesn't call this by the last tick of
 // its turn overstays. The kernel saves nothing for it either way.
 pub fn Kernel.end_turn(edit self, app: App) fails Refusal {
+  claim never panics
+  claim terminates
   claim succeeds == (old @processor.running == app)
   claim if succeeds { processor.hands_over(old @processor, @processor, app, none) }
   claim if fails { identical(self, old self) }
@@ -263,6 +288,9 @@ pub fn Kernel.end_turn(edit self, app: App) fails Refusal {
 // Gives the rest of this turn to another application, which needs no slot of its own. If the
 // recipient has a debt, it's deducted first, and if it overstays, the debt is its own.
 pub fn Kernel.donate(edit self, from: App, to: App) fails Refusal {
+  require @has_admitted(to)
+  claim never panics except [processor.too_many_donations]
+  claim terminates
   claim succeeds == (old @processor.running == from and to != from and old @processor.left > 0)
   claim if succeeds { processor.hands_over(old @processor, @processor, from, to) }
   claim if fails { identical(self, old self) }
@@ -275,6 +303,10 @@ pub fn Kernel.donate(edit self, from: App, to: App) fails Refusal {
 
 // Returns what has happened since the last call, oldest first. The trace grows until it's taken.
 pub fn Kernel.take_trace(edit self) -> List<Entry> { replace(edit @trace.entries, []) }
+
+spec fn Kernel.has_room_for(self, resource: Resource, minimum: Int) -> Bool {
+  @pool(resource).accounts.sum(account => account.minimum) + minimum <= @pool(resource).ledger.size
+}
 
 fn Kernel.account(self, app: App, resource: Resource) -> read Account {
   @pool(resource).accounts[Int(app)]

@@ -97,7 +97,13 @@ pub fn Ledger.owner(self, unit: Unit) -> App? {
   if unit >= @size or @holders[unit] == nobody { none } else { App(@holders[unit] - 1) }
 }
 
-pub fn Ledger.held(self, app: App) -> Size { @counts[holder_of(app)] }
+pub fn Ledger.held(self, app: App) -> Size {
+  require Int(app) < @app_count()
+  claim never panics
+
+  @counts[holder_of(app)]
+}
+
 pub fn Ledger.free(self) -> Size { @counts[nobody] }
 
 // Returns the unit that `owner` has had for longest. For none, it's the one that's been free
@@ -142,6 +148,16 @@ pub fn Ledger.transfer(edit self, unit: Unit, to: App?) {
   @holders[unit] = u32(holder)
   @counts[holder] += 1
   @ranks = proof_only(@ranks.with_item_at(unit, Rank { value: @ranks[newest].value + 1 }))
+}
+
+// Amounts that are each within an application's holding add up to no more than the whole ledger.
+pub proof fn shares_fit(ledger: Ledger, shares: [Int]) {
+  require shares.size == ledger.app_count()
+  require every number, share in shares { share <= ledger.held(App(u32(number))) }
+  claim shares.sum() <= ledger.size
+
+  prove every number, share in shares { share <= ledger.counts[number + 1] }
+  prove every done in 0..=shares.size { shares[..done].sum() <= ledger.counts[..done + 1].sum() }
 }
 
 // Walking back from a unit leads to its holder's entry, so that holder's ring isn't empty.

@@ -6,7 +6,7 @@
 
 import ./ledger { App, Ledger, Unit, UnitCount, max_apps }
 import ./refusal { Refusal }
-import ./trace { Resource, Tick, Ticks, Trace }
+import ./trace { Resource, Tick, Ticks, Trace, last_tick }
 
 // A request for one unit, which will go straight to `waiter`, so that nobody can snatch it back.
 pub data Request { waiter: App, deadline: Tick }
@@ -84,7 +84,9 @@ pub fn Pool.borrow(edit self, app: App, unit: Unit, edit trace: Trace) fails Ref
 
 pub fn Pool.borrow_any(edit self, app: App, patience: Ticks, edit trace: Trace) -> Offer
     fails Refusal {
-  proved require @is_due_by(trace.now + patience)
+  require Int(app) < @accounts.size
+  proved require @is_due_by(trace.now + patience) and trace.now <= last_tick
+  claim never panics
   claim @is_due_by(trace.now + patience)
   claim if succeeds { makes_good(old self, self, app, result) } else { identical(self, old self) }
   claim if fails { @ledger.free() == 0 and not @could_raise_to_minimum(app) }
@@ -101,6 +103,7 @@ pub fn Pool.borrow_any(edit self, app: App, patience: Ticks, edit trace: Trace) 
   }
 
   asked = @whom_to_ask(app) else fail :none_to_spare
+  proof counts_are_small(self, Int(app))
   request = Request { waiter: app, deadline: trace.now + patience }
   @accounts[Int(asked)].requests.push_back(request)
   @accounts[Int(app)].promised += 1
@@ -146,65 +149,65 @@ pub fn Pool.repossess_overdue(edit self, edit trace: Trace) {
   claim adds_no_requests(old self, self) and keeps_minimums(old self, self)
   claim trace.now == old trace.now
 
+  proof nothing_to_settle(self, trace.now)
   if not (@alarm is some(alarm) and alarm <= trace.now) { return }
 
   for number in 0..@accounts.size {
-    invariant takes_only_overdue(old self, self, trace.now)
-      and closes_only_overdue(old self, self, trace.now)
-    invariant spares_minimums(old self, self) and keeps_minimums(old self, self)
-    invariant adds_no_requests(old self, self) and trace.now == old trace.now
-    invariant every each in 0..@accounts.size {
-      @once_settled(each, trace.now) == (old self).once_settled(each, trace.now)
-    }
-
-    invariant every done in 0..number {
-      every request in @accounts[done].requests { request.deadline > trace.now }
-    }
+    invariant has_repossessed(old self, self, trace.now, number) and trace.now == old trace.now
 
     app = App(u32(number))
     while @next_deadline(app) is some(deadline) and deadline <= trace.now {
       decreases @accounts[number].requests.size
-      invariant takes_only_overdue(old self, self, trace.now)
-        and closes_only_overdue(old self, self, trace.now)
-      invariant spares_minimums(old self, self) and keeps_minimums(old self, self)
-      invariant adds_no_requests(old self, self) and trace.now == old trace.now
-      invariant every each in 0..@accounts.size {
-        @once_settled(each, trace.now) == (old self).once_settled(each, trace.now)
-      }
-
-      invariant every done in 0..number {
-        every request in @accounts[done].requests { request.deadline > trace.now }
-      }
+      invariant has_repossessed(old self, self, trace.now, number) and trace.now == old trace.now
 
       // The kernel can't tell what a unit is for, so it may well take the one that matters most.
       unit = @ledger.oldest(app) else panic("nobody is asked for more than they hold")
       trace.record(app, :repossessed(@resource, unit))
+      spec middle = self
       @settle(app, unit, edit trace)
+      proof one_more_is_overdue(old self, middle, self, number, unit, trace.now)
     }
   }
 
   @alarm = if @most_pressed() is some(app) { @next_deadline(app) } else { none }
+  proof nothing_to_settle(self, trace.now)
 }
 
 fn Pool.next_deadline(self, app: App) -> Tick? { @accounts[Int(app)].requests.first()?.deadline }
 
 // Closes the oldest request that `asked` has, by lending `unit` to its waiter.
 fn Pool.settle(edit self, asked: App, unit: Unit, edit trace: Trace) {
-  proved require Int(asked) < @accounts.size
+  proved require Int(asked) < @accounts.size and @accounts[Int(asked)].requests.size > 0
   proved require @ledger.owner(unit) is some(owner)
     and (owner == asked or @accounts[Int(owner)].requests.size == 0)
+  claim settles(old self, self, Int(asked), unit) and moves_only(old self, self, unit)
+  claim if (old self).ledger.owner(unit) == asked
+      and (old @accounts)[Int(asked)].requests[0].deadline <= trace.now {
+    every number in 0..@accounts.size {
+      @once_settled(number, trace.now) == (old self).once_settled(number, trace.now)
+    }
+  }
 
   request = @accounts[Int(asked)].requests.pop_front() else panic("it has been asked")
   prove @accounts[Int(asked)].requests.items() == (old @accounts)[Int(asked)].requests.items()[1..]
   prove is_in_deadline_order(@accounts[Int(asked)].requests.items())
   @accounts[Int(request.waiter)].promised -= 1
   @open_requests -= 1
+  prove every number in 0..@accounts.size {
+    due_to(@accounts, number, trace.now)
+      == due_to(old @accounts, number, trace.now)
+        - Int(Int(request.waiter) == number and request.deadline <= trace.now)
+  }
+
   @ledger.transfer(unit, request.waiter)
   trace.record(request.waiter, :lent(@resource, unit))
 }
 
 // How far above its minimum an application will be once it has answered its requests.
 fn Pool.spare(self, app: App) -> Int {
+  require Int(app) < @accounts.size
+  claim never panics
+
   account = @accounts[Int(app)]
   @ledger.held(app) - account.requests.size - account.minimum
 }
@@ -264,6 +267,68 @@ fn Pool.most_pressed(self) -> App? {
   }
 
   pressed
+}
+
+// There can't be more requests than units, so the counts of them can't overflow.
+proof fn counts_are_small(pool: Pool, number: Int) {
+  require 0 <= number < pool.accounts.size
+  claim pool.accounts[number].promised <= pool.open_requests <= pool.ledger.size
+
+  ledger.shares_fit(pool.ledger, pool.accounts.map(account => account.requests.size))
+}
+
+// Says that repossession has kept the rules so far, and has finished with `count` accounts.
+spec fn has_repossessed(before: Pool, after: Pool, now: Int, count: Int) -> Bool {
+  takes_only_overdue(before, after, now)
+    and closes_only_overdue(before, after, now)
+    and spares_minimums(before, after)
+    and keeps_minimums(before, after)
+    and adds_no_requests(before, after)
+    and every number, account in after.accounts {
+      after.once_settled(number, now) == before.once_settled(number, now)
+        and (number >= count or every request in account.requests { request.deadline > now })
+    }
+}
+
+spec fn moves_only(before: Pool, after: Pool, unit: Unit) -> Bool {
+  after.accounts.size == before.accounts.size
+    and (every other: Unit {
+      other == unit or after.ledger.owner(other) == before.ledger.owner(other)
+    })
+    and every number in 0..before.accounts.size {
+      app = App(u32(number))
+      after.ledger.held(app) >= before.ledger.held(app) - Int(before.ledger.owner(unit) == app)
+    }
+}
+
+// Taking a unit for an overdue request keeps the rules about deadlines.
+proof fn one_more_is_overdue(
+  before: Pool,
+  middle: Pool,
+  after: Pool,
+  number: Int,
+  unit: Unit,
+  now: Int,
+) {
+  require takes_only_overdue(before, middle, now), closes_only_overdue(before, middle, now)
+  require settles(middle, after, number, unit), moves_only(middle, after, unit)
+  require middle.ledger.owner(unit) == App(u32(number))
+  require middle.accounts[number].requests[0].deadline <= now
+  claim takes_only_overdue(before, after, now)
+  claim closes_only_overdue(before, after, now)
+
+  requests = before.accounts[number].requests
+  closed = requests.size - middle.accounts[number].requests.size
+  prove requests[closed] == middle.accounts[number].requests[0]
+  prove requests[0].deadline <= now
+}
+
+proof fn nothing_to_settle(pool: Pool, now: Int) {
+  claim if pool.is_due_after(now) {
+    every number in 0..pool.accounts.size {
+      pool.once_settled(number, now) == pool.ledger.held(App(u32(number)))
+    }
+  }
 }
 
 spec fn promised_to(accounts: [Account], number: Int) -> Int {
@@ -330,12 +395,14 @@ pub spec fn closes_only_overdue(before: Pool, after: Pool, now: Int) -> Bool {
 
 // What an application will hold once the requests that are due by `now` have been settled.
 spec fn Pool.once_settled(self, number: Int, now: Int) -> Int {
-  arriving = @accounts.sum(
-    account => account.requests.items()
-      .count(request => Int(request.waiter) == number and request.deadline <= now)
-  )
-  leaving = @accounts[number].requests.items().count(request => request.deadline <= now)
-  @ledger.held(App(u32(number))) + arriving - leaving
+  @ledger.held(App(u32(number)))
+    + due_to(@accounts, number, now)
+    - @accounts[number].requests.items().count(request => request.deadline <= now)
+}
+
+spec fn due_to(accounts: [Account], number: Int, now: Int) -> Int {
+  accounts.sum(account => account.requests.items()
+    .count(request => { Int(request.waiter) == number and request.deadline <= now }))
 }
 
 // Each request that's due costs the application that was asked one unit, and its waiter gains one.

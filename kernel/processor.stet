@@ -136,11 +136,14 @@ pub fn Processor.end_turn(edit self, app: App, edit trace: Trace) {
 pub fn Processor.donate(edit self, from: App, to: App, edit trace: Trace) {
   require @running == from, @left > 0, Int(to) < @usage.size
 
-  @donations += 1
+  @donations = Size.of(@donations + 1) else too_many_donations()
   @vacate(edit trace)
   trace.record(from, :donated(to, @left))
   @seat(to, edit trace)
 }
+
+// At 10 ns each, that many take over 20 years.
+pub fn too_many_donations() -> never { panic("there have been 2^56 donations") }
 
 fn Processor.begin_turn(edit self, slots: Ledger, edit trace: Trace) {
   require @running is none, slots.app_count() == @usage.size

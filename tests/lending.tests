@@ -62,3 +62,12 @@ test "every unit of a large machine can be checked without a search" {
     expect kernel.owns(apps[1], resource, u32(unit)) == (app == apps[1])
   }
 }
+
+test "a kernel knows whom it has admitted" {
+  var kernel = Kernel.new(Config { slots: 1, pages: 0 })
+  expect kernel.app_count() == 0 and not kernel.has_admitted(lender.App(0))
+  ann = kernel.admit()
+  expect kernel.admit(Guarantee { pages: 1 }) fails :overcommitted
+  expect kernel.app_count() == 1 and kernel.has_admitted(ann)
+  expect not kernel.has_admitted(lender.App(1))
+}
