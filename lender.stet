@@ -170,8 +170,17 @@ pub fn Kernel.owns(self, app: App, resource: Resource, unit: Unit) -> Bool {
   @owner(resource, unit) == app
 }
 
-pub fn Kernel.held(self, app: App, resource: Resource) -> Size { @pool(resource).ledger.held(app) }
-pub fn Kernel.free(self, resource: Resource) -> Size { @pool(resource).ledger.free() }
+pub fn Kernel.held(self, app: App, resource: Resource) -> Size {
+  claim result == @pool(resource).ledger.count_owned_by(app)
+
+  @pool(resource).ledger.held(app)
+}
+
+pub fn Kernel.free(self, resource: Resource) -> Size {
+  claim result == @pool(resource).ledger.count_owned_by(none)
+
+  @pool(resource).ledger.free()
+}
 
 pub fn Kernel.minimum(self, app: App, resource: Resource) -> Size {
   @account(app, resource).minimum
@@ -184,6 +193,8 @@ pub fn Kernel.requests(self, app: App, resource: Resource) -> read Deque<Request
 
 // How many units are on their way to an application.
 pub fn Kernel.promised(self, app: App, resource: Resource) -> Size {
+  claim result == pool.promised_to(@pool(resource).accounts, Int(app))
+
   @account(app, resource).promised
 }
 

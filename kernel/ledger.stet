@@ -150,6 +150,15 @@ pub fn Ledger.transfer(edit self, unit: Unit, to: App?) {
   @ranks = proof_only(@ranks.with_item_at(unit, Rank { value: @ranks[newest].value + 1 }))
 }
 
+// Counts by asking for each unit's owner in turn. For none, it counts the free units.
+pub spec fn Ledger.count_owned_by(self, owner: App?) -> Int {
+  claim if holder_of(owner) < @counts.size { result == @counts[holder_of(owner)] }
+
+  prove range_list(0, @size).map(unit => @holders[unit]) == @holders[..@size]
+
+  range_list(0, @size).count(unit => @owner(u32(unit)) == owner)
+}
+
 // Amounts that are each within an application's holding add up to no more than the whole ledger.
 pub proof fn shares_fit(ledger: Ledger, shares: [Int]) {
   require shares.size == ledger.app_count()

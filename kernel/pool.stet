@@ -331,7 +331,7 @@ proof fn nothing_to_settle(pool: Pool, now: Int) {
   }
 }
 
-spec fn promised_to(accounts: [Account], number: Int) -> Int {
+pub spec fn promised_to(accounts: [Account], number: Int) -> Int {
   accounts.sum(account => account.requests.items().count(request => Int(request.waiter) == number))
 }
 
