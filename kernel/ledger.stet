@@ -165,7 +165,6 @@ pub proof fn shares_fit(ledger: Ledger, shares: [Int]) {
   require every number, share in shares { share <= ledger.held(App(u32(number))) }
   claim shares.sum() <= ledger.size
 
-  prove every number, share in shares { share <= ledger.counts[number + 1] }
   prove every done in 0..=shares.size { shares[..done].sum() <= ledger.counts[..done + 1].sum() }
 }
 
