@@ -4,6 +4,8 @@
 // A request doesn't name a unit. The application that's asked chooses one, and the kernel only
 // chooses for it once the deadline has come.
 
+part pool_terms, pool_lemmas
+
 import ./ledger { App, Ledger, Unit, UnitCount, max_apps }
 import ./refusal { Refusal }
 import ./trace { Resource, Tick, Ticks, Trace, last_tick }
@@ -267,236 +269,4 @@ fn Pool.most_pressed(self) -> App? {
   }
 
   pressed
-}
-
-// There can't be more requests than units, so the counts of them can't overflow.
-proof fn counts_are_small(pool: Pool, number: Int) {
-  require 0 <= number < pool.accounts.size
-  claim pool.accounts[number].promised <= pool.open_requests <= pool.ledger.size
-
-  ledger.shares_fit(pool.ledger, pool.accounts.map(account => account.requests.size))
-}
-
-// Says that repossession has kept the rules so far, and has finished with `count` accounts.
-spec fn has_repossessed(before: Pool, after: Pool, now: Int, count: Int) -> Bool {
-  takes_only_overdue(before, after, now)
-    and closes_only_overdue(before, after, now)
-    and spares_minimums(before, after)
-    and keeps_minimums(before, after)
-    and adds_no_requests(before, after)
-    and every number, account in after.accounts {
-      after.once_settled(number, now) == before.once_settled(number, now)
-        and (number >= count or every request in account.requests { request.deadline > now })
-    }
-}
-
-spec fn moves_only(before: Pool, after: Pool, unit: Unit) -> Bool {
-  after.accounts.size == before.accounts.size
-    and (every other: Unit {
-      other == unit or after.ledger.owner(other) == before.ledger.owner(other)
-    })
-    and every number in 0..before.accounts.size {
-      app = App(u32(number))
-      after.ledger.held(app) >= before.ledger.held(app) - Int(before.ledger.owner(unit) == app)
-    }
-}
-
-// Taking a unit for an overdue request keeps the rules about deadlines.
-proof fn one_more_is_overdue(
-  before: Pool,
-  middle: Pool,
-  after: Pool,
-  number: Int,
-  unit: Unit,
-  now: Int,
-) {
-  require takes_only_overdue(before, middle, now), closes_only_overdue(before, middle, now)
-  require settles(middle, after, number, unit), moves_only(middle, after, unit)
-  require middle.ledger.owner(unit) == App(u32(number))
-  require middle.accounts[number].requests[0].deadline <= now
-  claim takes_only_overdue(before, after, now)
-  claim closes_only_overdue(before, after, now)
-
-  requests = before.accounts[number].requests
-  closed = requests.size - middle.accounts[number].requests.size
-  prove requests[closed] == middle.accounts[number].requests[0]
-  prove requests[0].deadline <= now
-}
-
-proof fn nothing_to_settle(pool: Pool, now: Int) {
-  claim if pool.is_due_after(now) {
-    every number in 0..pool.accounts.size {
-      pool.once_settled(number, now) == pool.ledger.held(App(u32(number)))
-    }
-  }
-}
-
-pub spec fn promised_to(accounts: [Account], number: Int) -> Int {
-  accounts.sum(account => account.requests.items().count(request => Int(request.waiter) == number))
-}
-
-spec fn is_in_deadline_order(requests: [Request]) -> Bool {
-  every later in 0..requests.size {
-    every at in 0..later { requests[at].deadline <= requests[later].deadline }
-  }
-}
-
-// Says that none of the first `count` accounts has a nearer deadline than this one.
-spec fn is_most_pressed(accounts: [Account], number: Int, count: Int) -> Bool {
-  accounts.get(number) is some(account)
-    and account.requests.first() is some(nearest)
-    and every other in 0..min(count, accounts.size) {
-      if accounts[other].requests.first() is some(request) { nearest.deadline <= request.deadline }
-    }
-}
-
-pub spec fn Pool.is_due_after(self, now: Int) -> Bool {
-  every account in @accounts {
-    every request in account.requests { request.deadline > now }
-  }
-}
-
-pub spec fn Pool.is_due_by(self, latest: Int) -> Bool {
-  every account in @accounts {
-    every request in account.requests { request.deadline <= latest }
-  }
-}
-
-// The kernel's claims are written in these terms, each of which compares a pool before and after a
-// call.
-
-pub spec fn takes_nothing(before: Pool, after: Pool) -> Bool {
-  every unit: Unit {
-    before.ledger.owner(unit) is none or after.ledger.owner(unit) == before.ledger.owner(unit)
-  }
-}
-
-// Whoever loses a unit had been asked, and had run out of time.
-pub spec fn takes_only_overdue(before: Pool, after: Pool, now: Int) -> Bool {
-  every unit: Unit {
-    if before.ledger.owner(unit) is some(app) and after.ledger.owner(unit) != app {
-      before.accounts[Int(app)].requests.first() is some(request) and request.deadline <= now
-    }
-  }
-}
-
-// The requests that are closed are overdue ones, and each costs its application at most one unit.
-pub spec fn closes_only_overdue(before: Pool, after: Pool, now: Int) -> Bool {
-  after.accounts.size == before.accounts.size and every number, account in before.accounts {
-    app = App(u32(number))
-    still_open = after.accounts[number].requests
-    closed = account.requests.size - still_open.size
-    closed >= 0
-      and after.ledger.held(app) >= before.ledger.held(app) - closed
-      and (every at in 0..closed { account.requests[at].deadline <= now })
-      and every at in 0..still_open.size { still_open[at] == account.requests[closed + at] }
-  }
-}
-
-// What an application will hold once the requests that are due by `now` have been settled.
-spec fn Pool.once_settled(self, number: Int, now: Int) -> Int {
-  @ledger.held(App(u32(number)))
-    + due_to(@accounts, number, now)
-    - @accounts[number].requests.items().count(request => request.deadline <= now)
-}
-
-spec fn due_to(accounts: [Account], number: Int, now: Int) -> Int {
-  accounts.sum(account => account.requests.items()
-    .count(request => { Int(request.waiter) == number and request.deadline <= now }))
-}
-
-// Each request that's due costs the application that was asked one unit, and its waiter gains one.
-pub spec fn delivers_overdue(before: Pool, after: Pool, now: Int) -> Bool {
-  after.accounts.size == before.accounts.size and every number in 0..before.accounts.size {
-    after.ledger.held(App(u32(number))) == before.once_settled(number, now)
-  }
-}
-
-// An offer is backed by a unit that was free, or else by a new request to somebody.
-pub spec fn makes_good(before: Pool, after: Pool, borrower: App, offer: Offer) -> Bool {
-  match offer {
-    :lent(unit) => before.ledger.owner(unit) is none
-      and after.ledger.owner(unit) == borrower
-      and keeps_requests(before, after)
-    :promised(deadline) => any asked in 0..before.accounts.size {
-      keeps_requests_but_for(before, after, asked)
-        and after.accounts[asked].requests.items()
-          == before.accounts[asked].requests.items() + [Request { waiter: borrower, deadline }]
-    }
-  }
-}
-
-// A unit that's given back answers the giver's oldest request, or else somebody else's. It's only
-// freed if nobody is waiting.
-pub spec fn passes_on(before: Pool, after: Pool, giver: App, unit: Unit) -> Bool {
-  if before.accounts.get(Int(giver)) is some(account) and account.requests.size > 0 {
-    settles(before, after, Int(giver), unit)
-  } else if any account in before.accounts { account.requests.size > 0 } {
-    any asked in 0..before.accounts.size { settles(before, after, asked, unit) }
-  } else {
-    after.ledger.owner(unit) is none and keeps_requests(before, after)
-  }
-}
-
-// One application's oldest request is closed, and its waiter gets the unit.
-spec fn settles(before: Pool, after: Pool, asked: Int, unit: Unit) -> Bool {
-  before.accounts.get(asked) is some(account)
-    and account.requests.first() is some(request)
-    and after.ledger.owner(unit) == request.waiter
-    and keeps_requests_but_for(before, after, asked)
-    and after.accounts[asked].requests.items() == account.requests.items()[1..]
-}
-
-pub spec fn keeps_requests(before: Pool, after: Pool) -> Bool {
-  keeps_requests_but_for(before, after, -1)
-}
-
-spec fn keeps_requests_but_for(before: Pool, after: Pool, changed: Int) -> Bool {
-  after.accounts.size >= before.accounts.size and every number, account in after.accounts {
-    number == changed
-      or account.requests.items()
-        == if number < before.accounts.size { before.accounts[number].requests.items() } else { [] }
-  }
-}
-
-// The application is short of its minimum, even with what it's been promised, and another has a
-// unit above its own that hasn't been asked for.
-pub spec fn Pool.could_raise_to_minimum(self, app: App) -> Bool {
-  @accounts.get(Int(app)) is some(account)
-    and @ledger.held(app) + account.promised < account.minimum
-    and any number, other in @accounts {
-      @ledger.held(App(u32(number))) - other.requests.size > other.minimum
-    }
-}
-
-// Nobody is pushed below their minimum, and nobody who was already below it loses anything.
-pub spec fn spares_minimums(before: Pool, after: Pool) -> Bool {
-  after.accounts.size >= before.accounts.size and every number, account in before.accounts {
-    app = App(u32(number))
-    after.ledger.held(app) >= min(before.ledger.held(app), account.minimum)
-  }
-}
-
-pub spec fn keeps_minimums(before: Pool, after: Pool) -> Bool {
-  after.accounts.size >= before.accounts.size and every number, account in before.accounts {
-    after.accounts[number].minimum == account.minimum
-  }
-}
-
-pub spec fn adds_no_requests(before: Pool, after: Pool) -> Bool {
-  every number, account in after.accounts {
-    every request in account.requests { before.has_request(number, request) }
-  }
-}
-
-pub spec fn adds_requests_only_for(before: Pool, after: Pool, deadline: Int) -> Bool {
-  every number, account in after.accounts {
-    every request in account.requests {
-      request.deadline == deadline or before.has_request(number, request)
-    }
-  }
-}
-
-spec fn Pool.has_request(self, number: Int, request: Request) -> Bool {
-  0 <= number < @accounts.size and @accounts[number].requests.has(request)
 }
