@@ -99,8 +99,9 @@ These hold for the kernel, after any sequence of calls.
   deadline of a request to it, and it ends up with at most one fewer for each such request. A
   deadline is always the full patience after the request was made.
 - What's promised arrives by its deadline. Each promise is backed by a request with that deadline,
-  no request outlives its deadline, and one is only closed by giving its waiter a unit. A tick takes
-  exactly one unit for each request that's due, and a surrender answers the giver's oldest.
+  no request outlives its deadline, and one is only closed by giving its waiter a unit. A surrender
+  closes the giver's oldest. On a tick, each request that's due leaves the application that was asked
+  with exactly one unit fewer, and its waiter with one more.
 - `borrow_any` is never refused while a unit is free, or to an application that's short of its
   minimum, counting its promises, while another has a unit to spare that hasn't been asked for.
 - A tick never takes an application below its minimum, and takes nothing from one that's already
@@ -108,21 +109,23 @@ These hold for the kernel, after any sequence of calls.
 - Each tick is charged to the application that has it. What it has run, passed up or still has to
   run equals what it was given plus its debt. Nobody uses a turn before their debt is deducted, no
   more is deducted than was overstayed, and the vector is late by exactly the ticks that are owed.
-- Turns go round the slots in order, and each is given in full to whoever owns the slot as it
-  begins, or is idle if nobody does. A donation gives the rest of the turn to the recipient, less the
-  recipient's debt. Nobody gets the processor in any other way.
+- Turns go round the slots in order. Each goes to whoever owns the slot as it begins, or is idle if
+  nobody does, and a donation gives the rest of it to the recipient. Either is shortened only by the
+  debt of the application that gets it, and nobody gets the processor in any other way.
 - An application is warned on the last ticks of its turn. Unless it gives up the processor, it keeps
   it to the end of the turn and the grace, and no longer.
 - An ownership check can't panic, and doesn't allocate.
 
 ## What's only tested
 - Whom the kernel asks or excuses, whether it asks at all for an application that has its minimum,
-  and which unit it lends or takes. The tests compare the kernel with a slow, plain one.
+  which unit it lends or takes, and which reason a refusal gives. The same goes for `requests` and
+  `usage` returning the records that the proofs are about. The tests compare the kernel with a slow,
+  plain one.
 - The trace, the scripted applications and what's printed. The tests run random scripts side by
   side, and audit their traces against the rules.
 - That an ownership check takes constant time. test/constant_time.sh counts its instructions with
   valgrind, and they have to be the same with a million units and 65,536 applications as with four
-  and two. Without valgrind that's skipped, and a test still fails if a check searches.
+  and two. Without valgrind that's skipped, and a test still fails if a check scans the machine.
 
 It's checked at run time that a script's own records agree with the kernel, that those three limits
 aren't passed, and that a borrower or the recipient of a donation was admitted. Each is a panic, and
