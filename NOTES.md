@@ -17,7 +17,7 @@
 6. What I'm promised arrives by its deadline, however stubborn the others are.
 7. Checking who owns a slot or a page takes the same few steps on a machine of any size.
 8. A turn goes to its slot's owner, and then to whoever it's donated to, and to nobody else.
-9. Nothing that an admitted application does can stop the kernel, short of the limits in README.md.
+9. A call that names only admitted applications never stops the kernel, within README.md's limits.
 
 ## Other rules
 - Slots are asked for and repossessed just as pages are. Losing a slot doesn't cut short a turn
