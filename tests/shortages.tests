@@ -61,3 +61,26 @@ test "holding fewer gives the newest back" {
   _ = machine.run(1)
   expect machine.kernel.free(:slot) == 2 and machine.kernel.owns(App(0), :slot, 1)
 }
+
+// The newcomer borrows the one free page and is promised three more, and then it wants none.
+test "holding fewer gives back a page that keeps coming straight back" {
+  var machine = Machine.new(Config { slots: 2, pages: 10, patience: 30 }, [
+    Script {
+      name: "hog",
+      slots: [0],
+      steps: [:hold(9, :essential, :page), :work(1000)],
+      on_request: :ignore,
+    },
+    Script {
+      name: "newcomer",
+      slots: [1],
+      steps: [:hold(4, :spare, :page), :hold(0, :spare, :page), :work(1000)],
+    },
+  ])
+
+  _ = machine.run(11)
+  expect (machine.kernel.held(newcomer, :page), machine.kernel.promised(newcomer, :page)) == (1, 3)
+  _ = machine.run(40)
+  expect machine.kernel.held(newcomer, :page) == 0 and machine.kernel.free(:page) == 1
+  expect machine.outcome(hog).repossessed == 0
+}
