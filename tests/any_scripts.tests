@@ -29,11 +29,14 @@ fn any_step(edit rng: random.Rng, number: Int) -> Step {
   }
 }
 
-fn any_machine(edit rng: random.Rng) -> Machine {
+fn any_config(edit rng: random.Rng) -> Config {
   turn = between(edit rng, 2, 6)
   timing = Timing { turn, warning: between(edit rng, 1, turn - 1), grace: between(edit rng, 0, 8) }
-  config = Config { slots: 8, pages: 12, timing, patience: between(edit rng, 1, 40) }
-  Machine.new(config, List.filled_by(4, number => Script {
+  Config { slots: 8, pages: 12, timing, patience: between(edit rng, 1, 40) }
+}
+
+fn any_scripts(edit rng: random.Rng) -> List<Script> {
+  List.filled_by(4, number => Script {
     name: names[number],
     slots: [u32(number)],
     guarantee: Guarantee { slots: between(edit rng, 0, 2), pages: between(edit rng, 0, 3) },
@@ -41,7 +44,12 @@ fn any_machine(edit rng: random.Rng) -> Machine {
     save_time: between(edit rng, 1, 3),
     on_warning: any_reaction(edit rng),
     on_request: any_reaction(edit rng),
-  }))
+  })
+}
+
+fn any_machine(edit rng: random.Rng) -> Machine {
+  config = any_config(edit rng)
+  Machine.new(config, any_scripts(edit rng))
 }
 
 // Replays what the trace says of one resource.
@@ -116,4 +124,36 @@ test "a run can be made in pieces" (seed: u32, split: u8) {
   expected = whole.run(255)
   (start, rest) = (pieces.run(split), pieces.run(255 - split))
   expect start.ticks + rest.ticks == expected.ticks and start.notes + rest.notes == expected.notes
+}
+
+// Ann only holds, and ignores warnings, so each tick that she runs is one step.
+test "a hold ends with that many, unless it's refused or has nothing left to give back" {
+  set_time_limit(120s)
+
+  // The slot that she boots with is essential, so it would upset a count of spare ones.
+  (purpose, resource): (scripted.Purpose, Resource) =
+    each((:spare, :page), (:essential, :page), (:essential, :slot))
+  ann = App(0)
+  var rng = random.new(3), cut_while_waiting = 0
+  for _ in 0..100 {
+    counts = List.filled_by(between(edit rng, 2, 5), _ => between(edit rng, 0, 7))
+    var scripts = any_scripts(edit rng)
+    scripts[0].steps = counts.map(count => :hold(count, purpose, resource))
+    scripts[0].on_warning = :ignore
+    var machine = Machine.new(any_config(edit rng), scripts)
+    for _ in 0..200 {
+      wanted = counts[machine.kernel.usage(ann).ran % counts.size]
+      awaited = machine.kernel.promised(ann, resource)
+      run = machine.run(1)
+      if run.ticks[0].app() != ann { continue }
+
+      held = machine.kernel.held(ann, resource)
+      total = held + machine.kernel.promised(ann, resource)
+      expect total <= wanted or held == 0
+      expect (total < wanted) == run.notes.any(note => note.what is :refused(_))
+      cut_while_waiting += Int(awaited > wanted)
+    }
+  }
+
+  expect cut_while_waiting > 10
 }
