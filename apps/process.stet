@@ -57,6 +57,19 @@ pub fn Process.answer_request(edit self, edit kernel: Kernel, edit notes: List<N
   false
 }
 
+// Gives back one unit, if this tick's step is to hold fewer. Returns false if there's none to give.
+// The unit may settle a promise to this same application and come straight back, so the caller has
+// to deliver the kernel's events before it asks for another.
+pub fn Process.shed_unit(edit self, activity: Activity, edit kernel: Kernel) -> Bool {
+  :hold(count, purpose, resource) = @script.steps[@step] else return false
+  if @is_leaving(activity) or @holdings(resource).count(purpose) <= count { return false }
+
+  // What's only promised can't be given back.
+  unit = @holdings(resource).take_newest(purpose) else return false
+  @give_back(resource, unit, edit kernel)
+  true
+}
+
 // Uses one tick of the processor. `apps` finds the recipient of a donation. If it was refused a
 // slot or a page, it returns why, so that the caller can note that after the events that led to it.
 pub fn Process.run(
@@ -66,13 +79,11 @@ pub fn Process.run(
   apps: Map<Text, App>,
   edit notes: List<Note>,
 ) -> Refusal? {
-  if activity is not :running(_) {
-    is_leaving = @script.on_warning.is_due(@ticks_since_warning)
-    @ticks_since_warning += 1
-    if is_leaving {
-      if @save(kernel, edit notes) { @end_turn(edit kernel) }
-      return none
-    }
+  is_leaving = @is_leaving(activity)
+  if activity is not :running(_) { @ticks_since_warning += 1 }
+  if is_leaving {
+    if @save(kernel, edit notes) { @end_turn(edit kernel) }
+    return none
   }
 
   var refused: Refusal? = none
@@ -82,8 +93,8 @@ pub fn Process.run(
       @ticks_into_step += 1
       if @ticks_into_step < effort { return none }
     }
-    :hold(count, purpose, resource) => @hold(count, purpose, resource, edit kernel) catch refusal {
-      refused = refusal
+    :hold(count, purpose, resource) => {
+      @top_up(count, purpose, resource, edit kernel) catch refusal { refused = refusal }
     }
     :claim_slot(slot) => @claim_slot(slot, edit kernel) catch refusal { refused = refusal }
     :donate(name) => {
@@ -129,18 +140,17 @@ pub fn Process.notice(edit self, entry: Entry, kernel: Kernel, edit notes: List<
   }
 }
 
-// If it's refused, it keeps what it has borrowed so far.
-fn Process.hold(edit self, count: Size, purpose: Purpose, resource: Resource, edit kernel: Kernel)
+// Says whether it's heeding a warning on this tick, instead of taking a step.
+fn Process.is_leaving(self, activity: Activity) -> Bool {
+  activity is not :running(_) and @script.on_warning.is_due(@ticks_since_warning)
+}
+
+// Borrows until it has that many. If it's refused, it keeps what it has borrowed so far.
+fn Process.top_up(edit self, count: Size, purpose: Purpose, resource: Resource, edit kernel: Kernel)
     fails Refusal {
   while @holdings(resource).count(purpose) < count {
     _ = kernel.borrow_any(@app, resource)
     @holdings(resource).await_one(purpose)
-  }
-
-  while @holdings(resource).count(purpose) > count {
-    // What's only promised can't be given back until it has arrived.
-    unit = @holdings(resource).take_newest(purpose) else return
-    @give_back(resource, unit, edit kernel)
   }
 }
 
