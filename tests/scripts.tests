@@ -84,3 +84,12 @@ test "a machine that can't boot says which script is at fault" {
     panic("it booted")
   }
 }
+
+// The warning comes on tick 5, either as it reaches the step or while it's saving for it.
+test "a warning doesn't make one end_turn give up two turns" {
+  (work, save_time): (u32, u32) = each((4, 1), (3, 2))
+  var machine =
+    Machine.new(config, [Script { ..worker("ann", 0), steps: [:work(work), :end_turn], save_time }])
+  _ = machine.run(4 * 12)
+  expect machine.outcome(first) == Outcome { saved_work: 4 * work }
+}
