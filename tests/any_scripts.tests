@@ -157,3 +157,46 @@ test "a hold ends with that many, unless it's refused or has nothing left to giv
 
   expect cut_while_waiting > 10
 }
+
+fn work_done(machine: Machine, app: App) -> Int {
+  outcome = machine.outcome(app)
+  outcome.saved_work + outcome.unsaved_work + outcome.lost_work
+}
+
+// Ann works in bursts, with an end_turn after each, so she always has work for her next turn.
+test "an end_turn ends one turn, however it falls against the warning" {
+  set_time_limit(120s)
+  ann = App(0)
+  var rng = random.new(4), ended_under_warning = 0
+  for _ in 0..300 {
+    burst = between(edit rng, 1, 9)
+    script = Script {
+      name: "ann",
+      slots: [0],
+      steps: [:work(burst), :end_turn],
+      save_time: between(edit rng, 1, 3),
+      on_warning: any_reaction(edit rng),
+    }
+
+    var machine = Machine.new(Config { ..any_config(edit rng), slots: 1 }, [script])
+    var has_yielded = true
+    for _ in 0..100 {
+      before = work_done(machine, ann)
+      run = machine.run(1)
+      has_worked = work_done(machine, ann) > before
+      is_between_bursts = before % burst == 0
+
+      // She wastes no turn that follows one she gave up, and starts no burst without giving one up.
+      if has_yielded and run.ticks[0] is :running(_) { expect has_worked }
+      if has_worked and is_between_bursts { expect has_yielded }
+
+      if has_worked { has_yielded = false }
+      if run.notes.any(note => note.what == :kernel(:yielded)) {
+        has_yielded = true
+        ended_under_warning += Int(is_between_bursts and run.ticks[0] is :warned(_))
+      }
+    }
+  }
+
+  expect ended_under_warning > 100
+}
