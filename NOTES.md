@@ -39,6 +39,8 @@
   has the processor.
 - A `:hold` counts promised units as its own. If it has too many and one that it gives back settles
   its own promise, it gives that one back again in the same tick.
+- A script that heeds a warning puts off its step until its next turn, even a `:donate`. But if the
+  step is `:end_turn`, ending the turn completes it.
 - A script that's refused goes on to its next step. If its donation is refused, it ends its turn.
 - A script's slots from boot and from `:claim_slot` are essential. An eviction loses its unsaved
   work, but not its place in its steps.

@@ -62,7 +62,7 @@ pub fn Process.answer_request(edit self, edit kernel: Kernel, edit notes: List<N
 // to deliver the kernel's events before it asks for another.
 pub fn Process.shed_unit(edit self, activity: Activity, edit kernel: Kernel) -> Bool {
   :hold(count, purpose, resource) = @script.steps[@step] else return false
-  if @is_leaving(activity) or @holdings(resource).count(purpose) <= count { return false }
+  if @is_interrupted(activity) or @holdings(resource).count(purpose) <= count { return false }
 
   // What's only promised can't be given back.
   unit = @holdings(resource).take_newest(purpose) else return false
@@ -79,9 +79,9 @@ pub fn Process.run(
   apps: Map<Text, App>,
   edit notes: List<Note>,
 ) -> Refusal? {
-  is_leaving = @is_leaving(activity)
+  is_interrupted = @is_interrupted(activity)
   if activity is not :running(_) { @ticks_since_warning += 1 }
-  if is_leaving {
+  if is_interrupted {
     if @save(kernel, edit notes) { @end_turn(edit kernel) }
     return none
   }
@@ -140,9 +140,12 @@ pub fn Process.notice(edit self, entry: Entry, kernel: Kernel, edit notes: List<
   }
 }
 
-// Says whether it's heeding a warning on this tick, instead of taking a step.
-fn Process.is_leaving(self, activity: Activity) -> Bool {
-  activity is not :running(_) and @script.on_warning.is_due(@ticks_since_warning)
+// Says whether it's heeding a warning on this tick, instead of taking a step. An end_turn does just
+// what the warning wants, so it's never put off.
+fn Process.is_interrupted(self, activity: Activity) -> Bool {
+  activity is not :running(_)
+    and @script.on_warning.is_due(@ticks_since_warning)
+    and @script.steps[@step] is not :end_turn
 }
 
 // Borrows until it has that many. If it's refused, it keeps what it has borrowed so far.
