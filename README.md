@@ -93,6 +93,8 @@ These hold for the kernel, after any sequence of calls.
   (nearly 2^56), `max_apps` (2^31 - 1) and 2^56 donations. Running out of memory isn't covered.
 - Every slot and page has one owner or is free. The counts of what's held and free are true, and add
   up to the whole machine.
+- A free unit is only lent by `borrow` or `borrow_any`, and each call lends just the one that it
+  names or returns.
 - The count of what an application has been promised is true, and no request is open while a unit of
   its kind is free.
 - An application loses a unit only by giving that unit back, or on a tick that's at or after the

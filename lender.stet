@@ -98,6 +98,11 @@ pub type Kernel {
     }
   }
 
+  // Nothing is lent unasked. The calls that are left out say what they move.
+  claim every pub method except [tick, borrow, borrow_any, give_back] {
+    @moves_at_most(old self, none)
+  }
+
   claim every pub method {
     every resource: Resource {
       pool.keeps_minimums((old self).pool(resource), @pool(resource))
@@ -206,6 +211,7 @@ pub fn Kernel.borrow(edit self, app: App, resource: Resource, unit: Unit) fails 
   claim succeeds
     == (unit < (old self).pool(resource).ledger.size and (old self).owner(resource, unit) is none)
   claim if succeeds { @owns(app, resource, unit) } else { identical(self, old self) }
+  claim @moves_at_most(old self, (resource, unit))
 
   @pool(resource).borrow(app, unit, edit @trace)
 }
@@ -225,6 +231,7 @@ pub fn Kernel.borrow_any(edit self, app: App, resource: Resource) -> Offer fails
       and not @pool(resource).could_raise_to_minimum(app)
   }
 
+  claim if succeeds and result is :lent(unit) { @moves_at_most(old self, (resource, unit)) }
   claim every kind: Resource {
     kind == resource or identical(@pool(kind), (old self).pool(kind))
   }
@@ -247,11 +254,7 @@ pub fn Kernel.give_back(edit self, app: App, resource: Resource, unit: Unit) fai
     kind == resource or identical(@pool(kind), (old self).pool(kind))
   }
 
-  claim every kind: Resource {
-    every other: Unit {
-      (kind == resource and other == unit) or @owner(kind, other) == (old self).owner(kind, other)
-    }
-  }
+  claim @moves_at_most(old self, (resource, unit))
 
   @pool(resource).give_back(app, unit, edit @trace)
 }
@@ -317,6 +320,15 @@ pub fn Kernel.take_trace(edit self) -> List<Entry> { replace(edit @trace.entries
 
 spec fn Kernel.has_room_for(self, resource: Resource, minimum: Int) -> Bool {
   @pool(resource).accounts.sum(account => account.minimum) + minimum <= @pool(resource).ledger.size
+}
+
+// Every unit apart from `moved` has the owner that it had before, or is still free.
+spec fn Kernel.moves_at_most(self, before: Kernel, moved: (Resource, Unit)?) -> Bool {
+  every resource: Resource {
+    every unit: Unit {
+      moved == (resource, unit) or @owner(resource, unit) == before.owner(resource, unit)
+    }
+  }
 }
 
 fn Kernel.account(self, app: App, resource: Resource) -> read Account {
