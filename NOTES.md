@@ -5,8 +5,17 @@
   makes it a floor for repossession. Here the minimums must fit in the machine together, and an
   application that's below its own is served at another's expense. It can still be refused while
   everything that others could spare has already been asked for, and then it has to try again.
+  Trying may never help: three applications that keep passing two pages around can have a fourth,
+  which is guaranteed one, refused on every tick. The alternative is to let it take over a promise
+  that would put another above its minimum, but then rule 6 wouldn't always hold.
 - **Is a donated turn one of an application's "later turns"?** Here it is, or an application with
-  no slots and a generous friend could overstay for free.
+  no slots and a generous friend could overstay for free. So the friend's gift pays the debt.
+- **Can an application withdraw a request?** Here it can't. A script that's promised four pages, has
+  none to give back and then holds 0 still gets all four, even if they have to be repossessed, and
+  keeps them until its next `:hold`. The alternative is a new kernel call that cancels a promise.
+- **Should the default patience follow the length of the vector?** Here it's 100 ticks, and a turn
+  is 10. With more than 10 slots, a cooperative application may get no turn in which to answer, and
+  then fares just as a stubborn one does. The alternative is a default of at least one round.
 
 ## Rules that always hold
 1. Every slot and page has exactly one owner, or is free.
@@ -42,5 +51,9 @@
 - A script that heeds a warning puts off its step until its next turn, even a `:donate`. But if the
   step is `:end_turn`, ending the turn completes it.
 - A script that's refused goes on to its next step. If its donation is refused, it ends its turn.
-- A script's slots from boot and from `:claim_slot` are essential. An eviction loses its unsaved
-  work, but not its place in its steps.
+- A script's slots from boot and from `:claim_slot` are essential. Claiming one that it already has
+  as a spare leaves it spare.
+- An eviction loses a script's unsaved work, but not its place in its steps. So one that's evicted
+  at an `:end_turn` gives up its next turn.
+- A script that heeds warnings at once takes no step but `:end_turn` in a turn that's no longer than
+  the warning.

@@ -32,7 +32,7 @@ A script's steps repeat forever:
 | Step | What it does |
 |-|-|
 | `:work(ticks)` | Does work, which is lost if the application is evicted before it saves. |
-| `:hold(count, purpose, resource)` | Borrows or gives back, so as to have that many `:essential` or `:spare` units of `:slot` or `:page`. |
+| `:hold(count, purpose, resource)` | Borrows or gives back, so as to have that many `:essential` or `:spare` units of `:slot` or `:page`. Promised units count, and can't be canceled. |
 | `:claim_slot(slot)` | Borrows one particular slot. |
 | `:donate(name)` | Saves, and gives the rest of the turn to another application. |
 | `:end_turn` | Saves, and gives up the rest of the turn. |
@@ -105,7 +105,8 @@ These hold for the kernel, after any sequence of calls.
   closes the giver's oldest. On a tick, each request that's due leaves the application that was asked
   with exactly one unit fewer, and its waiter with one more.
 - `borrow_any` is never refused while a unit is free, or to an application that's short of its
-  minimum, counting its promises, while another has a unit to spare that hasn't been asked for.
+  minimum, counting its promises, while another has a unit to spare that hasn't been asked for. That
+  doesn't mean that it will ever reach its minimum, since others may always ask first.
 - A tick never takes an application below its minimum, and takes nothing from one that's already
   there. The minimums never change, and `admit` refuses just those that wouldn't fit in the machine.
 - Each tick is charged to the application that has it. What it has run, passed up or still has to
@@ -124,7 +125,7 @@ These hold for the kernel, after any sequence of calls.
   `usage` returning the records that the proofs are about. The tests compare the kernel with a slow,
   plain one.
 - The trace, the scripted applications and what's printed. The tests run random scripts side by
-  side, and audit their traces against the rules.
+  side, audit their traces against the rules, and check what `:hold` and `:end_turn` achieve.
 - That an ownership check takes constant time. test/constant_time.sh counts its instructions with
   valgrind, and they have to be the same with a million units and 65,536 applications as with four
   and two. Without valgrind that's skipped, and a test still fails if a check scans the machine.
