@@ -232,6 +232,7 @@ pub fn Kernel.borrow_any(edit self, app: App, resource: Resource) -> Offer fails
   }
 
   claim if succeeds and result is :lent(unit) { @moves_at_most(old self, (resource, unit)) }
+  claim if succeeds and result is :promised(_) { @moves_at_most(old self, none) }
   claim every kind: Resource {
     kind == resource or identical(@pool(kind), (old self).pool(kind))
   }
