@@ -3,20 +3,26 @@ import lender { App, Config, Event, Guarantee, Kernel, Resource }
 const hog = App(0)
 const ann = App(1)
 const bob = App(2)
+const cy = App(3)
 
-// Boots a machine with six units of each kind, all of them the hog's, and a patience of five ticks.
-fn crowded(hog_minimum: Size, ann_minimum: Size) -> Kernel {
-  var kernel = Kernel.new(Config { slots: 6, pages: 6, patience: 5 })
-  for minimum in [hog_minimum, ann_minimum, 0] {
+// Boots a machine with that many units of each kind, all of them the hog's, and a patience of five
+// ticks. It has an application for each minimum.
+fn hogged(units: Size, minimums: [Size]) -> Kernel {
+  var kernel = Kernel.new(Config { slots: units, pages: units, patience: 5 })
+  for minimum in minimums {
     _ = kernel.admit(Guarantee { slots: minimum, pages: minimum })
   }
 
   for resource in Resource.all {
-    for _ in 0..6 { _ = kernel.borrow_any(hog, resource) }
+    for _ in 0..units { _ = kernel.borrow_any(hog, resource) }
   }
 
   _ = kernel.take_trace()
   kernel
+}
+
+fn crowded(hog_minimum: Size, ann_minimum: Size) -> Kernel {
+  hogged(6, [hog_minimum, ann_minimum, 0])
 }
 
 fn wait(edit kernel: Kernel, ticks: Int) {
@@ -25,6 +31,18 @@ fn wait(edit kernel: Kernel, ticks: Int) {
 
 fn events(edit kernel: Kernel) -> List<(App, Event)> {
   kernel.take_trace().map(entry => (entry.app, entry.event))
+}
+
+// Has an application ask once for each deadline, and expects it to be promised that one.
+fn expect_promises(edit kernel: Kernel, app: App, resource: Resource, deadlines: [Size]) {
+  for deadline in deadlines {
+    expect kernel.borrow_any(app, resource) == :promised(deadline)
+  }
+}
+
+// Lists the waiter and the deadline of each request that an application has yet to answer.
+fn owed_by(kernel: Kernel, app: App, resource: Resource) -> List<(App, Int)> {
+  kernel.requests(app, resource).map(request => (request.waiter, Int(request.deadline)))
 }
 
 test "an application that answers in time chooses what it loses" {
@@ -114,4 +132,39 @@ test "the longest patience doesn't wrap around to an early deadline" {
   expect kernel.borrow_any(ann, :page) == :promised(0x1_0000_0002)
   wait(edit kernel, 3)
   expect kernel.held(hog, :page) == 2
+}
+
+test "one that's short of its minimum takes over promises, the latest first" {
+  resource = each(Resource.all)
+  var kernel = hogged(4, [0, 0, 4])
+  for deadline in 5..=6 {
+    expect_promises(edit kernel, ann, resource, [deadline])
+    wait(edit kernel, 1)
+  }
+
+  expect_promises(edit kernel, bob, resource, [7, 7, 6, 5])
+  expect kernel.borrow_any(bob, resource) fails :none_to_spare
+  expect kernel.promised(ann, resource) == 0
+  expect kernel.borrow_any(ann, resource) fails :none_to_spare
+  expect owed_by(kernel, hog, resource) == [(bob, 5), (bob, 6), (bob, 7), (bob, 7)]
+
+  wait(edit kernel, 2)
+  for held in [1, 2, 4] {
+    wait(edit kernel, 1)
+    expect kernel.held(bob, resource) == held
+  }
+}
+
+test "the promise is taken from whoever is furthest above their minimum, or first admitted" {
+  resource = each(Resource.all)
+  var kernel = hogged(8, [0, 1, 0, 6])
+  for now, app in [ann, ann, bob, bob] {
+    expect_promises(edit kernel, app, resource, [now + 5])
+    wait(edit kernel, 1)
+  }
+
+  expect_promises(edit kernel, cy, resource, [9, 9, 9, 9, 8, 6])
+  expect kernel.borrow_any(cy, resource) fails :none_to_spare
+  wait(edit kernel, 5)
+  expect [hog, ann, bob, cy].map(app => kernel.held(app, resource)) == [0, 1, 1, 6]
 }

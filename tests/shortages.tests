@@ -1,5 +1,5 @@
-import lender { App, Config, Guarantee, Resource, Timing }
-import lender/scripted { Machine, Reaction, Script, Step }
+import lender { App, Config, Event, Guarantee, Resource, Timing }
+import lender/scripted { Machine, Reaction, Run, Script, Step }
 
 const hog = App(0)
 const newcomer = App(1)
@@ -83,4 +83,39 @@ test "holding fewer gives back a page that keeps coming straight back" {
   _ = machine.run(40)
   expect machine.kernel.held(newcomer, :page) == 0 and machine.kernel.free(:page) == 1
   expect machine.outcome(hog).repossessed == 0
+}
+
+// It has the first slot, and never answers a request.
+fn mule(pages: Size) -> Script {
+  steps: List<Step> = [:hold(pages, :essential, :page), :work(1000)]
+  Script { name: "mule", slots: [0], steps, on_request: :ignore }
+}
+
+// Lists the ticks on which the kernel did something to an application.
+fn times_of(run: Run, app: App, event: Event) -> List<Int> {
+  run.notes
+    .filter(note => note.app == app and note.what == :kernel(event))
+    .map(note => Int(note.at))
+}
+
+test "a script gets its whole guarantee, though another asked first" {
+  (cache, db) = (App(1), App(2))
+  var machine = Machine.new(Config { slots: 3, pages: 4, patience: 50 }, [
+    mule(4),
+    Script { name: "cache", slots: [1], steps: [:hold(2, :spare, :page), :work(1000)] },
+    Script {
+      name: "db",
+      slots: [2],
+      guarantee: Guarantee { pages: 4 },
+      steps: [:hold(4, :essential, :page), :work(1000)],
+    },
+  ])
+
+  run = machine.run(80)
+  expect not run.notes.any(note => note.what is :refused(_))
+  expect times_of(run, hog, :asked(:page, db, 71)) == [21, 21]
+  for page, at in [61, 61, 71, 71] { expect times_of(run, db, :lent(:page, u32(page))) == [at] }
+  for app in [hog, cache] {
+    expect machine.kernel.held(app, :page) == 0 and machine.kernel.promised(app, :page) == 0
+  }
 }
