@@ -222,6 +222,7 @@ pub fn Kernel.borrow_any(edit self, app: App, resource: Resource) -> Offer fails
   require @has_admitted(app)
   claim never panics
   claim terminates
+  claim if (old self).pool(resource).is_short(app) { succeeds }
   claim if succeeds {
     pool.makes_good((old self).pool(resource), @pool(resource), app, result)
       and if result is :promised(deadline) { deadline == @now() + @config.patience }
