@@ -1,15 +1,6 @@
 # Notes
 
 ## Open questions
-- **Does a guaranteed minimum also promise that an application can get that much?** SPEC.md only
-  makes it a floor for repossession. Here the minimums must fit in the machine together, and an
-  application that's below its own is served at another's expense. It can still be refused while
-  everything that others could spare has already been asked for, and then it has to try again.
-  Trying may never help: three applications that keep passing two pages around can have a fourth,
-  which is guaranteed one, refused on every tick. The alternative is to let it take over a promise
-  that would put another above its minimum, but then rule 6 wouldn't always hold.
-- **Is a donated turn one of an application's "later turns"?** Here it is, or an application with
-  no slots and a generous friend could overstay for free. So the friend's gift pays the debt.
 - **Can an application withdraw a request?** Here it can't. A script that's promised four pages, has
   none to give back and then holds 0 still gets all four, even if they have to be repossessed, and
   keeps them until its next `:hold`. The alternative is a new kernel call that cancels a promise.
@@ -23,16 +14,25 @@
 3. Nothing is taken from me that would leave me below my guaranteed minimum.
 4. Every tick that I overstay comes out of my later turns once, and out of nobody else's.
 5. I'm warned before my turn ends, and I'm not thrown off the processor before the grace is over.
-6. What I'm promised arrives by its deadline, however stubborn the others are.
+6. What I'm promised arrives by its deadline, however stubborn the others are, unless it's taken
+   over. A takeover never leaves me short of my minimum, counting my promises, and never moves a
+   deadline.
 7. Checking who owns a slot or a page takes the same few steps on a machine of any size.
 8. A turn goes to its slot's owner, and then to whoever it's donated to, and to nobody else.
 9. A call that names only admitted applications never stops the kernel, within README.md's limits.
+10. While I'm short of my minimum, counting my promises, I'm never refused when I ask for any unit.
 
 ## Other rules
 - Slots are asked for and repossessed just as pages are. Losing a slot doesn't cut short a turn
   that has begun in it.
 - The kernel asks whoever is furthest above their minimum, counting their open requests, and only
   if that leaves them at least as far above it as the borrower. A tie goes to the first admitted.
+- If nobody can be asked, a borrower that's short of its minimum, counting its promises, takes over
+  a promise. No other borrower does. It comes from whoever is furthest above their minimum, counting
+  what they hold and are promised, less what they've been asked for. A tie goes to the first
+  admitted. The request keeps its giver, its deadline and its place.
+- The promise that's taken over is the one with the latest deadline. On a tie it's the one that
+  would be repossessed last, which is the newest request to the last admitted of their givers.
 - A unit that's surrendered or repossessed goes straight to the application it was asked for.
 - A unit that's given back unasked during a shortage settles the request whose deadline is nearest,
   even if the giver is the one waiting. So nothing is repossessed while a unit is free.
@@ -41,6 +41,7 @@
 - An application may choose to give back units that take it below its own minimum.
 - A free slot, and the rest of a turn that's ended early, are idle. Deducted ticks aren't: the next
   turn starts that much sooner.
+- A donated turn is one of its recipient's later turns, so it pays off the recipient's debt.
 - A debt that's longer than a turn swallows it, and the rest carries over. A debt never lapses.
 - Applications never exit, and a guarantee doesn't hold units empty. Others may use them until
   they're wanted.
@@ -48,6 +49,8 @@
   has the processor.
 - A `:hold` counts promised units as its own. If it has too many and one that it gives back settles
   its own promise, it gives that one back again in the same tick.
+- A script whose promise is taken over awaits one fewer, spare before essential, and asks again at
+  its next `:hold`.
 - A script that heeds a warning puts off its step until its next turn, even a `:donate`. But if the
   step is `:end_turn`, ending the turn completes it.
 - A script that's refused goes on to its next step. If its donation is refused, it ends its turn.

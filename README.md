@@ -69,7 +69,7 @@ fn main() {
 |-|-|
 | `admit(guarantee)` | Adds an application, if all the guaranteed minimums still fit. |
 | `borrow(app, resource, unit)` | Lends one particular slot or page, if it's free. |
-| `borrow_any(app, resource)` | Lends a free one, or else asks another application for one and promises it by the deadline. |
+| `borrow_any(app, resource)` | Lends a free one, or else asks another application for one and promises it by the deadline. If nobody can be asked, a borrower that's short of its minimum takes over another's promise, and is told that one's deadline. |
 | `give_back(app, resource, unit)` | Returns a unit, which answers the application's oldest request if it has one. |
 | `tick()` | Repossesses what's overdue, and says who has the processor. |
 | `end_turn(app)`, `donate(from, to)` | Gives up the rest of a turn, or gives it away. |
@@ -100,13 +100,15 @@ These hold for the kernel, after any sequence of calls.
 - An application loses a unit only by giving that unit back, or on a tick that's at or after the
   deadline of a request to it, and it ends up with at most one fewer for each such request. A
   deadline is always the full patience after the request was made.
-- What's promised arrives by its deadline. Each promise is backed by a request with that deadline,
-  no request outlives its deadline, and one is only closed by giving its waiter a unit. A surrender
-  closes the giver's oldest. On a tick, each request that's due leaves the application that was asked
-  with exactly one unit fewer, and its waiter with one more.
+- What's promised arrives by its deadline, unless it's taken over. Each promise is backed by a
+  request with that deadline, no request outlives its deadline, and one is only closed by giving its
+  waiter a unit. A surrender closes the giver's oldest. On a tick, each request that's due leaves the
+  application that was asked with exactly one unit fewer, and its waiter with one more.
 - `borrow_any` is never refused while a unit is free, or to an application that's short of its
-  minimum, counting its promises, while another has a unit to spare that hasn't been asked for. That
-  doesn't mean that it will ever reach its minimum, since others may always ask first.
+  minimum, counting its promises.
+- Only such an application takes over a promise, and only when nothing is free and nobody can be
+  asked. The one that loses it loses its latest, and isn't left short of its own minimum, counting
+  its promises. The request keeps its giver, its deadline and its place, and no other changes.
 - A tick never takes an application below its minimum, and takes nothing from one that's already
   there. The minimums never change, and `admit` refuses just those that wouldn't fit in the machine.
 - Each tick is charged to the application that has it. What it has run, passed up or still has to
@@ -121,9 +123,9 @@ These hold for the kernel, after any sequence of calls.
 
 ## What's only tested
 - Whom the kernel asks or excuses, whether it asks at all for an application that has its minimum,
-  which unit it lends or takes, and which reason a refusal gives. The same goes for `requests` and
-  `usage` returning the records that the proofs are about. The tests compare the kernel with a slow,
-  plain one.
+  whose promise is taken over, which of several promises with one deadline goes, which unit it lends
+  or takes, and which reason a refusal gives. The same goes for `requests` and `usage` returning the
+  records that the proofs are about. The tests compare the kernel with a slow, plain one.
 - The trace, the scripted applications and what's printed. The tests run random scripts side by
   side, audit their traces against the rules, and check what `:hold` and `:end_turn` achieve.
 - That an ownership check takes constant time. test/constant_time.sh counts its instructions with

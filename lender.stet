@@ -91,7 +91,7 @@ pub type Kernel {
     }
   }
 
-  // Only a tick takes anything, and nothing can alter a minimum or a deadline.
+  // Only a tick takes a unit from anybody.
   claim every pub method except [tick, give_back] {
     every resource: Resource {
       pool.takes_nothing((old self).pool(resource), @pool(resource))
@@ -106,11 +106,13 @@ pub type Kernel {
   claim every pub method {
     every resource: Resource {
       pool.keeps_minimums((old self).pool(resource), @pool(resource))
-        and pool.adds_requests_only_for(
-          (old self).pool(resource),
-          @pool(resource),
-          (old self).now() + @config.patience,
-        )
+    }
+  }
+
+  // No other call makes a request or alters one, and borrow_any says just how it does.
+  claim every pub method except [borrow_any] {
+    every resource: Resource {
+      pool.adds_no_requests((old self).pool(resource), @pool(resource))
     }
   }
 
@@ -217,19 +219,23 @@ pub fn Kernel.borrow(edit self, app: App, resource: Resource, unit: Unit) fails 
 }
 
 // Borrows whichever unit has been free for longest. If none is free, the kernel asks the
-// application that's furthest above its minimum for one, and promises it to the borrower.
+// application that's furthest above its minimum for one, and promises it to the borrower. If
+// nobody can be asked, a borrower that's short of its minimum takes over another's promise.
 pub fn Kernel.borrow_any(edit self, app: App, resource: Resource) -> Offer fails Refusal {
   require @has_admitted(app)
   claim never panics
   claim terminates
   claim if (old self).pool(resource).is_short(app) { succeeds }
   claim if succeeds {
-    pool.makes_good((old self).pool(resource), @pool(resource), app, result)
-      and if result is :promised(deadline) { deadline == @now() + @config.patience }
+    pool.makes_good(
+      (old self).pool(resource),
+      @pool(resource),
+      app,
+      result,
+      @now() + @config.patience,
+    )
   } else {
-    identical(self, old self)
-      and @free(resource) == 0
-      and not @pool(resource).could_raise_to_minimum(app)
+    identical(self, old self) and @free(resource) == 0
   }
 
   claim if succeeds and result is :lent(unit) { @moves_at_most(old self, (resource, unit)) }

@@ -20,6 +20,11 @@ pub fn Holdings.count(self, purpose: Purpose) -> Int {
 // Records what a unit will be for, once the kernel has agreed to lend it.
 pub fn Holdings.await_one(edit self, purpose: Purpose) { @shelf(purpose).awaited += 1 }
 
+// Forgets a promise that was taken over, at the expense of the least pressing use.
+pub fn Holdings.lose_promise(edit self) {
+  @shelf(if @spare.awaited > 0 { :spare } else { :essential }).awaited -= 1
+}
+
 // Puts a unit that has arrived to the most pressing use that's waiting for one.
 pub fn Holdings.receive(edit self, unit: Unit) {
   edit shelf = @shelf(if @essential.awaited > 0 { :essential } else { :spare })

@@ -33,6 +33,8 @@ fn describe_event(event: Event, names: [Text]) -> Text {
     :surrendered(resource, unit) => "surrenders {resource.name} {unit}"
     :excused(resource) => "is excused from a request, since another {resource.name} came back"
     :repossessed(resource, unit) => "has {resource.name} {unit} repossessed"
+    :lost_promise(resource, taker, deadline) =>
+      "loses to {names[Int(taker)]} the {resource.name} that it was promised by tick {deadline}"
     :turn_began(slot) => "gets its turn in slot {slot}"
     :deducted(count) => "has {ticks(count)} deducted"
     :warned => "is warned that its turn is ending"

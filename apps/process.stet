@@ -128,6 +128,7 @@ pub fn Process.notice(edit self, entry: Entry, kernel: Kernel, edit notes: List<
         @note(:lost_essential(resource, unit), kernel, edit notes)
       }
     }
+    :lost_promise(resource, _, _) => @holdings(resource).lose_promise()
     :warned => @ticks_since_warning = 0
     :evicted => {
       lost = replace(edit @outcome.unsaved_work, 0)

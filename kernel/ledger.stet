@@ -168,6 +168,16 @@ pub proof fn shares_fit(ledger: Ledger, shares: [Int]) {
   prove every done in 0..=shares.size { shares[..done].sum() <= ledger.counts[..done + 1].sum() }
 }
 
+// The applications between them hold every unit that isn't free.
+pub proof fn holdings_add_up(ledger: Ledger) {
+  claim range_list(0, ledger.app_count()).sum(number => ledger.held(App(u32(number))))
+    == ledger.size - ledger.free()
+
+  held = range_list(0, ledger.app_count()).map(number => ledger.held(App(u32(number))))
+  prove ledger.counts == [ledger.free()] + held
+  prove held.sum() == ledger.size - ledger.free()
+}
+
 // Walking back from a unit leads to its holder's entry, so that holder's ring isn't empty.
 proof fn ring_reaches_holder(ledger: Ledger, unit: Int) {
   require 0 <= unit < ledger.size

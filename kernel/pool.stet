@@ -16,6 +16,9 @@ pub data Request { waiter: App, deadline: Tick }
 // A unit now, or the tick by which one will arrive.
 pub type Offer = lent(Unit) | promised(Tick)
 
+// Where a request is kept: whose it is to answer, and how many of theirs are before it.
+data Place { giver: Size, at: Size }
+
 pub type Account {
   pub readonly minimum: Size,
   pub readonly requests: Deque<Request> = Deque(),  // Those it has yet to answer, oldest first.
@@ -49,6 +52,7 @@ pub type Pool {
   }
 
   claim @open_requests == @accounts.sum(account => account.requests.size)
+  claim @open_requests == @accounts.sum(account => account.promised)
   claim every number, account in @accounts { account.promised == promised_to(@accounts, number) }
 
   // Nobody is kept waiting, or has to give anything up, while a unit is free.
@@ -90,13 +94,18 @@ pub fn Pool.borrow_any(edit self, app: App, patience: Ticks, edit trace: Trace) 
   proved require @is_due_by(trace.now + patience) and trace.now <= last_tick
   claim never panics
   claim @is_due_by(trace.now + patience)
-  claim if succeeds { makes_good(old self, self, app, result) } else { identical(self, old self) }
-  claim if fails { @ledger.free() == 0 and not @could_raise_to_minimum(app) }
-  claim if succeeds and result is :promised(deadline) { deadline == trace.now + patience }
+  claim if succeeds {
+    makes_good(old self, self, app, result, trace.now + patience)
+  }
+
+  claim if fails {
+    identical(self, old self) and @ledger.free() == 0 and not @is_short(app)
+  }
+
   claim takes_nothing(old self, self)
     and spares_minimums(old self, self)
     and keeps_minimums(old self, self)
-  claim adds_requests_only_for(old self, self, old trace.now + patience)
+  claim if (old self).is_due_after(trace.now) and patience >= 1 { @is_due_after(trace.now) }
   claim trace.now == old trace.now
 
   if @ledger.oldest(none) is some(unit) {
@@ -104,7 +113,11 @@ pub fn Pool.borrow_any(edit self, app: App, patience: Ticks, edit trace: Trace) 
     return :lent(unit)
   }
 
-  asked = @whom_to_ask(app) else fail :none_to_spare
+  asked = @whom_to_ask(app) else {
+    if @surplus(app) >= 0 { fail :none_to_spare }
+    return :promised(@take_over(app, edit trace))
+  }
+
   proof counts_are_small(self, Int(app))
   request = Request { waiter: app, deadline: trace.now + patience }
   @accounts[Int(asked)].requests.push_back(request)
@@ -205,6 +218,28 @@ fn Pool.settle(edit self, asked: App, unit: Unit, edit trace: Trace) {
   trace.record(request.waiter, :lent(@resource, unit))
 }
 
+// Makes `taker` the waiter of a request that's already open, and returns its deadline.
+fn Pool.take_over(edit self, taker: App, edit trace: Trace) -> Tick {
+  proved require Int(taker) < @accounts.size and @is_short(taker)
+  proved require @ledger.free() == 0 and @is_all_asked_for()
+  claim never panics
+  claim takes_over(old self, self, Request { waiter: taker, deadline: result })
+  claim identical(@ledger, old @ledger) and keeps_minimums(old self, self)
+  claim trace.now == old trace.now
+
+  loser = @best_off()
+  proof somebody_has_a_surplus(self, taker)
+  prove @surplus(loser) > 0 and @accounts[Int(loser)].promised > 0
+  Place { giver, at } = @latest_promise(loser) else panic("all that it has to spare is promised")
+  request = Request { ..@accounts[giver].requests[at], waiter: taker }
+  proof counts_are_small(self, Int(taker))
+  @accounts[giver].requests.set(at, request)
+  @accounts[Int(loser)].promised -= 1
+  @accounts[Int(taker)].promised += 1
+  trace.record(loser, :lost_promise(@resource, taker, request.deadline))
+  request.deadline
+}
+
 // How far above its minimum an application will be once it has answered its requests.
 fn Pool.spare(self, app: App) -> Int {
   require Int(app) < @accounts.size
@@ -214,23 +249,31 @@ fn Pool.spare(self, app: App) -> Int {
   @ledger.held(app) - account.requests.size - account.minimum
 }
 
+// How far above its minimum it will be once its promises have arrived too.
+fn Pool.surplus(self, app: App) -> Int {
+  require Int(app) < @accounts.size
+  claim never panics
+
+  @spare(app) + @accounts[Int(app)].promised
+}
+
 // Chooses the application with the most to spare. It must be left no worse off than the borrower
 // becomes, or the two would ask each other for the same unit forever.
 fn Pool.whom_to_ask(self, borrower: App) -> App? {
   claim if result is some(app) {
     Int(app) < @accounts.size and @spare(app) > 0 and app != borrower
   } else {
-    not @could_raise_to_minimum(borrower)
+    @surplus(borrower) >= 0 or @is_all_asked_for()
   }
 
   var richest: App? = none
-  var most = max(0, @spare(borrower) + @accounts[Int(borrower)].promised + 1)
+  var most = max(0, @surplus(borrower) + 1)
   for number in 0..@accounts.size {
     invariant most >= 0 and most > @spare(borrower)
     invariant if richest is some(app) {
       Int(app) < number and @spare(app) > 0 and app != borrower
     } else {
-      most == max(0, @spare(borrower) + @accounts[Int(borrower)].promised + 1)
+      most == max(0, @surplus(borrower) + 1)
         and every earlier in 0..number { @spare(App(u32(earlier))) <= most }
     }
 
@@ -239,6 +282,59 @@ fn Pool.whom_to_ask(self, borrower: App) -> App? {
   }
 
   richest
+}
+
+// Returns the application with the greatest surplus, or the first admitted of those that tie.
+fn Pool.best_off(self) -> App {
+  require @accounts.size > 0
+  claim Int(result) < @accounts.size
+  claim every number in 0..@accounts.size { @surplus(App(u32(number))) <= @surplus(result) }
+
+  var best = App(0)
+  for number in 1..@accounts.size {
+    invariant Int(best) < number
+    invariant every earlier in 0..number { @surplus(App(u32(earlier))) <= @surplus(best) }
+
+    app = App(u32(number))
+    if @surplus(app) > @surplus(best) { best = app }
+  }
+
+  best
+}
+
+// Finds an application's promise with the latest deadline. Of several, it's the one that would be
+// repossessed last.
+fn Pool.latest_promise(self, waiter: App) -> Place? {
+  claim if result is some(place) {
+    @request_at(place) is some(request)
+      and request.waiter == waiter
+      and is_promised_by(@accounts, waiter, request.deadline)
+  } else {
+    promised_to(@accounts, Int(waiter)) == 0
+  }
+
+  var latest: Place? = none
+  var deadline: Tick = 0
+  for giver, account in @accounts {
+    invariant if latest is some(place) {
+      @request_at(place) == Request { waiter, deadline }
+    } else {
+      deadline == 0 and promised_to(@accounts[..giver], Int(waiter)) == 0
+    }
+
+    invariant is_promised_by(@accounts[..giver], waiter, deadline)
+
+    for at in reverse 0..account.requests.size {
+      request = account.requests[at]
+      if request.deadline < deadline { break }
+      if request.waiter == waiter {
+        (latest, deadline) = (Place { giver, at }, request.deadline)
+        break
+      }
+    }
+  }
+
+  latest
 }
 
 // Returns the application whose deadline is nearest, if any has been asked.

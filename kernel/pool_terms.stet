@@ -31,14 +31,22 @@ pub spec fn Pool.is_short(self, app: App) -> Bool {
     and @ledger.held(app) + account.promised < account.minimum
 }
 
-// The application is short of its minimum, even with what it's been promised, and another has a
-// unit above its own that hasn't been asked for.
-pub spec fn Pool.could_raise_to_minimum(self, app: App) -> Bool {
-  @accounts.get(Int(app)) is some(account)
-    and @ledger.held(app) + account.promised < account.minimum
-    and any number, other in @accounts {
-      @ledger.held(App(u32(number))) - other.requests.size > other.minimum
-    }
+// Nobody has a unit above their minimum that they haven't been asked for.
+spec fn Pool.is_all_asked_for(self) -> Bool {
+  every number, account in @accounts {
+    @ledger.held(App(u32(number))) - account.requests.size <= account.minimum
+  }
+}
+
+// None of an application's promises is due later than that.
+spec fn is_promised_by(accounts: [Account], waiter: App, latest: Int) -> Bool {
+  every account in accounts {
+    every request in account.requests { request.waiter != waiter or request.deadline <= latest }
+  }
+}
+
+spec fn Pool.request_at(self, place: Place) -> Request? {
+  (try @accounts.get(place.giver)).requests.get(place.at)
 }
 
 // The rest compare a pool before and after a call.
@@ -92,18 +100,51 @@ pub spec fn delivers_overdue(before: Pool, after: Pool, now: Int) -> Bool {
   }
 }
 
-// An offer is backed by a unit that was free, or else by a new request to somebody.
-pub spec fn makes_good(before: Pool, after: Pool, borrower: App, offer: Offer) -> Bool {
+// An offer is backed by a unit that was free, by a new request to somebody that's due at
+// `full_term`, or by one that's taken over.
+pub spec fn makes_good(
+  before: Pool,
+  after: Pool,
+  borrower: App,
+  offer: Offer,
+  full_term: Int,
+) -> Bool {
   match offer {
     :lent(unit) => before.ledger.owner(unit) is none
       and after.ledger.owner(unit) == borrower
       and keeps_requests(before, after)
-    :promised(deadline) => any asked in 0..before.accounts.size {
-      keeps_requests_but_for(before, after, asked)
-        and after.accounts[asked].requests.items()
-          == before.accounts[asked].requests.items() + [Request { waiter: borrower, deadline }]
+    :promised(deadline) => {
+      promise = Request { waiter: borrower, deadline }
+      (deadline == full_term and asks_for(before, after, promise))
+        or takes_over(before, after, promise)
     }
   }
+}
+
+spec fn asks_for(before: Pool, after: Pool, promise: Request) -> Bool {
+  any asked in 0..before.accounts.size {
+    keeps_requests_but_for(before, after, asked)
+      and after.accounts[asked].requests.items()
+        == before.accounts[asked].requests.items() + [promise]
+  }
+}
+
+// As a last resort for an application that's short, it becomes the waiter of another's latest
+// promise. Nothing else about the requests changes, and the other isn't left short.
+spec fn takes_over(before: Pool, after: Pool, promise: Request) -> Bool {
+  before.is_short(promise.waiter)
+    and before.ledger.free() == 0
+    and before.is_all_asked_for()
+    and any giver, account in before.accounts {
+      any at, request in account.requests.items() {
+        request.deadline == promise.deadline
+          and is_promised_by(before.accounts, request.waiter, request.deadline)
+          and keeps_requests_but_for(before, after, giver)
+          and after.accounts[giver].requests.items()
+            == account.requests.items().with_item_at(at, promise)
+          and not after.is_short(request.waiter)
+      }
+    }
 }
 
 // A unit that's given back answers the giver's oldest request, or else somebody else's. It's only
@@ -156,14 +197,6 @@ pub spec fn keeps_minimums(before: Pool, after: Pool) -> Bool {
 pub spec fn adds_no_requests(before: Pool, after: Pool) -> Bool {
   every number, account in after.accounts {
     every request in account.requests { before.has_request(number, request) }
-  }
-}
-
-pub spec fn adds_requests_only_for(before: Pool, after: Pool, deadline: Int) -> Bool {
-  every number, account in after.accounts {
-    every request in account.requests {
-      request.deadline == deadline or before.has_request(number, request)
-    }
   }
 }
 

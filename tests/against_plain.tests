@@ -141,3 +141,28 @@ test "so do long runs on a crowded machine" {
     "surrendered", "excused", "repossessed", "deducted", "donated", "evicted",
   ]))
 }
+
+// Every unit is guaranteed to somebody, so takeovers are common, and so are ties among them.
+test "so do shortages in which the guarantees fill the machine" {
+  set_time_limit(120s)
+  resource = each(Resource.all)
+  var rng = random.new(5), takeovers = 0
+  for _ in 0..200 {
+    var pair = Pair.new(Config { slots: 8, pages: 8, patience: few(edit rng) + 1 })
+    for minimum in [0, 0, 1, 7] { pair.admit(minimum, minimum) }
+    for _ in 0..8 { pair.make(:borrow_any(u32(rng.below(2)), resource)) }
+    for _ in 0..60 {
+      (pick, unit) = (few(edit rng), few(edit rng))
+      pair.make(match rng.below(10) {
+        0 => :tick
+        1..=3 => :give_back(pick, resource, unit)
+        4..=5 => :borrow_any(4, resource)
+        else => :borrow_any(pick, resource)
+      })
+    }
+
+    takeovers += pair.kernel.take_trace().count(entry => entry.event is :lost_promise(_, _, _))
+  }
+
+  expect takeovers > 100
+}

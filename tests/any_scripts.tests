@@ -52,9 +52,28 @@ fn any_machine(edit rng: random.Rng) -> Machine {
   Machine.new(config, any_scripts(edit rng))
 }
 
+fn cross_off(edit deadlines: List<Int>, deadline: Int) {
+  _ = deadlines.remove(deadlines.find(deadline) else panic("nothing is due at {deadline}"))
+}
+
+// How far above its minimum an application is, by the trace's count of its units and promises.
+fn surplus(
+  machine: Machine,
+  app: App,
+  resource: Resource,
+  owners: Map<Unit, App>,
+  promises: [List<Int>],
+) -> Int {
+  owners.count((_, owner) => owner == app)
+    + promises[Int(app)].size
+    - machine.kernel.minimum(app, resource)
+}
+
 // Replays what the trace says of one resource.
 fn audit_lending(machine: Machine, notes: [Note], audited: Resource) {
-  var owners = Map<Unit, App>(), deadlines = List.filled(4, Deque<Int>()), promises = copy deadlines
+  var owners = Map<Unit, App>(), deadlines = List.filled(4, Deque<Int>())
+  var promises = List.filled(4, List<Int>())
+  var closed: Int? = none  // The deadline of the request that the next unit to be lent settles.
   for note in notes {
     :kernel(event) = note.what else continue
     number = Int(note.app)
@@ -62,23 +81,38 @@ fn audit_lending(machine: Machine, notes: [Note], audited: Resource) {
       :lent(resource, unit) if resource == audited => {
         expect not owners.has(unit)
         owners[unit] = note.app
-        if promises[number].pop_front() is some(promised) { expect note.at <= promised }
+        if closed.take() is some(deadline) {
+          expect note.at <= deadline
+          cross_off(edit promises[number], deadline)
+        }
       }
       :gave_back(resource, unit) if resource == audited =>
         expect owners.swap_remove(unit) == note.app
       :asked(resource, waiter, deadline) if resource == audited => {
         expect deadline == note.at + machine.kernel.config.patience
         deadlines[number].push_back(deadline)
-        promises[Int(waiter)].push_back(deadline)
+        promises[Int(waiter)].push(deadline)
       }
-      :excused(resource) if resource == audited => expect deadlines[number].pop_front() is not none
+      :lost_promise(resource, taker, deadline) if resource == audited => {
+        expect promises[number].max() == deadline
+        expect surplus(machine, taker, resource, owners, promises) < 0
+        expect surplus(machine, note.app, resource, owners, promises) > deadlines[number].size
+        cross_off(edit promises[number], deadline)
+        promises[Int(taker)].push(deadline)
+      }
+      :excused(resource) if resource == audited => {
+        closed = deadlines[number].pop_front()
+        expect closed is not none
+      }
       :surrendered(resource, unit) if resource == audited => {
         expect owners.swap_remove(unit) == note.app
-        expect deadlines[number].pop_front() is some(deadline) and note.at < deadline
+        closed = deadlines[number].pop_front()
+        expect closed is some(deadline) and note.at < deadline
       }
       :repossessed(resource, unit) if resource == audited => {
         expect owners.swap_remove(unit) == note.app
-        expect deadlines[number].pop_front() == note.at
+        closed = deadlines[number].pop_front()
+        expect closed == note.at
         expect owners.count((_, owner) => owner == note.app)
           >= machine.kernel.minimum(note.app, resource)
       }
@@ -115,6 +149,30 @@ test "whatever the scripts do, the trace shows that the rules were kept" {
   }
 
   expect repossessed > 100 and evictions > 100
+}
+
+// The usual guarantees are too small for takeovers. Here di's is most of the machine, and she comes
+// for all of it after the others have made their requests.
+test "and so it does when one script's guarantee squeezes the others" {
+  set_time_limit(120s)
+  resource = each(Resource.all)
+  var rng = random.new(6), takeovers = 0
+  for _ in 0..100 {
+    var scripts = any_scripts(edit rng)
+    for edit script in scripts {
+      script.guarantee = Guarantee { pages: between(edit rng, 0, 1) }
+      script.steps.insert(0, :hold(between(edit rng, 2, 12), :spare, resource))
+    }
+
+    scripts[3].guarantee = Guarantee { slots: 8, pages: 9 }
+    scripts[3].steps[0] = :hold(9, :essential, resource)
+    var machine = Machine.new(any_config(edit rng), scripts)
+    run = machine.run(200)
+    audit_lending(machine, run.notes, resource)
+    takeovers += run.notes.count(note => note.what is :kernel(:lost_promise(_, _, _)))
+  }
+
+  expect takeovers > 100
 }
 
 test "a run can be made in pieces" (seed: u32, split: u8) {

@@ -43,10 +43,18 @@ pub fn PlainPool.borrow_any(edit self, app: App, deadline: Size) -> Offer? {
   apps = List.filled_by(@minimums.size, number => App(u32(number)))
   richest = try apps.sorted_by(other => -@surplus(other)).first()
   keeps = @surplus(richest) - 1
-  reaches = @surplus(app) + @demands.count(demand => demand.waiter == app) + 1
-  if keeps < 0 or keeps < reaches { return none }
-  @demands.push(Demand { asked: richest, waiter: app, deadline })
-  :promised(deadline)
+  reaches = @surplus(app) + @promised(app) + 1
+  if keeps >= 0 and keeps >= reaches {
+    @demands.push(Demand { asked: richest, waiter: app, deadline })
+    return :promised(deadline)
+  }
+
+  if @units_of(app).size + @promised(app) >= @minimums[Int(app)] { return none }
+  loser = apps.sorted_by(other => -(@surplus(other) + @promised(other)))[0]
+  @sort_demands()
+  at = @demands.find_last_where(demand => demand.waiter == loser) else panic("it has no promise")
+  @demands[at].waiter = app
+  :promised(@demands[at].deadline)
 }
 
 pub fn PlainPool.give_back(edit self, app: App, unit: Unit) -> Refusal? {
@@ -75,6 +83,8 @@ fn PlainPool.sort_demands(edit self) {
 fn PlainPool.surplus(self, app: App) -> Int {
   @units_of(app).size - @demands.count(demand => demand.asked == app) - @minimums[Int(app)]
 }
+
+fn PlainPool.promised(self, app: App) -> Int { @demands.count(demand => demand.waiter == app) }
 
 fn PlainPool.move(edit self, unit: Unit, to: App?) {
   @units.retain(entry => entry.0 != unit)

@@ -112,16 +112,18 @@ test "a unit that somebody else gives back excuses the application that was aske
   expect kernel.held(hog, :page) == 5
 }
 
-test "a minimum that's held up by promises to others can be had once they're kept" {
+test "a minimum isn't held up by promises to others, and the trace says who lost one" {
+  resource = each(Resource.all)
   var kernel = crowded(0, 5)
-  for _ in 0..3 { _ = kernel.borrow_any(bob, :page) }
-  for _ in 0..3 { _ = kernel.borrow_any(ann, :page) }
-  expect kernel.borrow_any(ann, :page) fails :none_to_spare
+  expect_promises(edit kernel, bob, resource, [5, 5, 5])
+  expect_promises(edit kernel, ann, resource, [5, 5, 5])
+  _ = kernel.take_trace()
+  expect_promises(edit kernel, ann, resource, [5, 5])
+  expect events(edit kernel) == List.filled(2, (bob, Event.lost_promise(resource, ann, 5)))
+  expect kernel.borrow_any(ann, resource) fails :none_to_spare
 
   wait(edit kernel, 5)
-  for _ in 0..2 { _ = kernel.borrow_any(ann, :page) }
-  wait(edit kernel, 5)
-  expect kernel.held(ann, :page) == 5
+  expect kernel.held(ann, resource) == 5 and kernel.owns(bob, resource, 0)
 }
 
 test "the longest patience doesn't wrap around to an early deadline" {

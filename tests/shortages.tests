@@ -114,8 +114,33 @@ test "a script gets its whole guarantee, though another asked first" {
   run = machine.run(80)
   expect not run.notes.any(note => note.what is :refused(_))
   expect times_of(run, hog, :asked(:page, db, 71)) == [21, 21]
+  expect times_of(run, cache, :lost_promise(:page, db, 61)) == [21, 21]
+  expect run.log().contains("21  cache  loses to db the page that it was promised by tick 61")
   for page, at in [61, 61, 71, 71] { expect times_of(run, db, :lent(:page, u32(page))) == [at] }
   for app in [hog, cache] {
     expect machine.kernel.held(app, :page) == 0 and machine.kernel.promised(app, :page) == 0
   }
+}
+
+// Ann is promised an essential page and a spare one, and db takes over one or both at tick 21. Her
+// holds come round again at ticks 41 and 42, when there's nothing left for her.
+test "a script that loses a promise forgoes a spare page first, and asks again at its next hold" {
+  (guaranteed, asks_again_at): (Size, List<Int>) = each((3, [42]), (4, [41, 42]))
+  var machine = Machine.new(Config { slots: 3, pages: 4, patience: 50 }, [
+    mule(4),
+    Script {
+      name: "ann",
+      slots: [1],
+      steps: [:hold(1, :essential, :page), :hold(1, :spare, :page), :work(6)],
+    },
+    Script {
+      name: "db",
+      slots: [2],
+      guarantee: Guarantee { pages: guaranteed },
+      steps: [:hold(guaranteed, :essential, :page), :work(1000)],
+    },
+  ])
+
+  refusals = machine.run(50).notes.filter(note => note.what is :refused(_))
+  expect refusals.map(note => Int(note.at)) == asks_again_at
 }
