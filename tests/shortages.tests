@@ -144,3 +144,32 @@ test "a script that loses a promise forgoes a spare page first, and asks again a
   refusals = machine.run(50).notes.filter(note => note.what is :refused(_))
   expect refusals.map(note => Int(note.at)) == asks_again_at
 }
+
+test "nothing is repossessed for a script that no longer wants it" {
+  brief = App(1)
+  steps: List<Step> = [:hold(2, :spare, :page), :work(3), :hold(0, :spare, :page), :work(1000)]
+  var machine = Machine.new(Config { slots: 2, pages: 4, patience: 30 }, [
+    mule(4),
+    Script { name: "brief", slots: [1], steps },
+  ])
+
+  run = machine.run(60)
+  expect times_of(run, hog, :asked(:page, brief, 41)) == [11, 11]
+  expect machine.outcome(hog).repossessed == 0
+  expect machine.kernel.held(hog, :page) == 4 and machine.kernel.held(brief, :page) == 0
+}
+
+test "a script that wants fewer keeps the page that it has, rather than one that it awaits" {
+  brief = App(1)
+  steps: List<Step> = [:hold(3, :spare, :page), :hold(1, :spare, :page), :work(1000)]
+  var machine = Machine.new(Config { slots: 2, pages: 6, patience: 30 }, [
+    mule(5),
+    Script { name: "brief", slots: [1], steps },
+  ])
+
+  run = machine.run(60)
+  expect times_of(run, hog, :asked(:page, brief, 41)) == [11, 11]
+  expect times_of(run, brief, :lent(:page, 5)) == [11]
+  expect not run.notes.any(note => note.what is :kernel(:gave_back(_, _)))
+  expect machine.kernel.owns(brief, :page, 5) and machine.kernel.held(hog, :page) == 5
+}
