@@ -185,7 +185,7 @@ test "a run can be made in pieces" (seed: u32, split: u8) {
 }
 
 // Ann only holds, and ignores warnings, so each tick that she runs is one step.
-test "a hold ends with that many, unless it's refused or has nothing left to give back" {
+test "a hold ends with that many, counting its promises, unless it's refused" {
   set_time_limit(120s)
 
   // The slot that she boots with is essential, so it would upset a count of spare ones.
@@ -205,10 +205,17 @@ test "a hold ends with that many, unless it's refused or has nothing left to giv
       run = machine.run(1)
       if run.ticks[0].app() != ann { continue }
 
-      held = machine.kernel.held(ann, resource)
-      total = held + machine.kernel.promised(ann, resource)
-      expect total <= wanted or held == 0
+      promised = machine.kernel.promised(ann, resource)
+      total = machine.kernel.held(ann, resource) + promised
+      expect total <= wanted
       expect (total < wanted) == run.notes.any(note => note.what is :refused(_))
+
+      // She only parts with a unit unasked once she awaits none, so none comes straight back.
+      hers = run.notes.filter(note => note.app == ann)
+      if hers.find_where(note => note.what is :kernel(:gave_back(_, _))) is some(at) {
+        expect promised == 0 and not hers[at..].any(note => note.what is :kernel(:lent(_, _)))
+      }
+
       cut_while_waiting += Int(awaited > wanted)
     }
   }
