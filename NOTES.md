@@ -14,9 +14,9 @@
 3. Nothing is taken from me that would leave me below my guaranteed minimum.
 4. Every tick that I overstay comes out of my later turns once, and out of nobody else's.
 5. I'm warned before my turn ends, and I'm not thrown off the processor before the grace is over.
-6. What I'm promised arrives by its deadline, however stubborn the others are, unless it's taken
-   over. A takeover never leaves me short of my minimum, counting my promises, and never moves a
-   deadline.
+6. What I'm promised arrives by its deadline, however stubborn the others are, unless I withdraw it
+   or it's taken over. A takeover never leaves me short of my minimum, counting my promises, and
+   never moves a deadline.
 7. Checking who owns a slot or a page takes the same few steps on a machine of any size.
 8. A turn goes to its slot's owner, and then to whoever it's donated to, and to nobody else.
 9. A call that names only admitted applications never stops the kernel, within README.md's limits.
@@ -31,8 +31,9 @@
   a promise. No other borrower does. It comes from whoever is furthest above their minimum, counting
   what they hold and are promised, less what they've been asked for. A tie goes to the first
   admitted. The request keeps its giver, its deadline and its place.
-- The promise that's taken over is the one with the latest deadline. On a tie it's the one that
-  would be repossessed last, which is the newest request to the last admitted of their givers.
+- The promise that's taken over or withdrawn is the one with the latest deadline. On a tie it's the
+  one that would be repossessed last, which is the newest request to the last admitted of their
+  givers.
 - A unit that's surrendered or repossessed goes straight to the application it was asked for.
 - A unit that's given back unasked during a shortage settles the request whose deadline is nearest,
   even if the giver is the one waiting. So nothing is repossessed while a unit is free.

@@ -70,6 +70,7 @@ fn main() {
 | `admit(guarantee)` | Adds an application, if all the guaranteed minimums still fit. |
 | `borrow(app, resource, unit)` | Lends one particular slot or page, if it's free. |
 | `borrow_any(app, resource)` | Lends a free one, or else asks another application for one and promises it by the deadline. If nobody can be asked, a borrower that's short of its minimum takes over another's promise, and is told that one's deadline. |
+| `withdraw(app, resource)` | Cancels the application's promise with the latest deadline, and excuses whoever was asked for it. |
 | `give_back(app, resource, unit)` | Returns a unit, which answers the application's oldest request if it has one. |
 | `tick()` | Repossesses what's overdue, and says who has the processor. |
 | `end_turn(app)`, `donate(from, to)` | Gives up the rest of a turn, or gives it away. |
@@ -88,9 +89,10 @@ costs 12 bytes, and there can be 2^31. bench/main.stet measures the times.
 
 ## What's proved
 These hold for the kernel, after any sequence of calls.
-- `new`, `admit`, `borrow`, `borrow_any`, `give_back`, `tick`, `end_turn` and `donate` always end.
-  They never panic, if every application that's named was admitted, up to three limits: `last_tick`
-  (nearly 2^56), `max_apps` (2^31 - 1) and 2^56 donations. Running out of memory isn't covered.
+- `new`, `admit`, `borrow`, `borrow_any`, `withdraw`, `give_back`, `tick`, `end_turn` and `donate`
+  always end. They never panic, if every application that's named was admitted, up to three limits:
+  `last_tick` (nearly 2^56), `max_apps` (2^31 - 1) and 2^56 donations. Running out of memory isn't
+  covered.
 - Every slot and page has one owner or is free. The counts of what's held and free are true, and add
   up to the whole machine.
 - A free unit is only lent by `borrow` or `borrow_any`, and each call lends just the one that it
@@ -100,10 +102,13 @@ These hold for the kernel, after any sequence of calls.
 - An application loses a unit only by giving that unit back, or on a tick that's at or after the
   deadline of a request to it, and it ends up with at most one fewer for each such request. A
   deadline is always the full patience after the request was made.
-- What's promised arrives by its deadline, unless it's taken over. Each promise is backed by a
-  request with that deadline, no request outlives its deadline, and one is only closed by giving its
-  waiter a unit. A surrender closes the giver's oldest. On a tick, each request that's due leaves the
-  application that was asked with exactly one unit fewer, and its waiter with one more.
+- What's promised arrives by its deadline, unless it's withdrawn or taken over. Each promise is
+  backed by a request with that deadline, no request outlives its deadline, and one is only closed
+  by giving its waiter a unit, or by its waiter's `withdraw`. A surrender closes the giver's oldest.
+  On a tick, each request that's due leaves the application that was asked with exactly one unit
+  fewer, and its waiter with one more.
+- `withdraw` closes just the request behind the caller's latest promise, and moves no unit. It's
+  refused just when the caller has no promise of that kind, and then it changes nothing.
 - `borrow_any` is never refused while a unit is free, or to an application that's short of its
   minimum, counting its promises.
 - Only such an application takes over a promise, and only when nothing is free and nobody can be
@@ -133,5 +138,5 @@ These hold for the kernel, after any sequence of calls.
   and two. Without valgrind that's skipped, and a test still fails if a check scans the machine.
 
 It's checked at run time that a script's own records agree with the kernel, that those three limits
-aren't passed, and that a borrower or the recipient of a donation was admitted. Each is a panic, and
-so is asking for the counts or the requests of an application that wasn't.
+aren't passed, and that an application that borrows, withdraws or is donated to was admitted. Each is
+a panic, and so is asking for the counts or the requests of an application that wasn't.

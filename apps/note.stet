@@ -35,6 +35,9 @@ fn describe_event(event: Event, names: [Text]) -> Text {
     :repossessed(resource, unit) => "has {resource.name} {unit} repossessed"
     :lost_promise(resource, taker, deadline) =>
       "loses to {names[Int(taker)]} the {resource.name} that it was promised by tick {deadline}"
+    :withdrew(resource, deadline) => "withdraws its promise of a {resource.name} by tick {deadline}"
+    :released(resource, waiter, deadline) =>
+      "is excused from a {resource.name} due at {deadline}, since {names[Int(waiter)]} withdrew"
     :turn_began(slot) => "gets its turn in slot {slot}"
     :deducted(count) => "has {ticks(count)} deducted"
     :warned => "is warned that its turn is ending"

@@ -128,6 +128,31 @@ pub fn Pool.borrow_any(edit self, app: App, patience: Ticks, edit trace: Trace) 
   :promised(request.deadline)
 }
 
+// Closes the request behind an application's latest promise, and moves no unit.
+pub fn Pool.withdraw(edit self, app: App, edit trace: Trace) fails Refusal {
+  require Int(app) < @accounts.size
+  claim never panics
+  claim fails == ((old @accounts)[Int(app)].promised == 0)
+  claim if succeeds {
+    withdraws(old self, self, app)
+  } else {
+    identical(self, old self) and identical(trace, old trace)
+  }
+
+  claim identical(@ledger, old @ledger)
+    and adds_no_requests(old self, self)
+    and keeps_minimums(old self, self)
+  claim trace.now == old trace.now
+
+  if @accounts[Int(app)].promised == 0 { fail :no_promise }
+  Place { giver, at } = @latest_promise(app) else panic("each promise has a request")
+  deadline = @accounts[giver].requests.remove(at).deadline
+  @accounts[Int(app)].promised -= 1
+  @open_requests -= 1
+  trace.record(app, :withdrew(@resource, deadline))
+  trace.record(App(u32(giver)), :released(@resource, app, deadline))
+}
+
 pub fn Pool.give_back(edit self, app: App, unit: Unit, edit trace: Trace) fails Refusal {
   claim fails == ((old self).ledger.owner(unit) != app)
   claim if fails { identical(self, old self) and identical(trace, old trace) }

@@ -8,6 +8,7 @@ pub table Refusal | reason: Str {
   not_running     | "the application doesn't have the processor"
   turn_is_over    | "no ticks are left to donate"
   own_turn        | "an application can't donate to itself"
+  no_promise      | "the application hasn't been promised one"
 }
 
 Refusal is Shown {

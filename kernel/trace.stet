@@ -21,8 +21,10 @@ pub type Event =
   | excused(Resource)            // Somebody else's unit settled a request.
   | repossessed(Resource, Unit)
   | lost_promise(Resource, App, Tick)  // That application took over its promise for that deadline.
-  | turn_began(Unit)                   // The slot whose turn it is.
-  | deducted(Size)                     // The ticks that were cut from this turn.
+  | withdrew(Resource, Tick)  // It withdrew its promise for that deadline.
+  | released(Resource, App, Tick)  // It's excused from the request that that application withdrew.
+  | turn_began(Unit)  // The slot whose turn it is.
+  | deducted(Size)  // The ticks that were cut from this turn.
   | warned
   | overstayed(Size)  // The ticks in all, recorded as the application leaves the processor.
   | yielded

@@ -10,6 +10,7 @@ type Call =
   | admit(Few, Few)
   | borrow(Few, Resource, Few)
   | borrow_any(Few, Resource)
+  | withdraw(Few, Resource)
   | give_back(Few, Resource, Few)
   | end_turn(Few)
   | donate(Few, Few)
@@ -65,6 +66,11 @@ fn Pair.make(edit self, call: Call) {
         some(offer) => expect @kernel.borrow_any(app, resource) == offer
         none => expect @kernel.borrow_any(app, resource) fails :none_to_spare
       }
+    }
+    :withdraw(pick, resource) => {
+      app = @app(pick)
+      expected = @pools[Int(resource)].withdraw(app)
+      expect refusal_of(() => @kernel.withdraw(app, resource)) == expected
     }
     :give_back(pick, resource, unit) => {
       app = @app(pick)
@@ -123,13 +129,14 @@ test "so do long runs on a crowded machine" {
     var pair = Pair.new(config_of(sizes))
     for _ in 0..400 {
       (first, second, resource) = (few(edit rng), few(edit rng), Resource.all[rng.below(2)])
-      pair.make(match rng.below(40) {
+      pair.make(match rng.below(43) {
         0 => :admit(first / 3, second / 3)
         1..=2 => :borrow(first, resource, second)
         3..=12 => :borrow_any(first, resource)
         13..=19 => :give_back(first, resource, second)
         20..=21 => :end_turn(first)
         22..=24 => :donate(first, second)
+        25..=27 => :withdraw(first, resource)
         else => :tick
       })
     }
@@ -138,7 +145,7 @@ test "so do long runs on a crowded machine" {
   }
 
   expect seen.has_all(Set.of([
-    "surrendered", "excused", "repossessed", "deducted", "donated", "evicted",
+    "surrendered", "excused", "repossessed", "withdrew", "deducted", "donated", "evicted",
   ]))
 }
 
@@ -147,16 +154,17 @@ test "so do shortages in which the guarantees fill the machine" {
   set_time_limit(120s)
   resource = each(Resource.all)
   var rng = random.new(5), takeovers = 0
-  for _ in 0..200 {
+  for _ in 0..400 {
     var pair = Pair.new(Config { slots: 8, pages: 8, patience: few(edit rng) + 1 })
     for minimum in [0, 0, 1, 7] { pair.admit(minimum, minimum) }
     for _ in 0..8 { pair.make(:borrow_any(u32(rng.below(2)), resource)) }
     for _ in 0..60 {
       (pick, unit) = (few(edit rng), few(edit rng))
-      pair.make(match rng.below(10) {
+      pair.make(match rng.below(11) {
         0 => :tick
         1..=3 => :give_back(pick, resource, unit)
         4..=5 => :borrow_any(4, resource)
+        6 => :withdraw(pick, resource)
         else => :borrow_any(pick, resource)
       })
     }

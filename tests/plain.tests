@@ -57,6 +57,13 @@ pub fn PlainPool.borrow_any(edit self, app: App, deadline: Size) -> Offer? {
   :promised(@demands[at].deadline)
 }
 
+pub fn PlainPool.withdraw(edit self, app: App) -> Refusal? {
+  @sort_demands()
+  at = @demands.find_last_where(demand => demand.waiter == app) else return :no_promise
+  _ = @demands.remove(at)
+  none
+}
+
 pub fn PlainPool.give_back(edit self, app: App, unit: Unit) -> Refusal? {
   if not @units_of(app).has(unit) { return :not_owner }
   @sort_demands()

@@ -170,3 +170,46 @@ test "the promise is taken from whoever is furthest above their minimum, or firs
   wait(edit kernel, 5)
   expect [hog, ann, bob, cy].map(app => kernel.held(app, resource)) == [0, 1, 1, 6]
 }
+
+test "a withdrawal cancels the latest promise, and leaves the other" {
+  resource = each(Resource.all)
+  var kernel = hogged(4, [0, 0])
+  expect_promises(edit kernel, ann, resource, [5])
+  wait(edit kernel, 1)
+  expect_promises(edit kernel, ann, resource, [6])
+  _ = kernel.take_trace()
+  kernel.withdraw(ann, resource)
+  expect events(edit kernel) == [(ann, :withdrew(resource, 6)), (hog, :released(resource, ann, 6))]
+  expect owed_by(kernel, hog, resource) == [(ann, 5)]
+
+  wait(edit kernel, 6)
+  expect kernel.held(hog, resource) == 3 and kernel.owns(ann, resource, 0)
+  _ = kernel.take_trace()
+  expect kernel.withdraw(ann, resource) fails :no_promise
+  expect events(edit kernel).is_empty()
+}
+
+test "the giver is excused from that very request, wherever it stands among its others" {
+  var kernel = hogged(6, [0, 0, 0])
+  for now, app in [bob, ann, bob] {
+    expect_promises(edit kernel, app, :page, [now + 5])
+    wait(edit kernel, 1)
+  }
+
+  expect kernel.withdraw(ann, :slot) fails :no_promise
+  kernel.withdraw(ann, :page)
+  expect owed_by(kernel, hog, :page) == [(bob, 5), (bob, 7)]
+}
+
+// Ann has more to spare, so she's asked before the hog.
+test "of promises with one deadline, the one from the last admitted giver goes first" {
+  var kernel = hogged(7, [0, 0, 0])
+  for page in 0..4 {
+    kernel.give_back(hog, :page, u32(page))
+    kernel.borrow(ann, :page, u32(page))
+  }
+
+  expect_promises(edit kernel, bob, :page, [5, 5])
+  kernel.withdraw(bob, :page)
+  expect owed_by(kernel, hog, :page) == [(bob, 5)] and owed_by(kernel, ann, :page).is_empty()
+}
