@@ -1,9 +1,6 @@
 # Notes
 
 ## Open questions
-- **Can an application withdraw a request?** Here it can't. A script that's promised four pages, has
-  none to give back and then holds 0 still gets all four, even if they have to be repossessed, and
-  keeps them until its next `:hold`. The alternative is a new kernel call that cancels a promise.
 - **Should the default patience follow the length of the vector?** Here it's 100 ticks, and a turn
   is 10. With more than 10 slots, a cooperative application may get no turn in which to answer, and
   then fares just as a stubborn one does. The alternative is a default of at least one round.
@@ -48,8 +45,9 @@
   they're wanted.
 - The kernel lets any application borrow or give back at any time. A script only does so while it
   has the processor.
-- A `:hold` counts promised units as its own. If it has too many and one that it gives back settles
-  its own promise, it gives that one back again in the same tick.
+- A `:hold` counts promised units as its own. If it has too many, it first withdraws what it awaits
+  for that purpose, and only then gives back units. The kernel can't tell what a promise is for, so
+  the latest goes, even if it was asked for with the other purpose in mind.
 - A script whose promise is taken over awaits one fewer, spare before essential, and asks again at
   its next `:hold`.
 - A script that heeds a warning puts off its step until its next turn, even a `:donate`. But if the

@@ -32,7 +32,7 @@ A script's steps repeat forever:
 | Step | What it does |
 |-|-|
 | `:work(ticks)` | Does work, which is lost if the application is evicted before it saves. |
-| `:hold(count, purpose, resource)` | Borrows or gives back, so as to have that many `:essential` or `:spare` units of `:slot` or `:page`. Promised units count, and can't be canceled. |
+| `:hold(count, purpose, resource)` | Borrows or gives back, so as to have that many `:essential` or `:spare` units of `:slot` or `:page`. Promised units count, and it withdraws those before it gives any back. |
 | `:claim_slot(slot)` | Borrows one particular slot. |
 | `:donate(name)` | Saves, and gives the rest of the turn to another application. |
 | `:end_turn` | Saves, and gives up the rest of the turn. |

@@ -113,14 +113,12 @@ fn Machine.start(edit self, script: Script) fails Refusal {
   @processes.push(process)
 }
 
-// Lets the application that has this tick answer its requests, and then take a step. Units go back
-// one at a time, so that it always knows what it holds.
+// Lets the application that has this tick answer its requests, and then take a step. Units are
+// surrendered one at a time, so that it always knows what it holds.
 fn Machine.resume(edit self, app: App, activity: Activity, edit notes: List<Note>) {
   while @processes[Int(app)].answer_request(edit @kernel, edit notes) {
     @deliver_events(edit notes)
   }
-
-  while @processes[Int(app)].shed_unit(activity, edit @kernel) { @deliver_events(edit notes) }
 
   refused = @processes[Int(app)].run(activity, edit @kernel, @apps, edit notes)
   @deliver_events(edit notes)

@@ -20,6 +20,13 @@ pub fn Holdings.count(self, purpose: Purpose) -> Int {
 // Records what a unit will be for, once the kernel has agreed to lend it.
 pub fn Holdings.await_one(edit self, purpose: Purpose) { @shelf(purpose).awaited += 1 }
 
+// Stops waiting for one unit. Returns false if it awaits none for that purpose.
+pub fn Holdings.stop_awaiting(edit self, purpose: Purpose) -> Bool {
+  if @shelf(purpose).awaited == 0 { return false }
+  @shelf(purpose).awaited -= 1
+  true
+}
+
 // Forgets a promise that was taken over, at the expense of the least pressing use.
 pub fn Holdings.lose_promise(edit self) {
   @shelf(if @spare.awaited > 0 { :spare } else { :essential }).awaited -= 1

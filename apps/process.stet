@@ -57,19 +57,6 @@ pub fn Process.answer_request(edit self, edit kernel: Kernel, edit notes: List<N
   false
 }
 
-// Gives back one unit, if this tick's step is to hold fewer. Returns false if there's none to give.
-// The unit may settle a promise to this same application and come straight back, so the caller has
-// to deliver the kernel's events before it asks for another.
-pub fn Process.shed_unit(edit self, activity: Activity, edit kernel: Kernel) -> Bool {
-  :hold(count, purpose, resource) = @script.steps[@step] else return false
-  if @is_interrupted(activity) or @holdings(resource).count(purpose) <= count { return false }
-
-  // What's only promised can't be given back.
-  unit = @holdings(resource).take_newest(purpose) else return false
-  @give_back(resource, unit, edit kernel)
-  true
-}
-
 // Uses one tick of the processor. `apps` finds the recipient of a donation. If it was refused a
 // slot or a page, it returns why, so that the caller can note that after the events that led to it.
 pub fn Process.run(
@@ -94,6 +81,7 @@ pub fn Process.run(
       if @ticks_into_step < effort { return none }
     }
     :hold(count, purpose, resource) => {
+      @cut_down(count, purpose, resource, edit kernel)
       @top_up(count, purpose, resource, edit kernel) catch refusal { refused = refusal }
     }
     :claim_slot(slot) => @claim_slot(slot, edit kernel) catch refusal { refused = refusal }
@@ -147,6 +135,26 @@ fn Process.is_interrupted(self, activity: Activity) -> Bool {
   activity is not :running(_)
     and @script.on_warning.is_due(@ticks_since_warning)
     and @script.steps[@step] is not :end_turn
+}
+
+// Withdraws promises, and then gives back units, until it has no more than that many. A unit may
+// settle a promise to this same application and come straight back, but only for the other purpose.
+fn Process.cut_down(
+  edit self,
+  count: Size,
+  purpose: Purpose,
+  resource: Resource,
+  edit kernel: Kernel,
+) {
+  while @holdings(resource).count(purpose) > count {
+    if @holdings(resource).stop_awaiting(purpose) {
+      kernel.withdraw(@app, resource) catch _ { panic("it has been promised all that it awaits") }
+    } else {
+      unit =
+        @holdings(resource).take_newest(purpose) else panic("it holds all that it doesn't await")
+      @give_back(resource, unit, edit kernel)
+    }
+  }
 }
 
 // Borrows until it has that many. If it's refused, it keeps what it has borrowed so far.

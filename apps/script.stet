@@ -9,7 +9,8 @@ pub type Effort = Ticks where it >= 1
 // A step takes one tick, apart from work and saving.
 pub type Step =
   | work(Effort)  // Work is lost if the application is evicted before it has saved.
-  // Borrows or gives back, so as to have that many for the purpose.
+  // Borrows, or else withdraws promises and then gives back, so as to have that many for the
+  // purpose.
   | hold(Size, Purpose, Resource)
   | claim_slot(Unit)  // Borrows that slot of the vector, as an essential one, if it lacks it.
   | donate(Text)      // Saves, and gives the rest of the turn to the application with that name.

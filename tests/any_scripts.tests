@@ -71,8 +71,8 @@ fn surplus(
 
 // Replays what the trace says of one resource.
 fn audit_lending(machine: Machine, notes: [Note], audited: Resource) {
-  var owners = Map<Unit, App>(), deadlines = List.filled(4, Deque<Int>())
-  var promises = List.filled(4, List<Int>())
+  var owners = Map<Unit, App>(), deadlines = List.filled(4, List<Int>()), promises = copy deadlines
+  var withdrawn: (App, Size)? = none  // The withdrawal that the next release is for.
   var closed: Int? = none  // The deadline of the request that the next unit to be lent settles.
   for note in notes {
     :kernel(event) = note.what else continue
@@ -90,7 +90,7 @@ fn audit_lending(machine: Machine, notes: [Note], audited: Resource) {
         expect owners.swap_remove(unit) == note.app
       :asked(resource, waiter, deadline) if resource == audited => {
         expect deadline == note.at + machine.kernel.config.patience
-        deadlines[number].push_back(deadline)
+        deadlines[number].push(deadline)
         promises[Int(waiter)].push(deadline)
       }
       :lost_promise(resource, taker, deadline) if resource == audited => {
@@ -100,18 +100,24 @@ fn audit_lending(machine: Machine, notes: [Note], audited: Resource) {
         cross_off(edit promises[number], deadline)
         promises[Int(taker)].push(deadline)
       }
-      :excused(resource) if resource == audited => {
-        closed = deadlines[number].pop_front()
-        expect closed is not none
+      :withdrew(resource, deadline) if resource == audited => {
+        expect promises[number].max() == deadline
+        cross_off(edit promises[number], deadline)
+        withdrawn = (note.app, deadline)
       }
+      :released(resource, waiter, deadline) if resource == audited => {
+        expect withdrawn.take() == (waiter, deadline)
+        cross_off(edit deadlines[number], deadline)
+      }
+      :excused(resource) if resource == audited => closed = deadlines[number].remove(0)
       :surrendered(resource, unit) if resource == audited => {
         expect owners.swap_remove(unit) == note.app
-        closed = deadlines[number].pop_front()
+        closed = deadlines[number].remove(0)
         expect closed is some(deadline) and note.at < deadline
       }
       :repossessed(resource, unit) if resource == audited => {
         expect owners.swap_remove(unit) == note.app
-        closed = deadlines[number].pop_front()
+        closed = deadlines[number].remove(0)
         expect closed == note.at
         expect owners.count((_, owner) => owner == note.app)
           >= machine.kernel.minimum(note.app, resource)
@@ -124,6 +130,7 @@ fn audit_lending(machine: Machine, notes: [Note], audited: Resource) {
     expect machine.kernel.owner(audited, u32(unit)) == owners.get(u32(unit))
   }
 
+  expect withdrawn is none
   expect promises.all(waiting => waiting.all(promised => promised > machine.kernel.now()))
 }
 

@@ -63,7 +63,7 @@ test "holding fewer gives the newest back" {
 }
 
 // The newcomer borrows the one free page and is promised three more, and then it wants none.
-test "holding fewer gives back a page that keeps coming straight back" {
+test "holding none gets rid of both the page that it has and those that it awaits" {
   var machine = Machine.new(Config { slots: 2, pages: 10, patience: 30 }, [
     Script {
       name: "hog",
@@ -155,6 +155,12 @@ test "nothing is repossessed for a script that no longer wants it" {
 
   run = machine.run(60)
   expect times_of(run, hog, :asked(:page, brief, 41)) == [11, 11]
+  expect times_of(run, brief, :withdrew(:page, 41)) == [15, 15]
+  expect run.log().lines().filter(line => line.starts_with("15 ")).first_items(2) == [
+    "15  brief  withdraws its promise of a page by tick 41",
+    "15  mule   is excused from a page due at 41, since brief withdrew",
+  ]
+
   expect machine.outcome(hog).repossessed == 0
   expect machine.kernel.held(hog, :page) == 4 and machine.kernel.held(brief, :page) == 0
 }
@@ -170,6 +176,35 @@ test "a script that wants fewer keeps the page that it has, rather than one that
   run = machine.run(60)
   expect times_of(run, hog, :asked(:page, brief, 41)) == [11, 11]
   expect times_of(run, brief, :lent(:page, 5)) == [11]
+  expect times_of(run, brief, :withdrew(:page, 41)) == [12, 12]
   expect not run.notes.any(note => note.what is :kernel(:gave_back(_, _)))
   expect machine.kernel.owns(brief, :page, 5) and machine.kernel.held(hog, :page) == 5
+}
+
+// Ann has one spare page, and awaits another and two essential ones.
+test "a hold only withdraws what it awaits for its own purpose" {
+  ann = App(1)
+  steps: List<Step> = [
+    :hold(2, :spare, :page),
+    :hold(2, :essential, :page),
+    :hold(0, :spare, :page),
+    :work(1000),
+  ]
+  var machine = Machine.new(Config { slots: 2, pages: 10, patience: 30 }, [
+    mule(9),
+    Script { name: "ann", slots: [1], steps },
+  ])
+
+  // The spare page that she gives back settles one of the two promises that are left.
+  run = machine.run(13)
+  expect run.notes.filter(note => note.at == 13).map(note => (note.app, note.what)) == [
+    (ann, :kernel(:withdrew(:page, 42))),
+    (hog, :kernel(:released(:page, ann, 42))),
+    (ann, :kernel(:gave_back(:page, 9))),
+    (hog, :kernel(:excused(:page))),
+    (ann, :kernel(:lent(:page, 9))),
+  ]
+
+  _ = machine.run(40)
+  expect machine.kernel.held(ann, :page) == 2 and machine.outcome(hog).repossessed == 1
 }
