@@ -1,5 +1,5 @@
 import lender { App, Config, Event, Guarantee, Resource, Timing }
-import lender/scripted { Machine, Reaction, Run, Script, Step }
+import lender/scripted { Machine, Note, Reaction, Run, Script, Step }
 
 const hog = App(0)
 const newcomer = App(1)
@@ -207,4 +207,39 @@ test "a hold only withdraws what it awaits for its own purpose" {
 
   _ = machine.run(40)
   expect machine.kernel.held(ann, :page) == 2 and machine.outcome(hog).repossessed == 1
+}
+
+// Tidy is asked for two pages at tick 11, and its next turn begins at tick 121.
+fn tidy_and_late(config: Config) -> Machine {
+  tidy = Script {
+    name: "tidy",
+    slots: [0],
+    guarantee: Guarantee { pages: 2 },
+    steps: [:hold(2, :essential, :page), :hold(2, :spare, :page), :work(1000)],
+  }
+
+  Machine.new(config, [
+    tidy,
+    Script { ..tidy, name: "late", slots: [1], steps: [:hold(2, :essential, :page), :work(1000)] },
+  ])
+}
+
+test "by default, a cooperative script gets a turn in which to answer, even in a long vector" {
+  (tidy, late) = (App(0), App(1))
+  var machine = tidy_and_late(Config { slots: 12, pages: 4 })
+  run = machine.run(200)
+  expect machine.outcome(tidy).essentials_lost == 0
+  expect times_of(run, tidy, :asked(:page, late, 179)) == [11, 11]
+  expect run.notes.filter(note => note.what is :kernel(:surrendered(_, _))) == [
+    Note { at: 121, app: tidy, what: :kernel(:surrendered(:page, 3)) },
+    Note { at: 121, app: tidy, what: :kernel(:surrendered(:page, 2)) },
+  ]
+}
+
+test "a patience that's given is used, though it's too short for that" {
+  var machine = tidy_and_late(Config { slots: 12, pages: 4, patience: 100 })
+  run = machine.run(200)
+  for page in 0..2 {
+    expect times_of(run, App(0), :repossessed(:page, u32(page))) == [111]
+  }
 }
