@@ -272,3 +272,30 @@ test "an end_turn ends one turn, however it falls against the warning" {
 
   expect ended_under_warning > 100
 }
+
+// Ann answers at once, never overstays and keeps her slot. The others may have all the other slots,
+// and overstay in each.
+test "with the default patience, nothing is repossessed from a script that cooperates" {
+  set_time_limit(120s)
+  ann = App(0)
+  var rng = random.new(7), surrendered = 0
+  for _ in 0..60 {
+    slots = between(edit rng, 8, 40)
+    timing = any_config(edit rng).timing
+    var scripts = any_scripts(edit rng)
+    scripts[0] = Script {
+      name: "ann",
+      slots: [0],
+      guarantee: Guarantee { slots: 1 },
+      steps: [:hold(12, :spare, :page), :work(between(edit rng, 1, 9))],
+    }
+
+    for slot in 4..slots { scripts[between(edit rng, 1, 3)].slots.push(slot) }
+    var machine = Machine.new(Config { slots, pages: 12, timing }, scripts)
+    _ = machine.run(1500)
+    expect machine.outcome(ann).repossessed == 0
+    surrendered += machine.outcome(ann).surrendered
+  }
+
+  expect surrendered > 100
+}
