@@ -1,10 +1,5 @@
 # Notes
 
-## Open questions
-- **Should the default patience follow the length of the vector?** Here it's 100 ticks, and a turn
-  is 10. With more than 10 slots, a cooperative application may get no turn in which to answer, and
-  then fares just as a stubborn one does. The alternative is a default of at least one round.
-
 ## Rules that always hold
 1. Every slot and page has exactly one owner, or is free.
 2. Nothing is taken from me unless I was asked for it and the request's deadline has come.

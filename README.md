@@ -78,6 +78,10 @@ fn main() {
 | `app_count()`, `has_admitted(app)` | Say who has been admitted. |
 | `take_trace()` | Returns the events since it was last called. They pile up until then. |
 
+The patience is the time from a request to its deadline. If the `Config` gives none, it's
+`slots * (turn + grace)`, so that a round of the vector fits in it, but at least 100 and at most
+2^32 - 1. One that's given is used exactly, however short. `kernel.patience` is the one in force.
+
 A call that's refused fails with a `Refusal`. NOTES.md has the finer rules.
 
 ## Speed
@@ -102,6 +106,8 @@ These hold for the kernel, after any sequence of calls.
 - An application loses a unit only by giving that unit back, or on a tick that's at or after the
   deadline of a request to it, and it ends up with at most one fewer for each such request. A
   deadline is always the full patience after the request was made.
+- The patience never changes. One that's given is used exactly, and the default is at least 100 and
+  at least `slots * (turn + grace)`, unless that's more than 2^32 - 1, which it then is.
 - What's promised arrives by its deadline, unless it's withdrawn or taken over. Each promise is
   backed by a request with that deadline, no request outlives its deadline, and one is only closed
   by giving its waiter a unit, or by its waiter's `withdraw`. A surrender closes the giver's oldest.
@@ -131,6 +137,8 @@ These hold for the kernel, after any sequence of calls.
   whose promise is taken over, which of several promises with one deadline goes, which unit it lends
   or takes, and which reason a refusal gives. The same goes for `requests` and `usage` returning the
   records that the proofs are about. The tests compare the kernel with a slow, plain one.
+- That the default patience is no longer than it has to be, and that it gives a script that
+  cooperates a turn in which to answer.
 - The trace, the scripted applications and what's printed. The tests run random scripts side by
   side, audit their traces against the rules, and check what `:hold` and `:end_turn` achieve.
 - That an ownership check takes constant time. test/constant_time.sh counts its instructions with

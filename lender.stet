@@ -40,16 +40,24 @@ pub data Config {
   pages: UnitCount,
   timing: Timing = Timing {},
 
-  // The ticks from a request to its deadline. If that's less than a round of the vector, an
-  // application may get no turn in which to answer.
-  patience: Ticks = 100,
-} where slots >= 1 and patience >= 1
+  // The ticks from a request to its deadline. The default allows for a round of the vector in which
+  // every turn is overstayed. With less, an application may get no turn in which to answer.
+  patience: Ticks? = none,
+} where slots >= 1 and patience != 0
+
+const least_default_patience = 100
+
+fn Config.default_patience(self) -> Ticks {
+  longest_round = i128(@slots) * (i128(@timing.turn) + @timing.grace)
+  u32(longest_round.clamp(least_default_patience, u32.max_value()))
+}
 
 // How many slots and pages the kernel will never take from an application.
 pub data Guarantee { slots: Size = 0, pages: Size = 0 }
 
 pub type Kernel {
   pub readonly config: Config,
+  pub readonly patience: Ticks,  // The one that's in force, whether or not the config gives it.
   slots: Pool,
   pages: Pool,
   processor: Processor,
@@ -58,7 +66,16 @@ pub type Kernel {
   claim @slots.ledger.app_count() == @pages.ledger.app_count() == @processor.usage.size
   claim @slots.ledger.size == @config.slots and @pages.ledger.size == @config.pages
   claim @processor.timing == @config.timing and @processor.is_in_step_with(@slots.ledger)
-  claim every pub method { @config == old @config }
+  claim every pub method { @config == old @config and @patience == old @patience }
+
+  // A patience that's given is used exactly. Any other lasts a round, or else as long as it can.
+  claim if @config.patience is some(given) {
+    @patience == given
+  } else {
+    @patience >= 100
+      and @patience
+        >= min(@config.slots * (@config.timing.turn + @config.timing.grace), u32.max_value())
+  }
 
   // The vector is late by exactly the ticks that are owed, so a deduction makes up for its
   // overstay.
@@ -68,8 +85,8 @@ pub type Kernel {
   claim every usage in @processor.usage { usage.ran <= @trace.now }
 
   // No request outlives its deadline, or has longer to run than the patience.
-  claim @slots.is_due_after(@trace.now) and @slots.is_due_by(@trace.now + @config.patience)
-  claim @pages.is_due_after(@trace.now) and @pages.is_due_by(@trace.now + @config.patience)
+  claim @slots.is_due_after(@trace.now) and @slots.is_due_by(@trace.now + @patience)
+  claim @pages.is_due_after(@trace.now) and @pages.is_due_by(@trace.now + @patience)
 
   // Nobody else's call can end an application's turn, give it one or touch its debt.
   claim every pub method except [tick, end_turn, donate] {
@@ -125,6 +142,7 @@ pub fn Kernel.new(config: Config) -> Kernel {
 
   Kernel {
     config,
+    patience: config.patience else config.default_patience(),
     slots: Pool.new(:slot, config.slots),
     pages: Pool.new(:page, config.pages),
     processor: Processor.new(config.timing),
@@ -227,13 +245,7 @@ pub fn Kernel.borrow_any(edit self, app: App, resource: Resource) -> Offer fails
   claim terminates
   claim if (old self).pool(resource).is_short(app) { succeeds }
   claim if succeeds {
-    pool.makes_good(
-      (old self).pool(resource),
-      @pool(resource),
-      app,
-      result,
-      @now() + @config.patience,
-    )
+    pool.makes_good((old self).pool(resource), @pool(resource), app, result, @now() + @patience)
   } else {
     identical(self, old self) and @free(resource) == 0
   }
@@ -244,7 +256,7 @@ pub fn Kernel.borrow_any(edit self, app: App, resource: Resource) -> Offer fails
     kind == resource or identical(@pool(kind), (old self).pool(kind))
   }
 
-  @pool(resource).borrow_any(app, @config.patience, edit @trace)
+  @pool(resource).borrow_any(app, @patience, edit @trace)
 }
 
 // Withdraws one of an application's promises, the one with the latest deadline. Whoever was asked

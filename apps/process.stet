@@ -41,7 +41,7 @@ pub fn Process.claim_slot(edit self, slot: Unit, edit kernel: Kernel) fails Refu
 pub fn Process.answer_request(edit self, edit kernel: Kernel, edit notes: List<Note>) -> Bool {
   for resource in Resource.all {
     request = kernel.requests(@app, resource).first() else continue
-    asked_at = request.deadline - kernel.config.patience
+    asked_at = request.deadline - kernel.patience
     if not @script.on_request.is_due(kernel.now() - asked_at) { continue }
 
     unit = @holdings(resource).take_newest(:spare) else {

@@ -62,7 +62,7 @@ fn Pair.make(edit self, call: Call) {
     }
     :borrow_any(pick, resource) => {
       app = @app(pick)
-      match @pools[Int(resource)].borrow_any(app, @now + @kernel.config.patience) {
+      match @pools[Int(resource)].borrow_any(app, @now + @kernel.patience) {
         some(offer) => expect @kernel.borrow_any(app, resource) == offer
         none => expect @kernel.borrow_any(app, resource) fails :none_to_spare
       }

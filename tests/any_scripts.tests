@@ -89,7 +89,7 @@ fn audit_lending(machine: Machine, notes: [Note], audited: Resource) {
       :gave_back(resource, unit) if resource == audited =>
         expect owners.swap_remove(unit) == note.app
       :asked(resource, waiter, deadline) if resource == audited => {
-        expect deadline == note.at + machine.kernel.config.patience
+        expect deadline == note.at + machine.kernel.patience
         deadlines[number].push(deadline)
         promises[Int(waiter)].push(deadline)
       }

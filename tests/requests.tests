@@ -1,4 +1,4 @@
-import lender { App, Config, Event, Guarantee, Kernel, Resource }
+import lender { App, Config, Event, Guarantee, Kernel, Resource, Timing }
 
 const hog = App(0)
 const ann = App(1)
@@ -212,4 +212,25 @@ test "of promises with one deadline, the one from the last admitted giver goes f
   expect_promises(edit kernel, bob, :page, [5, 5])
   kernel.withdraw(bob, :page)
   expect owed_by(kernel, hog, :page) == [(bob, 5)] and owed_by(kernel, ann, :page).is_empty()
+}
+
+test "the default patience is a round of overstayed turns, from 100 up to the longest there is" {
+  (slots, timing, patience): (lender.UnitCount, Timing, u32) = each(
+    (7, Timing {}, 100),
+    (8, Timing {}, 112),
+    (12, Timing {}, 168),
+    (3, Timing { turn: 50, grace: 0 }, 150),
+    (2, Timing { turn: 4_000_000_000 }, 4_294_967_295),
+    (1, Timing { turn: 0xffff_ffff, grace: 0xffff_ffff }, 4_294_967_295),
+  )
+
+  var kernel = Kernel.new(Config { slots, pages: 1, timing })
+  expect kernel.patience == patience
+  _ = (kernel.admit(), kernel.admit(Guarantee { pages: 1 }))
+  kernel.borrow(hog, :page, 0)
+  expect kernel.borrow_any(ann, :page) == :promised(patience)
+}
+
+test "a patience that's given is in force, however short" {
+  expect Kernel.new(Config { slots: 12, pages: 0, patience: 1 }).patience == 1
 }
