@@ -89,7 +89,12 @@ An ownership check is one load from a table. It takes about 2 ns with a thousand
 with 16 million or 268 million, where it misses the cache. Lending a free page or running a tick
 takes 10 to 30 ns. In a shortage, a request, a deadline or an unasked return looks at every
 application, so asking and repossessing takes about 90 ns with 8 of them and 3 µs with 1,000. A page
-costs 12 bytes, and there can be 2^31. bench/main.stet measures the times.
+costs 12 bytes, and there can be 2^31.
+
+A takeover or a withdrawal looks at every application too, and searches their requests from the
+newest back. That takes about 0.5 µs with a thousand open requests and 35 µs with 65,000. So
+the time to take over half of a machine grows with the square of its size: it's a second for 65,000
+pages, and nearly a minute for 450,000. bench/main.stet measures the times for each call.
 
 ## What's proved
 These hold for the kernel, after any sequence of calls.

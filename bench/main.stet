@@ -1,6 +1,6 @@
 // Times the kernel's calls on machines of several sizes.
 
-import lender { App, Config, Kernel }
+import lender { App, Config, Guarantee, Kernel }
 import unicode
 import lender/scripted { Machine, Script }
 
@@ -57,6 +57,27 @@ fn fill(edit kernel: Kernel, app: App) {
   }
 }
 
+// Every page has been asked for, and the promises that go are slow to find among the newer ones.
+fn measure_promises(pages: lender.UnitCount) -> List<Text> {
+  var kernel = Kernel.new(Config { slots: 1, pages })
+  (hog, early, late) = (kernel.admit(), kernel.admit(), kernel.admit(Guarantee { pages }))
+  fill(edit kernel, hog)
+  for app in [early, late] {
+    for _ in 0..pages / 2 { _ = kernel.borrow_any(app, :page) }
+  }
+
+  count = pages / 4
+  take_over = time_each(count, () => {
+    for _ in 0..count { _ = kernel.borrow_any(late, :page) }
+  })
+
+  withdraw = time_each(count, () => {
+    for _ in 0..count { kernel.withdraw(early, :page) }
+  })
+
+  [pages.with_commas(), take_over, withdraw]
+}
+
 fn time_scripts() -> Text {
   var machine = Machine.new(Config { slots: 8, pages: 64 }, List.filled_by(8, n => Script {
     name: "app {n}",
@@ -80,5 +101,11 @@ fn main() {
 
   Console.print("Nanoseconds for each call:")
   Console.print(unicode.format_table(rows, List.filled(6, unicode.Align.right)))
+  rows = [
+    ["open requests", "take over", "withdraw"],
+    measure_promises(1 << 10),
+    measure_promises(1 << 16),
+  ]
+  Console.print(unicode.format_table(rows, List.filled(3, unicode.Align.right)))
   Console.print("A tick of eight scripts that compete for pages takes {time_scripts()} ns.")
 }
