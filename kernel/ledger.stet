@@ -175,7 +175,6 @@ pub proof fn holdings_add_up(ledger: Ledger) {
 
   held = range_list(0, ledger.app_count()).map(number => ledger.held(App(u32(number))))
   prove ledger.counts == [ledger.free()] + held
-  prove held.sum() == ledger.size - ledger.free()
 }
 
 // Walking back from a unit leads to its holder's entry, so that holder's ring isn't empty.

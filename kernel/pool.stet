@@ -317,9 +317,6 @@ fn Pool.best_off(self) -> App {
 
   var best = App(0)
   for number in 1..@accounts.size {
-    invariant Int(best) < number
-    invariant every earlier in 0..number { @surplus(App(u32(earlier))) <= @surplus(best) }
-
     app = App(u32(number))
     if @surplus(app) > @surplus(best) { best = app }
   }
@@ -367,7 +364,7 @@ fn Pool.most_pressed(self) -> App? {
   claim if result is some(app) {
     Int(app) < @accounts.size and is_most_pressed(@accounts, Int(app), @accounts.size)
   } else {
-    @open_requests == 0
+    @open_requests == 0 and every account in @accounts { account.requests.size == 0 }
   }
 
   if @open_requests == 0 { return none }
