@@ -38,8 +38,8 @@
 - A debt that's longer than a turn swallows it, and the rest carries over. A debt never lapses.
 - Applications never exit, and a guarantee doesn't hold units empty. Others may use them until
   they're wanted.
-- The kernel lets any application borrow or give back at any time. A script only does so while it
-  has the processor.
+- The kernel lets any application borrow, withdraw or give back at any time. A script only does so
+  while it has the processor.
 - A `:hold` counts promised units as its own. If it has too many, it first withdraws what it awaits
   for that purpose, and only then gives back units. The kernel can't tell what a promise is for, so
   the latest goes, even if it was asked for with the other purpose in mind.
