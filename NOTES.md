@@ -13,6 +13,10 @@
 8. A turn goes to its slot's owner, and then to whoever it's donated to, and to nobody else.
 9. A call that names only admitted applications never stops the kernel, within README.md's limits.
 10. While I'm short of my minimum, counting my promises, I'm never refused when I ask for any unit.
+11. I read from a page what I last wrote since it was lent to me, or else 0. Nobody else can read or
+    change it.
+12. Each of my updates is counted once: it's on disk, or only in a page, or reported lost. Only
+    repossession loses one.
 
 ## Other rules
 - Slots are asked for and repossessed just as pages are. Losing a slot doesn't cut short a turn
@@ -46,7 +50,8 @@
 - A script whose promise is taken over awaits one fewer, spare before essential, and asks again at
   its next `:hold`.
 - A script that heeds a warning puts off its step until its next turn, even a `:donate`. But if the
-  step is `:end_turn`, ending the turn completes it.
+  step is `:end_turn`, ending the turn completes it, unless a transfer is under way. No step is
+  taken then, so the `:end_turn` comes after the transfer, in a later turn.
 - A script that's refused goes on to its next step. If its donation is refused, it ends its turn.
 - A script's slots from boot and from `:claim_slot` are essential. Claiming one that it already has
   as a spare leaves it spare.
@@ -54,3 +59,22 @@
   at an `:end_turn` gives up its next turn.
 - A script that heeds warnings at once takes no step but `:end_turn` in a turn that's no longer than
   the warning.
+- A fault loads into an empty page, essential before spare and then the longest held. With none
+  empty, the policy chooses among all the script's pages, whatever they're for.
+- Loads, reads and updates are uses, and a load counts on its last tick. A write-back isn't a use.
+- Spare pages go before essential ones, whatever they hold. Within the purpose, the newest empty
+  page goes, or else the policy's choice, written back first if it's updated. A `:hold` gives back
+  in the same way, and lasts until it has finished. If it loses pages meanwhile, it may end by
+  borrowing.
+- A transfer takes effect on its last tick, so the block that a load replaces is in its page until
+  then. On its next tick the script answers requests first, and chooses afresh.
+- During a transfer, even a paused one, a script takes no step and surrenders no page. It still
+  surrenders slots.
+- A transfer that has had a tick carries on, even if it's no longer needed. None begins on a tick
+  that's spent heeding a warning, though a page that needs no write-back is still surrendered then.
+- A write-back that a request needs comes before the script's step, even in the middle of its work.
+- Repossession abandons that page's transfer and no other. The ticks that it had still count as disk
+  ticks, and a load that has to start again is another fault.
+- The default patience makes no allowance for transfers, so a script that cooperates but has a slow
+  disk, or many pages to write back, can still lose updates.
+- A read or update that's skipped isn't counted as one. A flush never waits and is never skipped.
