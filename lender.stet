@@ -195,6 +195,14 @@ pub fn Kernel.owns(self, app: App, resource: Resource, unit: Unit) -> Bool {
   @owner(resource, unit) == app
 }
 
+// Returns what the page's owner last wrote since it was lent the page, or else 0. Like a write, it
+// takes constant time, needs no turn and isn't traced.
+pub fn Kernel.read_page(self, app: App, page: Unit) -> u64 fails Refusal { @pages.read(app, page) }
+
+pub fn Kernel.write_page(edit self, app: App, page: Unit, value: u64) fails Refusal {
+  @pages.write(app, page, value)
+}
+
 pub fn Kernel.held(self, app: App, resource: Resource) -> Size {
   claim result == @pool(resource).ledger.count_owned_by(app)
 

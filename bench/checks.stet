@@ -1,5 +1,6 @@
-// Fills a machine and makes ownership checks on it, for test/constant_time.sh to count their
-// instructions. The arguments are the number of units of each kind, of applications and of rounds.
+// Fills a machine and makes ownership checks, reads and writes on it, for test/constant_time.sh to
+// count their instructions. The arguments are the number of units of each kind, of applications and
+// of rounds.
 
 import lender { App, Config, Kernel, Resource, UnitCount }
 
@@ -19,7 +20,7 @@ fn main() {
     panic("usage: checks UNITS APPS ROUNDS")
   }
 
-  kernel = half_full(units, apps)
+  var kernel = half_full(units, apps)
   for round in 0..rounds {
     // A large odd stride visits units all over the machine.
     unit = round * 2_654_435_761 % (units / 2)
@@ -32,5 +33,8 @@ fn main() {
         and kernel.owner(resource, u32(unit)) == owner
       if not is_right { panic("a check gave the wrong answer") }
     }
+
+    kernel.write_page(owner, u32(unit), u64(round))
+    if kernel.read_page(owner, u32(unit)) != u64(round) { panic("a page lost what was written") }
   }
 }

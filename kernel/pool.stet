@@ -28,6 +28,7 @@ pub type Account {
 pub type Pool {
   resource: Resource,
   pub readonly ledger: Ledger,
+  pub readonly contents: List<u64>,  // The number in each page. It's empty for slots.
   pub readonly accounts: List<Account> = [],
   guaranteed: Size = 0,
   open_requests: Size = 0,
@@ -67,7 +68,8 @@ pub type Pool {
 pub fn Pool.new(resource: Resource, size: UnitCount) -> Pool {
   claim result.ledger.free() == size and result.accounts.is_empty()
 
-  Pool { resource, ledger: Ledger.new(size) }
+  contents = List.filled(if resource is :page { size } else { 0 }, u64(0))
+  Pool { resource, ledger: Ledger.new(size), contents }
 }
 
 pub fn Pool.can_guarantee(self, minimum: Size) -> Bool { minimum <= @ledger.size - @guaranteed }
@@ -79,6 +81,16 @@ pub fn Pool.admit(edit self, minimum: Size) {
   @ledger.add_app()
   @accounts.push(Account { minimum })
   @guaranteed += minimum
+}
+
+pub fn Pool.read(self, app: App, page: Unit) -> u64 fails Refusal {
+  if @ledger.owner(page) != app { fail :not_owner }
+  @contents[page]
+}
+
+pub fn Pool.write(edit self, app: App, page: Unit, value: u64) fails Refusal {
+  if @ledger.owner(page) != app { fail :not_owner }
+  @contents[page] = value
 }
 
 pub fn Pool.borrow(edit self, app: App, unit: Unit, edit trace: Trace) fails Refusal {
@@ -177,7 +189,7 @@ pub fn Pool.give_back(edit self, app: App, unit: Unit, edit trace: Trace) fails 
     trace.record(asked, :excused(@resource))
     @settle(asked, unit, edit trace)
   } else {
-    @ledger.transfer(unit, none)
+    @reassign(unit, none)
   }
 }
 
@@ -239,8 +251,14 @@ fn Pool.settle(edit self, asked: App, unit: Unit, edit trace: Trace) {
         - Int(Int(request.waiter) == number and request.deadline <= trace.now)
   }
 
-  @ledger.transfer(unit, request.waiter)
+  @reassign(unit, request.waiter)
   trace.record(request.waiter, :lent(@resource, unit))
+}
+
+// Takes a unit from its owner. A page is wiped as it leaves, so a free one is ready to be lent.
+fn Pool.reassign(edit self, unit: Unit, to: App?) {
+  if @resource is :page { @contents[unit] = 0 }
+  @ledger.transfer(unit, to)
 }
 
 // Makes `taker` the waiter of a request that's already open, and returns its deadline.

@@ -1,6 +1,7 @@
 #!/bin/sh
-# An ownership check has to take exactly as many instructions on a large machine as on a tiny one.
-# They're counted and not timed, so neither the cache nor a busy computer affects the answer.
+# An ownership check, a read and a write have to take exactly as many instructions on a large machine
+# as on a tiny one. They're counted and not timed, so neither the cache nor a busy computer affects
+# the answer.
 set -eu
 
 if ! command -v valgrind > /dev/null; then
@@ -26,7 +27,7 @@ per_round() {
 }
 
 tiny=$(per_round 4 2)
-echo "4 units, 2 applications: $tiny instructions for a round of ten checks"
+echo "4 units, 2 applications: $tiny instructions for ten checks, a write and a read"
 [ "$tiny" -ge 10 ] || { echo "that's too few, so the checks weren't counted"; exit 1; }
 
 # The sizes rise, so that a check that searches is caught before it gets slow.
@@ -34,5 +35,5 @@ for size in "1024 8" "1048576 2" "1048576 65536"; do
   set -- $size
   count=$(per_round "$1" "$2")
   echo "$1 units, $2 applications: $count"
-  [ "$count" -eq "$tiny" ] || { echo "a check depends on the size of the machine"; exit 1; }
+  [ "$count" -eq "$tiny" ] || { echo "a call depends on the size of the machine"; exit 1; }
 done

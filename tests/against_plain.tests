@@ -12,6 +12,7 @@ type Call =
   | borrow_any(Few, Resource)
   | withdraw(Few, Resource)
   | give_back(Few, Resource, Few)
+  | write_page(Few, Few, u64)
   | end_turn(Few)
   | donate(Few, Few)
 
@@ -77,6 +78,11 @@ fn Pair.make(edit self, call: Call) {
       expected = @pools[Int(resource)].give_back(app, unit)
       expect refusal_of(() => @kernel.give_back(app, resource, unit)) == expected
     }
+    :write_page(pick, page, value) => {
+      app = @app(pick)
+      expected = @pools[1].write(app, page, value)
+      expect refusal_of(() => @kernel.write_page(app, page, value)) == expected
+    }
     :end_turn(pick) => {
       app = @app(pick)
       expect refusal_of(() => @kernel.end_turn(app)) == @processor.end_turn(app)
@@ -89,6 +95,20 @@ fn Pair.make(edit self, call: Call) {
 
   for number, debt in @processor.debts { expect @kernel.usage(App(u32(number))).debt() == debt }
   for resource in Resource.all { expect_same(@kernel, resource, @pools[Int(resource)]) }
+  expect_same_contents(@kernel, @pools[1])
+}
+
+// Everybody tries to read every page, and one past the end.
+fn expect_same_contents(kernel: Kernel, pool: PlainPool) {
+  for number in 0..pool.minimums.size {
+    app = App(u32(number))
+    for page in 0..=u32(pool.units.size) {
+      match pool.read(app, page) {
+        some(value) => expect kernel.read_page(app, page) == value
+        none => expect kernel.read_page(app, page) fails :not_owner
+      }
+    }
+  }
 }
 
 fn expect_same(kernel: Kernel, resource: Resource, pool: PlainPool) {
@@ -139,6 +159,8 @@ test "so do long runs on a crowded machine" {
         25..=27 => :withdraw(first, resource)
         else => :tick
       })
+
+      pair.make(:write_page(few(edit rng), few(edit rng), u64(1 + rng.below(1000))))
     }
 
     for entry in pair.kernel.take_trace() { seen.add("{entry.event}".cut('(').0) }

@@ -9,6 +9,7 @@ pub data PlainPool {
   units: List<(Unit, App?)>,  // In the order that they last changed hands.
   minimums: List<Int> = [],
   demands: List<Demand> = [],
+  writes: List<(Unit, u64)> = [],  // Those since each unit last changed hands, oldest first.
 }
 
 pub fn PlainPool.new(size: Size) -> PlainPool {
@@ -25,6 +26,17 @@ pub fn PlainPool.owner(self, unit: Unit) -> App? {
 
 pub fn PlainPool.has_room_for(self, minimum: Int) -> Bool {
   @minimums.sum() + minimum <= @units.size
+}
+
+pub fn PlainPool.read(self, app: App, unit: Unit) -> u64? {
+  if not @units_of(app).has(unit) { return none }
+  if @writes.last_where(write => write.0 == unit) is some(write) { write.1 } else { 0 }
+}
+
+pub fn PlainPool.write(edit self, app: App, unit: Unit, value: u64) -> Refusal? {
+  if not @units_of(app).has(unit) { return :not_owner }
+  @writes.push((unit, value))
+  none
 }
 
 pub fn PlainPool.borrow(edit self, app: App, unit: Unit) -> Refusal? {
@@ -96,6 +108,7 @@ fn PlainPool.promised(self, app: App) -> Int { @demands.count(demand => demand.w
 fn PlainPool.move(edit self, unit: Unit, to: App?) {
   @units.retain(entry => entry.0 != unit)
   @units.push((unit, to))
+  @writes.retain(write => write.0 != unit)
 }
 
 // It plans each turn in full, as a list of ticks, and then plays it.
