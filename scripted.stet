@@ -5,16 +5,19 @@ pub module
 import unicode
 import ./apps/holdings
 import ./apps/note
+import ./apps/pager
 import ./apps/process { Process }
 import ./apps/run
 import ./apps/script
-import ./lender { Activity, App, Config, Kernel, Refusal }
+import ./lender { Activity, App, Config, Kernel, Refusal, Unit }
 
 pub type Script = script.Script
 pub type Step = script.Step
 pub type Effort = script.Effort
 pub type Purpose = holdings.Purpose
 pub type Reaction = script.Reaction
+pub type Block = pager.Block
+pub type Policy = pager.Policy
 pub type Outcome = process.Outcome
 pub type Run = run.Run
 pub type Note = note.Note
@@ -78,6 +81,11 @@ pub fn Machine.run(edit self, ticks: Size) -> Run {
 pub fn Machine.app(self, name: Str) -> App? { @apps.get(name) }
 
 pub fn Machine.outcome(self, app: App) -> Outcome { @processes[Int(app)].outcome }
+
+// Returns none if the block isn't in any of the application's pages.
+pub fn Machine.page_of(self, app: App, block: Block) -> Unit? {
+  @processes[Int(app)].pager.page_of(block)
+}
 
 // Sets the applications side by side, with a column for each.
 pub fn Machine.scoreboard(self) -> Text {

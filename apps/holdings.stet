@@ -1,5 +1,7 @@
 // An application's own record of what its slots, or its pages, are for. The kernel doesn't know
 // this, which is why an application chooses better than it does.
+//
+// Once a page has a block in it, it's in the pager's records instead.
 
 import ../lender { Unit }
 
@@ -43,10 +45,13 @@ pub fn Holdings.take_newest(edit self, purpose: Purpose) -> Unit? {
   @shelf(purpose).units.pop_back()
 }
 
-// Forgets a unit that was repossessed, and says what it was for.
-pub fn Holdings.lose(edit self, unit: Unit) -> Purpose {
+// Returns the essential unit that it has held longest, or else such a spare one.
+pub fn Holdings.first_to_fill(self) -> Unit? { @essential.units.first() else @spare.units.first() }
+
+// Forgets a unit that was repossessed or filled, and says what it was for.
+pub fn Holdings.take_oldest(edit self, unit: Unit) -> Purpose {
   purpose: Purpose = if @essential.units.first() == unit { :essential } else { :spare }
-  if @shelf(purpose).units.pop_front() != unit { panic("the kernel takes the oldest unit") }
+  if @shelf(purpose).units.pop_front() != unit { panic("the oldest is taken or filled first") }
   purpose
 }
 

@@ -1,6 +1,7 @@
 // The trace of a machine, which has what its applications made of the kernel's events as well.
 
 import ../lender { App, Event, Refusal, Resource, Tick, Unit }
+import ./pager { Block }
 
 pub type Happening =
   | kernel(Event)
@@ -9,6 +10,8 @@ pub type Happening =
   | lost_work(Size)
   | nothing_spare(Resource)         // It's about to surrender an essential unit.
   | lost_essential(Resource, Unit)  // The unit that was just repossessed was essential.
+  | faulted(Block, Unit)            // It begins to load that block into that page.
+  | skipped(Block)                  // It has no page for that block, and none is promised.
 
 pub data Note { at: Tick, app: App, what: Happening }
 
@@ -21,6 +24,8 @@ pub fn Happening.describe(self, names: [Text]) -> Text {
     :lost_work(work) => "loses {ticks(work)} of unsaved work"
     :nothing_spare(resource) => "has no spare {resource.name}, so an essential one has to go"
     :lost_essential(resource, unit) => "needed {resource.name} {unit}, which was essential"
+    :faulted(block, page) => "faults on block {block}, and begins to load it into page {page}"
+    :skipped(block) => "skips its step on block {block}, since it has no page"
   }
 }
 

@@ -3,6 +3,7 @@
 import ../lender { Activity, App, Entry, Kernel, Refusal, Resource, Unit }
 import ./holdings { Holdings, Purpose }
 import ./note { Happening, Note }
+import ./pager { Block, Pager }
 import ./script { Script }
 
 // How an application has fared. Work is counted in ticks.
@@ -14,21 +15,31 @@ pub data Outcome {
   surrendered: Size = 0,  // This and the next two count slots and pages together.
   repossessed: Size = 0,
   essentials_lost: Size = 0,  // Whether they were surrendered or repossessed.
+  reads: Size = 0,
+  faults: Size = 0,
+  disk_ticks: Size = 0,
 }
+
+// A block on its way from the disk to a page.
+data Transfer { block: Block, page: Unit, ticks: Size = 0 }
 
 pub type Process {
   app: App,
   pub readonly script: Script,
   pub readonly outcome: Outcome = Outcome {},
   slots: Holdings = Holdings.new(),
-  pages: Holdings = Holdings.new(),
+  pages: Holdings = Holdings.new(),  // The empty ones, and those that it awaits.
+  pub readonly pager: Pager,
+  transfer: Transfer? = none,  // One that has had a tick, and needs more.
   step: Size = 0,
   ticks_into_step: Size = 0,
   ticks_into_save: Size = 0,
   ticks_since_warning: Size = 0,
 }
 
-pub fn Process.new(app: App, take script: Script) -> Process { Process { app, script } }
+pub fn Process.new(app: App, take script: Script) -> Process {
+  Process { app, pager: Pager.new(script.policy), script }
+}
 
 // Borrows a particular slot, unless it already has it.
 pub fn Process.claim_slot(edit self, slot: Unit, edit kernel: Kernel) fails Refusal {
@@ -43,11 +54,12 @@ pub fn Process.answer_request(edit self, edit kernel: Kernel, edit notes: List<N
     request = kernel.requests(@app, resource).first() else continue
     asked_at = request.deadline - kernel.patience
     if not @script.on_request.is_due(kernel.now() - asked_at) { continue }
+    if resource is :page and @transfer is not none { continue }
 
-    unit = @holdings(resource).take_newest(:spare) else {
+    unit = @release(:spare, resource) else {
       @note(:nothing_spare(resource), kernel, edit notes)
       @outcome.essentials_lost += 1
-      @holdings(resource).take_newest(:essential) else panic("it's only asked for what it holds")
+      @release(:essential, resource) else panic("it's only asked for what it holds")
     }
 
     @give_back(resource, unit, edit kernel)
@@ -70,6 +82,11 @@ pub fn Process.run(
   if activity is not :running(_) { @ticks_since_warning += 1 }
   if is_interrupted {
     if @save(kernel, edit notes) { @end_turn(edit kernel) }
+    return none
+  }
+
+  if @transfer is some(transfer) {
+    @advance(transfer, edit kernel)
     return none
   }
 
@@ -97,6 +114,7 @@ pub fn Process.run(
       if not @save(kernel, edit notes) { return none }
       @end_turn(edit kernel)
     }
+    :read(block) => if not @access(block, edit kernel, edit notes) { return none }
   }
 
   @ticks_into_step = 0
@@ -111,7 +129,12 @@ pub fn Process.notice(edit self, entry: Entry, kernel: Kernel, edit notes: List<
     :surrendered(_, _) => @outcome.surrendered += 1
     :repossessed(resource, unit) => {
       @outcome.repossessed += 1
-      if @holdings(resource).lose(unit) is :essential {
+      purpose = match resource {
+        :slot => @slots.take_oldest(unit)
+        :page => @lose_page(unit)
+      }
+
+      if purpose is :essential {
         @outcome.essentials_lost += 1
         @note(:lost_essential(resource, unit), kernel, edit notes)
       }
@@ -130,11 +153,70 @@ pub fn Process.notice(edit self, entry: Entry, kernel: Kernel, edit notes: List<
 }
 
 // Says whether it's heeding a warning on this tick, instead of taking a step. An end_turn does just
-// what the warning wants, so it's never put off.
+// what the warning wants, so it's only put off during a transfer, when no step can be taken.
 fn Process.is_interrupted(self, activity: Activity) -> Bool {
   activity is not :running(_)
     and @script.on_warning.is_due(@ticks_since_warning)
-    and @script.steps[@step] is not :end_turn
+    and (@script.steps[@step] is not :end_turn or @transfer is not none)
+}
+
+// Spends this tick on a read, or on getting its block. Says whether the step is over.
+fn Process.access(edit self, block: Block, edit kernel: Kernel, edit notes: List<Note>) -> Bool {
+  if @pager.page_of(block) is some(page) {
+    _ = @read_page(page, kernel)
+    @pager.touch(block)
+    @outcome.reads += 1
+    return true
+  }
+
+  page = @pages.first_to_fill() else @pager.choice()?.page else {
+    if kernel.promised(@app, :page) > 0 { return false }
+    @note(:skipped(block), kernel, edit notes)
+    return true
+  }
+
+  @outcome.faults += 1
+  @note(:faulted(block, page), kernel, edit notes)
+  @advance(Transfer { block, page }, edit kernel)
+  false
+}
+
+// Spends this tick on a transfer, which takes effect if it's the last.
+fn Process.advance(edit self, transfer: Transfer, edit kernel: Kernel) {
+  Transfer { block, page, ticks } = transfer
+  @outcome.disk_ticks += 1
+  if ticks + 1 < @script.disk_time {
+    @transfer = Transfer { ..transfer, ticks: ticks + 1 }
+    return
+  }
+
+  @transfer = none
+  purpose = @pager.unload(page)?.purpose else @pages.take_oldest(page)
+  @write_page(page, 0, edit kernel)
+  @pager.load(block, page, purpose)
+}
+
+// Forgets a page that was repossessed, and says what it was for.
+fn Process.lose_page(edit self, page: Unit) -> Purpose {
+  if @transfer?.page == page { @transfer = none }
+  @pager.unload(page)?.purpose else @pages.take_oldest(page)
+}
+
+// Chooses a unit to part with, and forgets it. Returns none if it holds none for that purpose.
+fn Process.release(edit self, purpose: Purpose, resource: Resource) -> Unit? {
+  if @holdings(resource).take_newest(purpose) is some(unit) { return unit }
+  if resource is :slot { return none }
+  page = (try @pager.choice_for(purpose)).page
+  _ = @pager.unload(page)
+  page
+}
+
+// Counts the units that it holds or awaits for a purpose.
+fn Process.count(self, purpose: Purpose, resource: Resource) -> Int {
+  match resource {
+    :slot => @slots.count(purpose)
+    :page => @pages.count(purpose) + @pager.count(purpose)
+  }
 }
 
 // Withdraws promises, and then gives back units, until it has no more than that many. A unit may
@@ -146,12 +228,11 @@ fn Process.cut_down(
   resource: Resource,
   edit kernel: Kernel,
 ) {
-  while @holdings(resource).count(purpose) > count {
+  while @count(purpose, resource) > count {
     if @holdings(resource).stop_awaiting(purpose) {
       kernel.withdraw(@app, resource) catch _ { panic("it has been promised all that it awaits") }
     } else {
-      unit =
-        @holdings(resource).take_newest(purpose) else panic("it holds all that it doesn't await")
+      unit = @release(purpose, resource) else panic("it holds all that it doesn't await")
       @give_back(resource, unit, edit kernel)
     }
   }
@@ -160,7 +241,7 @@ fn Process.cut_down(
 // Borrows until it has that many. If it's refused, it keeps what it has borrowed so far.
 fn Process.top_up(edit self, count: Size, purpose: Purpose, resource: Resource, edit kernel: Kernel)
     fails Refusal {
-  while @holdings(resource).count(purpose) < count {
+  while @count(purpose, resource) < count {
     _ = kernel.borrow_any(@app, resource)
     @holdings(resource).await_one(purpose)
   }
@@ -175,6 +256,14 @@ fn Process.holdings(self, resource: Resource) -> edit Holdings {
 
 fn Process.give_back(self, resource: Resource, unit: Unit, edit kernel: Kernel) {
   kernel.give_back(@app, resource, unit) catch _ { panic("it owns all that its holdings list") }
+}
+
+fn Process.read_page(self, page: Unit, kernel: Kernel) -> u64 {
+  kernel.read_page(@app, page) catch _ { panic("it owns all the pages that its records list") }
+}
+
+fn Process.write_page(self, page: Unit, count: u64, edit kernel: Kernel) {
+  kernel.write_page(@app, page, count) catch _ { panic("it owns the page that it's using") }
 }
 
 // Spends this tick on saving, and says whether everything is now saved.

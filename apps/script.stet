@@ -2,11 +2,12 @@
 
 import ../lender { Guarantee, Resource, Ticks, Unit }
 import ./holdings { Purpose }
+import ./pager { Block, Policy }
 
 // How long something takes.
 pub type Effort = Ticks where it >= 1
 
-// A step takes one tick, apart from work and saving.
+// A step takes one tick, apart from work, saving and waiting for the disk or for a page.
 pub type Step =
   | work(Effort)  // Work is lost if the application is evicted before it has saved.
   // Borrows, or else withdraws promises and then gives back, so as to have that many for the
@@ -15,6 +16,7 @@ pub type Step =
   | claim_slot(Unit)  // Borrows that slot of the vector, as an essential one, if it lacks it.
   | donate(Text)      // Saves, and gives the rest of the turn to the application with that name.
   | end_turn          // Saves, and gives up the rest of the turn.
+  | read(Block)       // Reads a block, which it first loads into a page if it has to.
 
 // How soon an application does what the kernel wants. Until then it carries on with its steps.
 pub type Reaction = at_once | after(Ticks) | ignore
@@ -33,6 +35,8 @@ pub data Script {
   slots: List<Unit> = [],  // Essential ones, lent at boot. With none, it only runs on donations.
   guarantee: Guarantee = Guarantee {},
   save_time: Effort = 1,
+  disk_time: Effort = 3,  // For each transfer of a block to or from its disk.
+  policy: Policy = :least_recently_used,
   on_warning: Reaction = :at_once,  // When it starts to save, so as to end its turn.
   on_request: Reaction = :at_once,  // When it surrenders a unit, which takes no time.
 } where steps.size >= 1
