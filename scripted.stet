@@ -87,6 +87,12 @@ pub fn Machine.page_of(self, app: App, block: Block) -> Unit? {
   @processes[Int(app)].pager.page_of(block)
 }
 
+// Returns a block's count on the application's disk, which leaves out updates that are only in a
+// page.
+pub fn Machine.on_disk(self, app: App, block: Block) -> u64 {
+  @processes[Int(app)].pager.on_disk(block)
+}
+
 // Sets the applications side by side, with a column for each.
 pub fn Machine.scoreboard(self) -> Text {
   rows: List<List<Text>> = [

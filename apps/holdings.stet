@@ -19,6 +19,8 @@ pub fn Holdings.count(self, purpose: Purpose) -> Int {
   @shelf(purpose).units.size + @shelf(purpose).awaited
 }
 
+pub fn Holdings.has_unit(self, purpose: Purpose) -> Bool { not @shelf(purpose).units.is_empty() }
+
 // Records what a unit will be for, once the kernel has agreed to lend it.
 pub fn Holdings.await_one(edit self, purpose: Purpose) { @shelf(purpose).awaited += 1 }
 

@@ -8,10 +8,12 @@ pub type Happening =
   | refused(Refusal)
   | saved_work(Size)
   | lost_work(Size)
-  | nothing_spare(Resource)         // It's about to surrender an essential unit.
-  | lost_essential(Resource, Unit)  // The unit that was just repossessed was essential.
-  | faulted(Block, Unit)            // It begins to load that block into that page.
-  | skipped(Block)                  // It has no page for that block, and none is promised.
+  | nothing_spare(Resource)          // It's about to surrender an essential unit.
+  | lost_essential(Resource, Unit)   // The unit that was just repossessed was essential.
+  | faulted(Block, Unit)             // It begins to load that block into that page.
+  | wrote_back(Block, Unit, u64)     // The count that's now on disk.
+  | lost_updates(Block, Unit, Size)  // How many were only in the page that was just repossessed.
+  | skipped(Block)                   // It has no page for that block, and none is promised.
 
 pub data Note { at: Tick, app: App, what: Happening }
 
@@ -25,6 +27,10 @@ pub fn Happening.describe(self, names: [Text]) -> Text {
     :nothing_spare(resource) => "has no spare {resource.name}, so an essential one has to go"
     :lost_essential(resource, unit) => "needed {resource.name} {unit}, which was essential"
     :faulted(block, page) => "faults on block {block}, and begins to load it into page {page}"
+    :wrote_back(block, page, count) =>
+      "writes back block {block} from page {page}, with a count of {count}"
+    :lost_updates(block, page, count) =>
+      "loses {count.with_noun("update", "updates")} of block {block} with page {page}"
     :skipped(block) => "skips its step on block {block}, since it has no page"
   }
 }

@@ -1,5 +1,5 @@
-// An application's own record of which of its blocks are in which of its pages. The kernel knows
-// nothing of this.
+// An application's disk, and its own record of which blocks are in which of its pages. The kernel
+// knows nothing of either. A loaded block's count isn't kept here, since it's in the page itself.
 
 import sorted { SortedMap }
 import ../lender { Unit }
@@ -16,13 +16,15 @@ pub data Frame {
   page: Unit,
   block: Block,
   purpose: Purpose,
-  rank: Int,  // The policy chooses the lowest.
+  rank: Int,          // The policy chooses the lowest.
+  updates: Size = 0,  // Since it was loaded or written back, so they're only in the page.
 }
 
 type Queue = SortedMap<Int, Block>
 
 pub type Pager {
   policy: Policy,
+  disk: Map<Block, u64> = Map(),  // It only lists the blocks that have been written back.
   frames: Map<Block, Frame> = Map(),
   blocks: Map<Unit, Block> = Map(),
   essential: Queue = SortedMap.new(),  // These two have the blocks in such pages, by rank.
@@ -36,6 +38,8 @@ pub fn Pager.new(policy: Policy) -> Pager { Pager { policy } }
 pub fn Pager.count(self, purpose: Purpose) -> Size { @queue(purpose).size }
 
 pub fn Pager.page_of(self, block: Block) -> Unit? { @frames.get(block)?.page }
+
+pub fn Pager.on_disk(self, block: Block) -> u64 { @disk.get(block) else 0 }
 
 // Returns the policy's choice among the pages for one purpose.
 pub fn Pager.choice_for(self, purpose: Purpose) -> Frame? {
@@ -66,8 +70,30 @@ pub fn Pager.touch(edit self, block: Block) {
   _ = @queue(purpose).put(rank, block)
 }
 
-// Forgets the block that's in a page. Returns none if the page is empty.
-pub fn Pager.unload(edit self, page: Unit) -> Frame? {
+// Records that a block's page has had 1 added to it.
+pub fn Pager.update(edit self, block: Block) { @frames[block].updates += 1 }
+
+// Puts on disk the count that was read from a block's page.
+pub fn Pager.write_back(edit self, block: Block, count: u64) {
+  require @frames.has(block), count == @on_disk(block) + u64(@frames[block].updates)
+
+  @disk[block] = count
+  @frames[block].updates = 0
+}
+
+// Forgets the block that's in a page, which has to have been written back. Returns what the page is
+// for, or none if it's empty.
+pub fn Pager.unload(edit self, page: Unit) -> Purpose? {
+  frame = try @lose(page)
+  if frame.updates > 0 {
+    panic("an updated block is written back before it leaves its page")
+  }
+
+  frame.purpose
+}
+
+// Forgets the block that's in a page, along with its updates. Returns none if the page is empty.
+pub fn Pager.lose(edit self, page: Unit) -> Frame? {
   block = try @blocks.swap_remove(page)
   frame = @frames.swap_remove(block) else panic("each block in a page has a frame")
   _ = @queue(frame.purpose).remove(frame.rank)

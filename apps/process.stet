@@ -3,7 +3,7 @@
 import ../lender { Activity, App, Entry, Kernel, Refusal, Resource, Unit }
 import ./holdings { Holdings, Purpose }
 import ./note { Happening, Note }
-import ./pager { Block, Pager }
+import ./pager { Block, Frame, Pager }
 import ./script { Script }
 
 // How an application has fared. Work is counted in ticks.
@@ -16,12 +16,16 @@ pub data Outcome {
   repossessed: Size = 0,
   essentials_lost: Size = 0,  // Whether they were surrendered or repossessed.
   reads: Size = 0,
+  updates: Size = 0,
   faults: Size = 0,
   disk_ticks: Size = 0,
+  updates_lost: Size = 0,
 }
 
-// A block on its way from the disk to a page.
-data Transfer { block: Block, page: Unit, ticks: Size = 0 }
+type Direction = load | write_back
+
+// A block on its way between the disk and a page.
+data Transfer { kind: Direction, block: Block, page: Unit, ticks: Size = 0 }
 
 pub type Process {
   app: App,
@@ -48,21 +52,20 @@ pub fn Process.claim_slot(edit self, slot: Unit, edit kernel: Kernel) fails Refu
   @slots.await_one(:essential)
 }
 
-// Surrenders a unit for one request that it's ready to answer. Returns false if there's none.
+// Surrenders a unit for one request that it's ready to answer. Returns false if there's none, or if
+// the answer has to wait for the disk.
 pub fn Process.answer_request(edit self, edit kernel: Kernel, edit notes: List<Note>) -> Bool {
   for resource in Resource.all {
-    request = kernel.requests(@app, resource).first() else continue
-    asked_at = request.deadline - kernel.patience
-    if not @script.on_request.is_due(kernel.now() - asked_at) { continue }
+    purpose = @purpose_to_surrender(resource, kernel) else continue
     if resource is :page and @transfer is not none { continue }
+    if @write_back_before_release(purpose, resource) is not none { continue }
 
-    unit = @release(:spare, resource) else {
+    if purpose is :essential {
       @note(:nothing_spare(resource), kernel, edit notes)
       @outcome.essentials_lost += 1
-      @release(:essential, resource) else panic("it's only asked for what it holds")
     }
 
-    @give_back(resource, unit, edit kernel)
+    @release(purpose, resource, edit kernel)
     return true
   }
 
@@ -78,15 +81,17 @@ pub fn Process.run(
   apps: Map<Text, App>,
   edit notes: List<Note>,
 ) -> Refusal? {
-  is_interrupted = @is_interrupted(activity)
+  is_heeding = @is_heeding(activity)
   if activity is not :running(_) { @ticks_since_warning += 1 }
-  if is_interrupted {
+
+  // An end_turn does just what a warning wants, so it's only put off during a transfer.
+  if is_heeding and (@script.steps[@step] is not :end_turn or @transfer is not none) {
     if @save(kernel, edit notes) { @end_turn(edit kernel) }
     return none
   }
 
-  if @transfer is some(transfer) {
-    @advance(transfer, edit kernel)
+  if not is_heeding and @transfer_before_step(kernel) is some(transfer) {
+    @advance(transfer, edit kernel, edit notes)
     return none
   }
 
@@ -98,7 +103,11 @@ pub fn Process.run(
       if @ticks_into_step < effort { return none }
     }
     :hold(count, purpose, resource) => {
-      @cut_down(count, purpose, resource, edit kernel)
+      if @cut_down(count, purpose, resource, edit kernel) is some(write_back) {
+        @advance(write_back, edit kernel, edit notes)
+        return none
+      }
+
       @top_up(count, purpose, resource, edit kernel) catch refusal { refused = refusal }
     }
     :claim_slot(slot) => @claim_slot(slot, edit kernel) catch refusal { refused = refusal }
@@ -114,7 +123,10 @@ pub fn Process.run(
       if not @save(kernel, edit notes) { return none }
       @end_turn(edit kernel)
     }
-    :read(block) => if not @access(block, edit kernel, edit notes) { return none }
+    :read(block) => if not @access(block, is_update: false, edit kernel, edit notes) { return none }
+    :update(block) => if not @access(block, is_update: true, edit kernel, edit notes) {
+      return none
+    }
   }
 
   @ticks_into_step = 0
@@ -131,7 +143,7 @@ pub fn Process.notice(edit self, entry: Entry, kernel: Kernel, edit notes: List<
       @outcome.repossessed += 1
       purpose = match resource {
         :slot => @slots.take_oldest(unit)
-        :page => @lose_page(unit)
+        :page => @lose_page(unit, kernel, edit notes)
       }
 
       if purpose is :essential {
@@ -152,38 +164,73 @@ pub fn Process.notice(edit self, entry: Entry, kernel: Kernel, edit notes: List<
   }
 }
 
-// Says whether it's heeding a warning on this tick, instead of taking a step. An end_turn does just
-// what the warning wants, so it's only put off during a transfer, when no step can be taken.
-fn Process.is_interrupted(self, activity: Activity) -> Bool {
-  activity is not :running(_)
-    and @script.on_warning.is_due(@ticks_since_warning)
-    and (@script.steps[@step] is not :end_turn or @transfer is not none)
+// Says whether it wants to save and end its turn on this tick.
+fn Process.is_heeding(self, activity: Activity) -> Bool {
+  activity is not :running(_) and @script.on_warning.is_due(@ticks_since_warning)
 }
 
-// Spends this tick on a read, or on getting its block. Says whether the step is over.
-fn Process.access(edit self, block: Block, edit kernel: Kernel, edit notes: List<Note>) -> Bool {
-  if @pager.page_of(block) is some(page) {
-    _ = @read_page(page, kernel)
-    @pager.touch(block)
+// Says which kind of unit has to go, if there's a request that it's ready to answer.
+fn Process.purpose_to_surrender(self, resource: Resource, kernel: Kernel) -> Purpose? {
+  request = try kernel.requests(@app, resource).first()
+  asked_at = request.deadline - kernel.patience
+  if not @script.on_request.is_due(kernel.now() - asked_at) { return none }
+  has_spare =
+    @holdings(resource).has_unit(:spare) or (resource is :page and @pager.count(:spare) > 0)
+  if has_spare { :spare } else { :essential }
+}
+
+// Returns the transfer that's under way, or else the write-back that a request is waiting for.
+fn Process.transfer_before_step(self, kernel: Kernel) -> Transfer? {
+  @transfer else @write_back_before_release(try @purpose_to_surrender(:page, kernel), :page)
+}
+
+// Spends this tick on a read or an update, or on getting its block. Says whether the step is over.
+fn Process.access(
+  edit self,
+  block: Block,
+  is_update: Bool,
+  edit kernel: Kernel,
+  edit notes: List<Note>,
+) -> Bool {
+  page = @pager.page_of(block) else return not @fault(block, edit kernel, edit notes)
+  count = @read_page(page, kernel)
+  @pager.touch(block)
+  if is_update {
+    @write_page(page, count + 1, edit kernel)
+    @pager.update(block)
+    @outcome.updates += 1
+  } else {
     @outcome.reads += 1
-    return true
   }
 
-  page = @pages.first_to_fill() else @pager.choice()?.page else {
-    if kernel.promised(@app, :page) > 0 { return false }
-    @note(:skipped(block), kernel, edit notes)
-    return true
+  true
+}
+
+// Spends this tick on loading a block, on making room for it, or on waiting for a page. Returns
+// false if it has no page to wait for, and skips the step.
+fn Process.fault(edit self, block: Block, edit kernel: Kernel, edit notes: List<Note>) -> Bool {
+  transfer = if @pages.first_to_fill() is some(page) {
+    Transfer { kind: :load, block, page }
+  } else if @pager.choice() is some(frame) {
+    write_back_of(frame) else Transfer { kind: :load, block, page: frame.page }
+  } else {
+    is_promised = kernel.promised(@app, :page) > 0
+    if not is_promised { @note(:skipped(block), kernel, edit notes) }
+    return is_promised
   }
 
-  @outcome.faults += 1
-  @note(:faulted(block, page), kernel, edit notes)
-  @advance(Transfer { block, page }, edit kernel)
-  false
+  if transfer.kind is :load {
+    @outcome.faults += 1
+    @note(:faulted(block, transfer.page), kernel, edit notes)
+  }
+
+  @advance(transfer, edit kernel, edit notes)
+  true
 }
 
 // Spends this tick on a transfer, which takes effect if it's the last.
-fn Process.advance(edit self, transfer: Transfer, edit kernel: Kernel) {
-  Transfer { block, page, ticks } = transfer
+fn Process.advance(edit self, transfer: Transfer, edit kernel: Kernel, edit notes: List<Note>) {
+  Transfer { kind, block, page, ticks } = transfer
   @outcome.disk_ticks += 1
   if ticks + 1 < @script.disk_time {
     @transfer = Transfer { ..transfer, ticks: ticks + 1 }
@@ -191,24 +238,53 @@ fn Process.advance(edit self, transfer: Transfer, edit kernel: Kernel) {
   }
 
   @transfer = none
-  purpose = @pager.unload(page)?.purpose else @pages.take_oldest(page)
-  @write_page(page, 0, edit kernel)
-  @pager.load(block, page, purpose)
+  match kind {
+    :load => {
+      purpose = @pager.unload(page) else @pages.take_oldest(page)
+      @write_page(page, @pager.on_disk(block), edit kernel)
+      @pager.load(block, page, purpose)
+    }
+    :write_back => {
+      count = @read_page(page, kernel)
+      @pager.write_back(block, count)
+      @note(:wrote_back(block, page, count), kernel, edit notes)
+    }
+  }
+}
+
+// Returns none if the disk is up to date.
+fn write_back_of(frame: Frame) -> Transfer? {
+  if frame.updates == 0 { return none }
+  Transfer { kind: :write_back, block: frame.block, page: frame.page }
 }
 
 // Forgets a page that was repossessed, and says what it was for.
-fn Process.lose_page(edit self, page: Unit) -> Purpose {
+fn Process.lose_page(edit self, page: Unit, kernel: Kernel, edit notes: List<Note>) -> Purpose {
   if @transfer?.page == page { @transfer = none }
-  @pager.unload(page)?.purpose else @pages.take_oldest(page)
+  frame = @pager.lose(page) else return @pages.take_oldest(page)
+  @outcome.updates_lost += frame.updates
+  if frame.updates > 0 {
+    @note(:lost_updates(frame.block, page, frame.updates), kernel, edit notes)
+  }
+
+  frame.purpose
 }
 
-// Chooses a unit to part with, and forgets it. Returns none if it holds none for that purpose.
-fn Process.release(edit self, purpose: Purpose, resource: Resource) -> Unit? {
-  if @holdings(resource).take_newest(purpose) is some(unit) { return unit }
-  if resource is :slot { return none }
-  page = (try @pager.choice_for(purpose)).page
-  _ = @pager.unload(page)
-  page
+// Returns the write-back that has to finish before it can release a unit, if there's one.
+fn Process.write_back_before_release(self, purpose: Purpose, resource: Resource) -> Transfer? {
+  if resource is :slot or @pages.has_unit(purpose) { return none }
+  write_back_of(try @pager.choice_for(purpose))
+}
+
+// Gives back the newest unit that has no block in it, or else the policy's choice of page.
+fn Process.release(edit self, purpose: Purpose, resource: Resource, edit kernel: Kernel) {
+  unit = @holdings(resource).take_newest(purpose) else {
+    frame = @pager.choice_for(purpose) else panic("it only parts with what it holds")
+    _ = @pager.unload(frame.page)
+    frame.page
+  }
+
+  kernel.give_back(@app, resource, unit) catch _ { panic("it owns all that its records list") }
 }
 
 // Counts the units that it holds or awaits for a purpose.
@@ -221,21 +297,24 @@ fn Process.count(self, purpose: Purpose, resource: Resource) -> Int {
 
 // Withdraws promises, and then gives back units, until it has no more than that many. A unit may
 // settle a promise to this same application and come straight back, but only for the other purpose.
+// If it has to stop for a write-back, it returns that.
 fn Process.cut_down(
   edit self,
   count: Size,
   purpose: Purpose,
   resource: Resource,
   edit kernel: Kernel,
-) {
+) -> Transfer? {
   while @count(purpose, resource) > count {
     if @holdings(resource).stop_awaiting(purpose) {
       kernel.withdraw(@app, resource) catch _ { panic("it has been promised all that it awaits") }
     } else {
-      unit = @release(purpose, resource) else panic("it holds all that it doesn't await")
-      @give_back(resource, unit, edit kernel)
+      if @write_back_before_release(purpose, resource) is some(write_back) { return write_back }
+      @release(purpose, resource, edit kernel)
     }
   }
+
+  none
 }
 
 // Borrows until it has that many. If it's refused, it keeps what it has borrowed so far.
@@ -254,12 +333,8 @@ fn Process.holdings(self, resource: Resource) -> edit Holdings {
   }
 }
 
-fn Process.give_back(self, resource: Resource, unit: Unit, edit kernel: Kernel) {
-  kernel.give_back(@app, resource, unit) catch _ { panic("it owns all that its holdings list") }
-}
-
 fn Process.read_page(self, page: Unit, kernel: Kernel) -> u64 {
-  kernel.read_page(@app, page) catch _ { panic("it owns all the pages that its records list") }
+  kernel.read_page(@app, page) catch _ { panic("it owns the page that it's using") }
 }
 
 fn Process.write_page(self, page: Unit, count: u64, edit kernel: Kernel) {

@@ -1,5 +1,7 @@
 import lender { App, Config, Guarantee }
-import lender/scripted { Block, Happening, Machine, Policy, Run, Script, Step }
+import lender/scripted {
+  Block, Happening, Machine, Note, Outcome, Policy, Reaction, Run, Script, Step,
+}
 
 const ann = App(0)
 const bob = App(1)
@@ -15,6 +17,7 @@ fn bob_doing(steps: [Step]) -> Script {
 fn essential(count: Size) -> Step { :hold(count, :essential, :page) }
 fn spare(count: Size) -> Step { :hold(count, :spare, :page) }
 fn reads(blocks: [Block]) -> List<Step> { blocks.map(block => :read(block)) }
+fn updates(blocks: [Block]) -> List<Step> { blocks.map(block => :update(block)) }
 
 // Lists what happened to an application's pages and blocks, and when.
 fn story(run: Run, app: App) -> List<(Int, Happening)> {
@@ -22,7 +25,7 @@ fn story(run: Run, app: App) -> List<(Int, Happening)> {
     .filter(
       note => note.app == app and match note.what {
         :kernel(:gave_back(:page, _) | :surrendered(:page, _) | :repossessed(:page, _)) => true
-        :faulted(_, _) | :skipped(_) => true
+        :faulted(_, _) | :wrote_back(_, _, _) | :lost_updates(_, _, _) | :skipped(_) => true
         else => false
       }
     )
@@ -67,7 +70,7 @@ test "a fault never borrows, so with no page its step is skipped" {
   var machine = Machine.new(Config { slots: 1, pages: 1 }, [ann_doing(reads([5, 6]))])
   run = machine.run(3)
   expect story(run, ann) == [(1, :skipped(5)), (2, :skipped(6))]
-  expect machine.outcome(ann) == scripted.Outcome { unsaved_work: 1 }
+  expect machine.outcome(ann) == Outcome { unsaved_work: 1 }
 }
 
 // Ann is asked at tick 11, and her load has 7 ticks of her first turn and 3 of her second.
@@ -116,4 +119,128 @@ test "a hold gives back the newest empty page, and then the policy's choice" {
     Machine.new(Config { slots: 1, pages: 4 }, [Script { ..script, policy, disk_time: 1 }])
   expect story(machine.run(7), ann)[2..]
     == ([3, 2] + order).map(page => (7, Happening.kernel(:gave_back(:page, page))))
+}
+
+test "an updated block is written back before another takes its page" {
+  script = ann_doing([essential(1), :update(0), :update(0), :read(1)])
+  var machine = Machine.new(Config { slots: 1, pages: 1 }, [script])
+  expect story(machine.run(10), ann) == [(2, :faulted(0, 0))]
+  expect machine.on_disk(ann, 0) == 0 and machine.kernel.read_page(ann, 0) == 2
+  expect story(machine.run(1), ann) == [(11, :wrote_back(0, 0, 2))]
+  expect machine.on_disk(ann, 0) == 2
+  expect story(machine.run(9), ann) == [(12, :faulted(1, 0))]
+  expect machine.kernel.read_page(ann, 0) == 0
+  expect machine.outcome(ann)
+    == Outcome { reads: 1, updates: 2, faults: 2, disk_ticks: 9, saved_work: 3 }
+}
+
+// Ann has updated a block in each of the three pages when bob asks for one, at tick 11.
+fn three_updated_pages(on_request: Reaction, more_steps: [Step]) -> Machine {
+  script = ann_doing([essential(3)] + updates([0, 1, 2, 0]) + more_steps)
+  Machine.new(Config { slots: 2, pages: 3, patience: 30 }, [
+    Script { ..script, disk_time: 1, on_request },
+    bob_doing([essential(1), :read(0)]),
+  ])
+}
+
+test "a cooperative script writes back the policy's choice, and then surrenders it" {
+  var machine = three_updated_pages(:at_once, [])
+  run = machine.run(60)
+  expect run.notes.has(Note { at: 11, app: ann, what: :kernel(:asked(:page, bob, 41)) })
+  expect story(run, ann)[3..] == [(21, :wrote_back(1, 1, 1)), (22, :kernel(:surrendered(:page, 1)))]
+  expect machine.outcome(ann).updates_lost == 0 and machine.outcome(ann).essentials_lost == 1
+  expect run.notes.count(note => note.what == :nothing_spare(:page)) == 1
+  expect story(run, bob) == [(31, :faulted(0, 1))]
+  expect machine.on_disk(bob, 0) == 0 and machine.kernel.read_page(bob, 1) == 0
+}
+
+test "a stubborn script loses its oldest page, with the updates in it" {
+  var machine = three_updated_pages(:ignore, [])
+  run = machine.run(60)
+  expect story(run, ann)[3..]
+    == [(41, :kernel(:repossessed(:page, 0))), (41, :lost_updates(0, 0, 2))]
+  expect machine.outcome(ann).updates_lost == 2 and machine.page_of(ann, 0) is none
+  expect story(run, bob) == [(51, :faulted(0, 0))]
+}
+
+// Ann begins to write back her only page at tick 21, and needs three ticks.
+test "a deadline doesn't wait for a write-back" {
+  (patience, on_disk, ending): (u32, u64, List<(Int, Happening)>) = each(
+    (
+      12,
+      0,
+      [(23, :kernel(:repossessed(:page, 0))), (23, :lost_updates(0, 0, 2)), (23, :skipped(0))],
+    ),
+    (13, 2, [(23, :wrote_back(0, 0, 2)), (24, :kernel(:repossessed(:page, 0))), (24, :skipped(0))]),
+    (14, 2, [(23, :wrote_back(0, 0, 2)), (24, :kernel(:surrendered(:page, 0))), (24, :skipped(0))]),
+  )
+  var machine = Machine.new(Config { slots: 2, pages: 1, patience }, [
+    ann_doing([essential(1), :update(0), :update(0), :work(2), :read(0)]),
+    bob_doing([essential(1)]),
+  ])
+
+  expect story(machine.run(30), ann)[1..] == ending
+  expect machine.on_disk(ann, 0) == on_disk
+    and machine.outcome(ann).updates_lost == 2 - Int(on_disk)
+}
+
+test "a hold writes back what it gives back, and lasts until it has finished" {
+  script = ann_doing([spare(2), essential(1), :update(0), :update(1), spare(0)])
+  var machine = Machine.new(Config { slots: 1, pages: 3 }, [Script { ..script, disk_time: 2 }])
+  run = machine.run(20)
+  expect story(run, ann) == [
+    (3, :faulted(0, 2)),
+    (6, :faulted(1, 0)),
+    (11, :kernel(:gave_back(:page, 1))),
+    (12, :wrote_back(1, 0, 1)),
+    (13, :kernel(:gave_back(:page, 0))),
+  ]
+
+  expect (machine.on_disk(ann, 1), machine.on_disk(ann, 0)) == (1, 0)
+}
+
+test "an eviction only pauses a transfer, and leaves pages alone" {
+  script = Script { ..ann_doing([essential(1), :update(0)]), on_warning: :ignore, disk_time: 15 }
+  var machine = Machine.new(Config { slots: 2, pages: 1 }, [script])
+  _ = machine.run(40)
+  expect machine.outcome(ann)
+    == Outcome { updates: 1, faults: 1, disk_ticks: 15, evictions: 2, lost_work: 7 }
+  expect machine.kernel.read_page(ann, 0) == 1
+}
+
+test "a write-back that has had a tick finishes, though its request is withdrawn" {
+  var machine = Machine.new(Config { slots: 2, pages: 1 }, [
+    Script { ..ann_doing([essential(1), :update(0)]), disk_time: 10 },
+    bob_doing([:work(8), essential(1), :work(7), essential(0)]),
+  ])
+
+  run = machine.run(70)
+  expect run.notes.has(Note { at: 31, app: ann, what: :kernel(:asked(:page, bob, 131)) })
+  expect run.notes.has(Note { at: 51, app: bob, what: :kernel(:withdrew(:page, 131)) })
+  expect story(run, ann)[1..] == [(62, :wrote_back(0, 0, 1))]
+  expect machine.kernel.owns(ann, :page, 0) and machine.page_of(ann, 0) == 0
+  expect machine.on_disk(ann, 0) == 1
+}
+
+// Ann is ready to answer on tick 29, just as she's warned, and bob withdraws at tick 31.
+test "no write-back begins on a tick that's spent heeding a warning" {
+  var machine = Machine.new(Config { slots: 2, pages: 1 }, [
+    Script { ..ann_doing([essential(1), :update(0)]), on_request: :after(18) },
+    bob_doing([essential(1), :work(7), essential(0)]),
+  ])
+
+  expect story(machine.run(60), ann) == [(2, :faulted(0, 0))]
+  expect machine.outcome(ann).disk_ticks == 3
+}
+
+// Ann begins a write-back at tick 41, with an end_turn as her next step, and is warned at tick 49.
+test "an end_turn waits for a transfer, like any other step" {
+  var machine = Machine.new(Config { slots: 2, pages: 1 }, [
+    Script { ..ann_doing([essential(1), :update(0), :end_turn, :end_turn]), disk_time: 9 },
+    bob_doing([:work(8), essential(1)]),
+  ])
+
+  run = machine.run(70)
+  yields = run.notes.filter(note => note.app == ann and note.what == :kernel(:yielded))
+  expect yields.map(note => Int(note.at)) == [9, 24, 49, 62]
 }
