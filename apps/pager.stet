@@ -1,7 +1,7 @@
 // An application's disk, and its own record of which blocks are in which of its pages. The kernel
 // knows nothing of either. A loaded block's count isn't kept here, since it's in the page itself.
 
-import sorted { SortedMap }
+import sorted { SortedMap, SortedSet }
 import ../lender { Unit }
 import ./holdings { Purpose }
 
@@ -29,6 +29,7 @@ pub type Pager {
   blocks: Map<Unit, Block> = Map(),
   essential: Queue = SortedMap.new(),  // These two have the blocks in such pages, by rank.
   spare: Queue = SortedMap.new(),
+  updated: SortedSet<Block> = SortedSet.new(),
   uses: Size = 0,
 }
 
@@ -52,6 +53,8 @@ pub fn Pager.choice(self) -> Frame? {
   if @choice_for(:spare) is some(spare) and spare.rank < essential.rank { spare } else { essential }
 }
 
+pub fn Pager.lowest_updated(self) -> Frame? { @frames[try @updated.first()] }
+
 pub fn Pager.load(edit self, block: Block, page: Unit, purpose: Purpose) {
   require not @frames.has(block), not @blocks.has(page)
 
@@ -71,7 +74,10 @@ pub fn Pager.touch(edit self, block: Block) {
 }
 
 // Records that a block's page has had 1 added to it.
-pub fn Pager.update(edit self, block: Block) { @frames[block].updates += 1 }
+pub fn Pager.update(edit self, block: Block) {
+  if @frames[block].updates == 0 { _ = @updated.add(block) }
+  @frames[block].updates += 1
+}
 
 // Puts on disk the count that was read from a block's page.
 pub fn Pager.write_back(edit self, block: Block, count: u64) {
@@ -79,6 +85,7 @@ pub fn Pager.write_back(edit self, block: Block, count: u64) {
 
   @disk[block] = count
   @frames[block].updates = 0
+  _ = @updated.remove(block)
 }
 
 // Forgets the block that's in a page, which has to have been written back. Returns what the page is
@@ -97,6 +104,7 @@ pub fn Pager.lose(edit self, page: Unit) -> Frame? {
   block = try @blocks.swap_remove(page)
   frame = @frames.swap_remove(block) else panic("each block in a page has a frame")
   _ = @queue(frame.purpose).remove(frame.rank)
+  _ = @updated.remove(block)
   frame
 }
 

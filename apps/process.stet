@@ -127,6 +127,10 @@ pub fn Process.run(
     :update(block) => if not @access(block, is_update: true, edit kernel, edit notes) {
       return none
     }
+    :flush => if @pager.lowest_updated() is some(frame) {
+      @advance(write_back_of(frame), edit kernel, edit notes)
+      return none
+    }
   }
 
   @ticks_into_step = 0
@@ -212,7 +216,11 @@ fn Process.fault(edit self, block: Block, edit kernel: Kernel, edit notes: List<
   transfer = if @pages.first_to_fill() is some(page) {
     Transfer { kind: :load, block, page }
   } else if @pager.choice() is some(frame) {
-    write_back_of(frame) else Transfer { kind: :load, block, page: frame.page }
+    if frame.updates > 0 {
+      write_back_of(frame)
+    } else {
+      Transfer { kind: :load, block, page: frame.page }
+    }
   } else {
     is_promised = kernel.promised(@app, :page) > 0
     if not is_promised { @note(:skipped(block), kernel, edit notes) }
@@ -252,9 +260,7 @@ fn Process.advance(edit self, transfer: Transfer, edit kernel: Kernel, edit note
   }
 }
 
-// Returns none if the disk is up to date.
-fn write_back_of(frame: Frame) -> Transfer? {
-  if frame.updates == 0 { return none }
+fn write_back_of(frame: Frame) -> Transfer {
   Transfer { kind: :write_back, block: frame.block, page: frame.page }
 }
 
@@ -273,7 +279,8 @@ fn Process.lose_page(edit self, page: Unit, kernel: Kernel, edit notes: List<Not
 // Returns the write-back that has to finish before it can release a unit, if there's one.
 fn Process.write_back_before_release(self, purpose: Purpose, resource: Resource) -> Transfer? {
   if resource is :slot or @pages.has_unit(purpose) { return none }
-  write_back_of(try @pager.choice_for(purpose))
+  frame = try @pager.choice_for(purpose)
+  if frame.updates > 0 { write_back_of(frame) } else { none }
 }
 
 // Gives back the newest unit that has no block in it, or else the policy's choice of page.

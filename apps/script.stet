@@ -18,6 +18,7 @@ pub type Step =
   | end_turn          // Saves, and gives up the rest of the turn.
   | read(Block)       // Reads a block, which it first loads into a page if it has to.
   | update(Block)     // Does the same, and adds 1 to the count in the page.
+  | flush             // Writes back each updated block, lowest first.
 
 // How soon an application does what the kernel wants. Until then it carries on with its steps.
 pub type Reaction = at_once | after(Ticks) | ignore

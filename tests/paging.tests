@@ -244,3 +244,26 @@ test "an end_turn waits for a transfer, like any other step" {
   yields = run.notes.filter(note => note.app == ann and note.what == :kernel(:yielded))
   expect yields.map(note => Int(note.at)) == [9, 24, 49, 62]
 }
+
+test "a stubborn script that flushes loses a page, but no update" {
+  var machine = three_updated_pages(:ignore, [:flush])
+  expect story(machine.run(60), ann)[3..] == [
+    (21, :wrote_back(0, 0, 2)),
+    (22, :wrote_back(1, 1, 1)),
+    (23, :wrote_back(2, 2, 1)),
+    (41, :kernel(:repossessed(:page, 0))),
+  ]
+
+  expect [0, 1, 2].map(block => machine.on_disk(ann, u32(block))) == [2, 1, 1]
+  expect machine.outcome(ann).updates_lost == 0
+}
+
+test "a flush goes from the lowest block, leaves out those only read, and then takes a tick" {
+  script = ann_doing([essential(3), :update(9), :read(1), :update(4), :flush, :flush, :read(2)])
+  config = Config { slots: 1, pages: 3, timing: lender.Timing { turn: 100 } }
+  var machine = Machine.new(config, [Script { ..script, disk_time: 1 }])
+
+  // A write-back isn't a use, so block 9 is still the least recently used.
+  expect story(machine.run(20), ann)[3..]
+    == [(8, :wrote_back(4, 2, 1)), (9, :wrote_back(9, 0, 1)), (12, :faulted(2, 0))]
+}
