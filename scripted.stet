@@ -9,7 +9,7 @@ import ./apps/pager
 import ./apps/process { Process }
 import ./apps/run
 import ./apps/script
-import ./lender { Activity, App, Config, Kernel, Refusal, Unit }
+import ./lender { Activity, App, Config, Kernel, Refusal, Tick, Unit }
 
 pub type Script = script.Script
 pub type Step = script.Step
@@ -66,15 +66,18 @@ pub fn Machine.new(config: Config, scripts: [Script]) -> Machine fails BootError
 // Runs for some more ticks. The result has an item for each, so make a very long run in pieces.
 pub fn Machine.run(edit self, ticks: Size) -> Run {
   first_tick = @kernel.now() + 1
-  var activities = List<Activity>(), notes = List<Note>()
+  var activities = List<Activity>(), notes = List<Note>(), disk_ticks = List<Tick>()
   for _ in 0..ticks {
     activity = @kernel.tick()
     activities.push(activity)
     @deliver_events(edit notes)
-    if activity.app() is some(app) { @resume(app, activity, edit notes) }
+    app = activity.app() else continue
+    before = @outcome(app).disk_ticks
+    @resume(app, activity, edit notes)
+    if @outcome(app).disk_ticks > before { disk_ticks.push(@kernel.now()) }
   }
 
-  Run { names: @apps.keys(), first_tick, ticks: activities, notes }
+  Run { names: @apps.keys(), first_tick, ticks: activities, notes, disk_ticks }
 }
 
 // Finds an application by the name of its script.
@@ -108,6 +111,11 @@ pub fn Machine.scoreboard(self) -> Text {
     @score_row("essentials lost", app => @outcome(app).essentials_lost),
     @score_row("slots held", app => @kernel.held(app, :slot)),
     @score_row("pages held", app => @kernel.held(app, :page)),
+    @score_row("reads", app => @outcome(app).reads),
+    @score_row("updates", app => @outcome(app).updates),
+    @score_row("faults", app => @outcome(app).faults),
+    @score_row("disk ticks", app => @outcome(app).disk_ticks),
+    @score_row("updates lost", app => @outcome(app).updates_lost),
   ]
 
   alignments =

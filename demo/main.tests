@@ -4,7 +4,7 @@ test "the mule runs longest, and has nothing to show for it" {
   var stdout = FakeStdout.new()
   code = with Console = edit stdout, Log = FakeLog.new() { main() }
   expect code == 0
-  expect stdout.out.utf8_lossy().trim_end().lines().last_items(12) == [
+  expect stdout.out.utf8_lossy().trim_end().lines().last_items(17) == [
     "                  tidy  mule  client  server",
     "ticks run           24    27       9      12",
     "ticks overstayed     0     9       0       0",
@@ -17,5 +17,10 @@ test "the mule runs longest, and has nothing to show for it" {
     "essentials lost      0     2       0       0",
     "slots held           1     1       1       0",
     "pages held           3     3       4       0",
+    "reads                0     0       0       0",
+    "updates              0     0       0       0",
+    "faults               0     0       0       0",
+    "disk ticks           0     0       0       0",
+    "updates lost         0     0       0       0",
   ]
 }

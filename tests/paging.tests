@@ -32,6 +32,9 @@ fn story(run: Run, app: App) -> List<(Int, Happening)> {
     .map(note => (Int(note.at), note.what))
 }
 
+// Returns ann's row of the chart.
+fn marks(run: Run) -> Text { run.chart().lines()[1].trim_prefix("ann").trim() }
+
 test "the policies differ, and a fourth page makes first loaded worse" {
   (pages, policy, faults): (Size, Policy, Int) = each(
     (3, :least_recently_used, 10),
@@ -124,6 +127,8 @@ test "a hold gives back the newest empty page, and then the policy's choice" {
 test "an updated block is written back before another takes its page" {
   script = ann_doing([essential(1), :update(0), :update(0), :read(1)])
   var machine = Machine.new(Config { slots: 1, pages: 1 }, [script])
+  var in_one_run = copy machine
+  expect marks(in_one_run.run(20)) == "#ddd##ddw.dddd####w."
   expect story(machine.run(10), ann) == [(2, :faulted(0, 0))]
   expect machine.on_disk(ann, 0) == 0 and machine.kernel.read_page(ann, 0) == 2
   expect story(machine.run(1), ann) == [(11, :wrote_back(0, 0, 2))]
@@ -179,7 +184,9 @@ test "a deadline doesn't wait for a write-back" {
     bob_doing([essential(1)]),
   ])
 
-  expect story(machine.run(30), ann)[1..] == ending
+  run = machine.run(30)
+  expect marks(run).starts_with("#ddd####w...........dd")
+  expect story(run, ann)[1..] == ending
   expect machine.on_disk(ann, 0) == on_disk
     and machine.outcome(ann).updates_lost == 2 - Int(on_disk)
 }
@@ -196,13 +203,14 @@ test "a hold writes back what it gives back, and lasts until it has finished" {
     (13, :kernel(:gave_back(:page, 0))),
   ]
 
+  expect marks(run) == "##dd#dd#w.dd######w."
   expect (machine.on_disk(ann, 1), machine.on_disk(ann, 0)) == (1, 0)
 }
 
 test "an eviction only pauses a transfer, and leaves pages alone" {
   script = Script { ..ann_doing([essential(1), :update(0)]), on_warning: :ignore, disk_time: 15 }
   var machine = Machine.new(Config { slots: 2, pages: 1 }, [script])
-  _ = machine.run(40)
+  expect marks(machine.run(40)) == "#dddddddww!!!!..........dd##ww!!!!......"
   expect machine.outcome(ann)
     == Outcome { updates: 1, faults: 1, disk_ticks: 15, evictions: 2, lost_work: 7 }
   expect machine.kernel.read_page(ann, 0) == 1
@@ -217,6 +225,7 @@ test "a write-back that has had a tick finishes, though its request is withdrawn
   run = machine.run(70)
   expect run.notes.has(Note { at: 31, app: ann, what: :kernel(:asked(:page, bob, 131)) })
   expect run.notes.has(Note { at: 51, app: bob, what: :kernel(:withdrew(:page, 131)) })
+  expect marks(run)[40..] == "ddddddddw...........dd######w."
   expect story(run, ann)[1..] == [(62, :wrote_back(0, 0, 1))]
   expect machine.kernel.owns(ann, :page, 0) and machine.page_of(ann, 0) == 0
   expect machine.on_disk(ann, 0) == 1

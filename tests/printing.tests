@@ -52,3 +52,60 @@ test "a machine with no applications idles, and a run of no ticks prints nothing
   expect machine.run(2).ticks == [:idle, :idle]
   expect machine.scoreboard().contains("work saved")
 }
+
+// The mule writes back block 4 to make room for block 5, and loses that with its page at tick 19.
+test "the log, the chart and the scoreboard show paging" {
+  var machine = Machine.new(
+    Config { slots: 2, pages: 1, timing: Timing { turn: 16 }, patience: 2 },
+    [
+      Script {
+        name: "mule",
+        slots: [0],
+        steps: [
+          :read(3),
+          :hold(1, :spare, :page),
+          :update(4),
+          :update(5),
+          :update(5),
+          :read(5),
+          :work(9),
+        ],
+        disk_time: 2,
+      },
+      Script {
+        name: "ann",
+        slots: [1],
+        guarantee: lender.Guarantee { pages: 1 },
+        steps: [:hold(1, :spare, :page), :read(0), :work(9)],
+      },
+    ],
+  )
+
+  expect machine.run(2).log().contains("1  mule  skips its step on block 3, since it has no page")
+  run = machine.run(20)
+  expect run.log().lines().filter(line => line.contains("block")) == [
+    " 3  mule  faults on block 4, and begins to load it into page 0",
+    " 7  mule  writes back block 4 from page 0, with a count of 1",
+    " 8  mule  faults on block 5, and begins to load it into page 0",
+    "19  mule  loses 2 updates of block 5 with page 0",
+    "19  ann   faults on block 0, and begins to load it into page 0",
+  ]
+
+  expect run.chart(10).lines() == [
+    "tick  3",
+    "mule  dd#dddd###",
+    "ann   ..........",
+    "",
+    "tick  13",
+    "mule  ##w.......",
+    "ann   ....##ddd#",
+  ]
+
+  expect machine.scoreboard().lines().last_items(5) == [
+    "reads                1    1",
+    "updates              3    0",
+    "faults               2    1",
+    "disk ticks           6    3",
+    "updates lost         2    0",
+  ]
+}
