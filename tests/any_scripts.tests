@@ -2,7 +2,7 @@
 
 import lender { App, Config, Guarantee, Resource, Timing, Unit }
 import random
-import lender/scripted { Machine, Note, Reaction, Script, Step }
+import lender/scripted { Machine, Note, Policy, Purpose, Reaction, Script, Step }
 
 const names: List<Text> = ["ann", "bob", "cy", "di"]
 
@@ -24,8 +24,7 @@ fn any_step(edit rng: random.Rng, number: Int) -> Step {
     1 => :donate(names[(number + between(edit rng, 1, 3)) % 4])
     2 => :end_turn
     3 => :work(between(edit rng, 1, 9))
-    else =>
-      :hold(between(edit rng, 0, 7), scripted.Purpose.all[rng.below(2)], Resource.all[rng.below(2)])
+    else => :hold(between(edit rng, 0, 7), Purpose.all[rng.below(2)], Resource.all[rng.below(2)])
   }
 }
 
@@ -196,7 +195,7 @@ test "a hold ends with that many, counting its promises, unless it's refused" {
   set_time_limit(120s)
 
   // The slot that she boots with is essential, so it would upset a count of spare ones.
-  (purpose, resource): (scripted.Purpose, Resource) =
+  (purpose, resource): (Purpose, Resource) =
     each((:spare, :page), (:essential, :page), (:essential, :slot))
   ann = App(0)
   var rng = random.new(3), cut_while_waiting = 0
@@ -298,4 +297,94 @@ test "with the default patience, nothing is repossessed from a script that coope
   }
 
   expect surrendered > 100
+}
+
+const blocks: List<u32> = [0, 1, 2, 3, 1000, u32.max_value()]
+
+fn any_paging_step(edit rng: random.Rng, number: Int) -> Step {
+  match rng.below(16) {
+    0..=2 => :read(blocks[rng.below(blocks.size)])
+    3..=9 => :update(blocks[rng.below(blocks.size)])
+    10 => :flush
+    11..=12 => :hold(between(edit rng, 0, 4), Purpose.all[rng.below(2)], :page)
+    else => any_step(edit rng, number)
+  }
+}
+
+// There are few pages, so that the scripts have to share them.
+fn any_pagers(edit rng: random.Rng) -> (Config, List<Script>) {
+  var scripts = any_scripts(edit rng)
+  for number in 0..4 {
+    edit script = scripts[number]
+    script.guarantee = Guarantee { slots: 1, pages: between(edit rng, 0, 1) }
+    script.steps = List.filled_by(between(edit rng, 3, 14), _ => any_paging_step(edit rng, number))
+    script.steps[0] = :hold(between(edit rng, 1, 5), Purpose.all[rng.below(2)], :page)
+    script.disk_time = between(edit rng, 1, 4)
+    script.policy = Policy.all[rng.below(3)]
+  }
+
+  (Config { ..any_config(edit rng), slots: 5, pages: between(edit rng, 4, 8) }, scripts)
+}
+
+fn loses_updates(note: Note, app: App, block: u32) -> Int {
+  if note.app == app and note.what is :lost_updates(lost, _, count) and lost == block {
+    count
+  } else {
+    0
+  }
+}
+
+// A block's latest count, which is in its page if it has one.
+fn count_of(machine: Machine, app: App, block: u32) -> Int {
+  page = machine.page_of(app, block) else return Int(machine.on_disk(app, block))
+  Int(machine.kernel.read_page(app, page))
+}
+
+// It follows each script's reads, updates and skips, to know which block each update was for.
+test "each update is on disk, in a page or reported lost, and only repossession loses one" {
+  set_time_limit(120s)
+  var rng = random.new(8), lost = 0, written = 0
+  for _ in 0..300 {
+    (config, scripts) = any_pagers(edit rng)
+    var machine = Machine.new(config, scripts)
+    var kept = List.filled(4, Map<u32, Int>()), accesses = List.filled(4, 0), notes = List<Note>()
+    for _ in 0..300 {
+      before = List.filled_by(4, number => machine.outcome(App(u32(number))))
+      run = machine.run(1)
+      for number, script in scripts {
+        app = App(u32(number))
+        outcome = machine.outcome(app)
+        has_updated = outcome.updates > before[number].updates
+        has_skipped = run.notes.any(note => note.app == app and note.what is :skipped(_))
+        if has_updated {
+          steps = script.steps.filter(step => step is :read(_) | :update(_))
+          :update(block) = steps[accesses[number] % steps.size] else panic("it was due to read")
+          kept[number].increment(block)
+        }
+
+        accesses[number] += Int(has_updated or has_skipped or outcome.reads > before[number].reads)
+        for block in blocks {
+          kept[number].get_or_insert(block, 0) -= run.notes.sum(
+            note => loses_updates(note, app, block)
+          )
+          expect count_of(machine, app, block) == kept[number][block]
+        }
+
+        expect outcome.updates == kept[number].values().sum() + outcome.updates_lost
+      }
+
+      for at, note in run.notes {
+        written += Int(note.what is :wrote_back(_, _, _))
+        :lost_updates(_, page, _) = note.what else continue
+        expect run.notes[at - 1] == Note { ..note, what: :kernel(:repossessed(:page, page)) }
+        lost += 1
+      }
+
+      notes.append(run.notes)
+    }
+
+    for resource in Resource.all { audit_lending(machine, notes, resource) }
+  }
+
+  expect lost > 100 and written > 100
 }
