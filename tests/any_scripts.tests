@@ -3,6 +3,7 @@
 import lender { App, Config, Guarantee, Resource, Timing, Unit }
 import random
 import lender/scripted { Machine, Note, Policy, Purpose, Reaction, Script, Step }
+import ./plain_scripts { PlainMachine }
 
 const names: List<Text> = ["ann", "bob", "cy", "di"]
 
@@ -387,4 +388,34 @@ test "each update is on disk, in a page or reported lost, and only repossession 
   }
 
   expect lost > 100 and written > 100
+}
+
+fn is_about_a_block(note: Note) -> Bool {
+  note.what is :faulted(_, _) | :wrote_back(_, _, _) | :lost_updates(_, _, _) | :skipped(_)
+}
+
+test "random scripts page just as the plain player does" {
+  set_time_limit(120s)
+  var rng = random.new(9), seen = Map<Text, Int>()
+  for _ in 0..500 {
+    (config, scripts) = any_pagers(edit rng)
+    var machine = Machine.new(config, scripts), plain = PlainMachine.new(config, scripts)
+    run = machine.run(400)
+    for _ in 0..400 { plain.tick() }
+    expect run.notes.filter(note => note.what is :kernel(_))
+      == plain.notes.filter(note => note.what is :kernel(_))
+    expect run.notes.filter(is_about_a_block) == plain.notes.filter(is_about_a_block)
+    expect run.disk_ticks.map(tick => Int(tick)) == plain.disk_ticks
+    for player in plain.players {
+      for block in blocks {
+        held = player.held.first_where(held => held.block == block)
+        expect machine.page_of(player.app, block) == held?.unit
+        expect machine.on_disk(player.app, block) == (player.disk.get(block) else 0)
+      }
+    }
+
+    for note in run.notes.filter(is_about_a_block) { seen.increment("{note.what}".cut('(').0) }
+  }
+
+  expect seen.size == 4 and seen.all((_, count) => count > 100)
 }
