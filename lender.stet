@@ -65,6 +65,7 @@ pub type Kernel {
 }
   claim @slots.ledger.app_count() == @pages.ledger.app_count() == @processor.usage.size
   claim @slots.ledger.size == @config.slots and @pages.ledger.size == @config.pages
+  claim @pages.resource is :page
   claim @processor.timing == @config.timing and @processor.is_in_step_with(@slots.ledger)
   claim every pub method { @config == old @config and @patience == old @patience }
 
@@ -124,6 +125,12 @@ pub type Kernel {
     every resource: Resource {
       pool.keeps_minimums((old self).pool(resource), @pool(resource))
     }
+  }
+
+  // A page keeps its number while it keeps its owner, and a new owner finds 0. The calls that are
+  // left out say which one page they change.
+  claim every pub method except [write_page, give_back] {
+    pool.wipes_what_moves(old @pages, @pages)
   }
 
   // No other call makes a request or alters one, and borrow_any says just how it does.
@@ -197,9 +204,26 @@ pub fn Kernel.owns(self, app: App, resource: Resource, unit: Unit) -> Bool {
 
 // Returns what the page's owner last wrote since it was lent the page, or else 0. Like a write, it
 // takes constant time, needs no turn and isn't traced.
-pub fn Kernel.read_page(self, app: App, page: Unit) -> u64 fails Refusal { @pages.read(app, page) }
+pub fn Kernel.read_page(self, app: App, page: Unit) -> u64 fails Refusal {
+  claim never panics
+  claim terminates
+  claim succeeds == @owns(app, :page, page)
+  claim if succeeds { result == @pages.contents[page] }
+
+  @pages.read(app, page)
+}
 
 pub fn Kernel.write_page(edit self, app: App, page: Unit, value: u64) fails Refusal {
+  claim never panics
+  claim terminates
+  claim succeeds == (old self).owns(app, :page, page)
+  claim if fails { identical(self, old self) }
+  claim if succeeds {
+    @pages.contents == (old @pages.contents).with_item_at(page, value)
+  }
+
+  claim identical(@trace, old @trace)
+
   @pages.write(app, page, value)
 }
 
@@ -302,6 +326,9 @@ pub fn Kernel.give_back(edit self, app: App, resource: Resource, unit: Unit) fai
   }
 
   claim @moves_at_most(old self, (resource, unit))
+
+  // A page is wiped even if it comes straight back.
+  claim if succeeds and resource is :page { pool.wipes(old @pages, @pages, unit) }
 
   @pool(resource).give_back(app, unit, edit @trace)
 }

@@ -29,6 +29,7 @@ pub type Ledger {
   links: List<Link>,
   counts: List<Size>,
   ranks: ProofOnly<List<Rank>>,
+  top_rank: ProofOnly<Rank>,
 }
   claim 1 <= @counts.size <= max_apps + 1
   claim @holders.size == @size + @counts.size and @links.size == @holders.size
@@ -37,7 +38,7 @@ pub type Ledger {
   claim forms_rings(@links, @holders)
 
   // Ranks can't rise all the way round, so no units form a ring that's cut off from their holder.
-  claim @ranks.size == @links.size and every rank in @ranks { rank.value >= 0 }
+  claim @ranks.size == @links.size and every rank in @ranks { 0 <= rank.value <= @top_rank.value }
   claim every unit in 0..@size { @ranks[@links[unit].before].value < @ranks[unit].value }
 
   // Each count is true, and no unit is left out of the counts or counted twice.
@@ -72,6 +73,7 @@ pub fn Ledger.new(size: UnitCount) -> Ledger {
     ranks: proof_only(
       range_list(0, size + 1).map(at => Rank { value: if at == size { 0 } else { at + 1 } })
     ),
+    top_rank: proof_only(Rank { value: size }),
   }
 }
 
@@ -125,7 +127,7 @@ pub fn Ledger.oldest(self, owner: App?) -> Unit? {
 pub fn Ledger.transfer(edit self, unit: Unit, to: App?) {
   require unit < @size, holder_of(to) < @counts.size
   claim @size == old @size and @app_count() == (old self).app_count()
-  claim @owner(unit) == to
+  claim @owner(unit) == to and dates_one_move(old self, self, unit)
   claim every other: Unit { other == unit or @owner(other) == (old self).owner(other) }
   claim every holder, count in @counts {
     count
@@ -147,7 +149,43 @@ pub fn Ledger.transfer(edit self, unit: Unit, to: App?) {
   @links[head].before = unit
   @holders[unit] = u32(holder)
   @counts[holder] += 1
-  @ranks = proof_only(@ranks.with_item_at(unit, Rank { value: @ranks[newest].value + 1 }))
+  @top_rank = proof_only(Rank { value: @top_rank.value + 1 })
+  @ranks = proof_only(@ranks.with_item_at(unit, @top_rank))
+}
+
+// The ledger's own time, which each transfer adds 1 to.
+pub spec fn Ledger.moves(self) -> Int { @top_rank.value }
+
+// The time at which a unit came to its holder.
+pub spec fn Ledger.arrival(self, unit: Int) -> Int {
+  if @ranks.get(unit) is some(rank) { rank.value } else { 0 }
+}
+
+// The application has had the unit since that time or earlier.
+pub spec fn Ledger.has_had(self, app: App, unit: Int, time: Int) -> Bool {
+  0 <= unit < @size and @owner(u32(unit)) == app and @arrival(unit) <= time
+}
+
+pub spec fn Ledger.held_since(self, app: App, time: Int) -> Int {
+  range_list(0, @size).count(unit => @has_had(app, unit, time))
+}
+
+pub spec fn dates_one_move(before: Ledger, after: Ledger, moved: Unit) -> Bool {
+  after.moves() == before.moves() + 1 and every unit in 0..before.size {
+    after.arrival(unit) == if unit == moved { after.moves() } else { before.arrival(unit) }
+  }
+}
+
+pub proof fn oldest_came_first(ledger: Ledger, app: App, oldest: Unit, time: Int) {
+  require Int(app) < ledger.app_count(), ledger.oldest(app) == oldest
+  require ledger.held_since(app, time) > 0
+  claim ledger.arrival(oldest) <= time
+
+  prove every unit in 0..ledger.size {
+    ledger.owner(u32(unit)) != app or ledger.arrival(oldest) <= ledger.arrival(unit)
+  } by {
+    ring_reaches_holder(ledger, unit)
+  }
 }
 
 // Counts by asking for each unit's owner in turn. For none, it counts the free units.
@@ -182,6 +220,8 @@ proof fn ring_reaches_holder(ledger: Ledger, unit: Int) {
   require 0 <= unit < ledger.size
   decreases ledger.ranks[unit].value
   claim ledger.links[ledger.size + ledger.holders[unit]].after < ledger.size
+  claim ledger.arrival(ledger.links[ledger.size + ledger.holders[unit]].after)
+    <= ledger.arrival(unit)
 
   before = ledger.links[unit].before
   if before < ledger.size { ring_reaches_holder(ledger, before) }

@@ -26,7 +26,7 @@ pub type Account {
 }
 
 pub type Pool {
-  resource: Resource,
+  pub readonly resource: Resource,
   pub readonly ledger: Ledger,
   pub readonly contents: List<u64>,  // The number in each page. It's empty for slots.
   pub readonly accounts: List<Account> = [],
@@ -35,6 +35,10 @@ pub type Pool {
   alarm: Tick? = none,  // No deadline is earlier, so most ticks needn't look at the accounts.
 }
   claim @accounts.size == @ledger.app_count()
+
+  // A free page has nothing in it for its next owner to find.
+  claim @contents.size == if @resource is :page { @ledger.size } else { 0 }
+  claim every page, value in @contents { value == 0 or @ledger.owner(u32(page)) is not none }
 
   // All the minimums can be met at once.
   claim @guaranteed == @accounts.sum(account => account.minimum) and @guaranteed <= @ledger.size
@@ -67,6 +71,7 @@ pub type Pool {
 
 pub fn Pool.new(resource: Resource, size: UnitCount) -> Pool {
   claim result.ledger.free() == size and result.accounts.is_empty()
+  claim result.resource == resource
 
   contents = List.filled(if resource is :page { size } else { 0 }, u64(0))
   Pool { resource, ledger: Ledger.new(size), contents }
@@ -114,6 +119,7 @@ pub fn Pool.borrow_any(edit self, app: App, patience: Ticks, edit trace: Trace) 
     identical(self, old self) and @ledger.free() == 0 and not @is_short(app)
   }
 
+  claim @contents == old @contents
   claim takes_nothing(old self, self)
     and spares_minimums(old self, self)
     and keeps_minimums(old self, self)
@@ -173,6 +179,7 @@ pub fn Pool.give_back(edit self, app: App, unit: Unit, edit trace: Trace) fails 
     other == unit or @ledger.owner(other) == (old self).ledger.owner(other)
   }
 
+  claim if succeeds { wipes(old self, self, unit) }
   claim adds_no_requests(old self, self) and keeps_minimums(old self, self)
   claim trace.now == old trace.now
 
@@ -189,7 +196,8 @@ pub fn Pool.give_back(edit self, app: App, unit: Unit, edit trace: Trace) fails 
     trace.record(asked, :excused(@resource))
     @settle(asked, unit, edit trace)
   } else {
-    @reassign(unit, none)
+    @wipe(unit)
+    @ledger.transfer(unit, none)
   }
 }
 
@@ -197,7 +205,7 @@ pub fn Pool.give_back(edit self, app: App, unit: Unit, edit trace: Trace) fails 
 pub fn Pool.repossess_overdue(edit self, edit trace: Trace) {
   claim takes_only_overdue(old self, self, trace.now) and spares_minimums(old self, self)
   claim closes_only_overdue(old self, self, trace.now) and @is_due_after(trace.now)
-  claim delivers_overdue(old self, self, trace.now)
+  claim delivers_overdue(old self, self, trace.now) and wipes_what_moves(old self, self)
   claim adds_no_requests(old self, self) and keeps_minimums(old self, self)
   claim trace.now == old trace.now
 
@@ -206,18 +214,22 @@ pub fn Pool.repossess_overdue(edit self, edit trace: Trace) {
 
   for number in 0..@accounts.size {
     invariant has_repossessed(old self, self, trace.now, number) and trace.now == old trace.now
+    invariant only_takes_old_units(old self, self)
 
     app = App(u32(number))
     while @next_deadline(app) is some(deadline) and deadline <= trace.now {
       decreases @accounts[number].requests.size
       invariant has_repossessed(old self, self, trace.now, number) and trace.now == old trace.now
+      invariant only_takes_old_units(old self, self)
 
       // The kernel can't tell what a unit is for, so it may well take the one that matters most.
       unit = @ledger.oldest(app) else panic("nobody is asked for more than they hold")
       trace.record(app, :repossessed(@resource, unit))
       spec middle = self
+      proof ledger.oldest_came_first(@ledger, app, unit, (old self).ledger.moves())
       @settle(app, unit, edit trace)
       proof one_more_is_overdue(old self, middle, self, number, unit, trace.now)
+      proof one_more_old_unit_goes(old self, middle, self, number, unit)
     }
   }
 
@@ -233,6 +245,7 @@ fn Pool.settle(edit self, asked: App, unit: Unit, edit trace: Trace) {
   proved require @ledger.owner(unit) is some(owner)
     and (owner == asked or @accounts[Int(owner)].requests.size == 0)
   claim settles(old self, self, Int(asked), unit) and moves_only(old self, self, unit)
+  claim wipes(old self, self, unit) and ledger.dates_one_move(old @ledger, @ledger, unit)
   claim if (old self).ledger.owner(unit) == asked
       and (old @accounts)[Int(asked)].requests[0].deadline <= trace.now {
     every number in 0..@accounts.size {
@@ -240,6 +253,7 @@ fn Pool.settle(edit self, asked: App, unit: Unit, edit trace: Trace) {
     }
   }
 
+  @wipe(unit)
   request = @accounts[Int(asked)].requests.pop_front() else panic("it has been asked")
   prove @accounts[Int(asked)].requests.items() == (old @accounts)[Int(asked)].requests.items()[1..]
   prove is_in_deadline_order(@accounts[Int(asked)].requests.items())
@@ -251,14 +265,13 @@ fn Pool.settle(edit self, asked: App, unit: Unit, edit trace: Trace) {
         - Int(Int(request.waiter) == number and request.deadline <= trace.now)
   }
 
-  @reassign(unit, request.waiter)
+  @ledger.transfer(unit, request.waiter)
   trace.record(request.waiter, :lent(@resource, unit))
 }
 
-// Takes a unit from its owner. A page is wiped as it leaves, so a free one is ready to be lent.
-fn Pool.reassign(edit self, unit: Unit, to: App?) {
+// A page is wiped as it leaves its owner, so a free one is ready to be lent.
+fn Pool.wipe(edit self, unit: Unit) {
   if @resource is :page { @contents[unit] = 0 }
-  @ledger.transfer(unit, to)
 }
 
 // Makes `taker` the waiter of a request that's already open, and returns its deadline.
