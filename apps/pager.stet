@@ -32,8 +32,25 @@ pub type Pager {
   updated: SortedSet<Block> = SortedSet.new(),
   uses: Size = 0,
 }
+  claim every block, frame in @frames { frame.block == block }
 
-pub fn Pager.new(policy: Policy) -> Pager { Pager { policy } }
+  // Nothing else makes an update or loses one, and only a write-back changes the disk.
+  claim every pub method except [update, lose] {
+    every block: Block { @kept(block) == (old self).kept(block) }
+  }
+
+  claim every pub method except [write_back] { identical(@disk, old @disk) }
+
+// A block's updates that are on disk, and those that are only in its page.
+spec fn Pager.kept(self, block: Block) -> Int {
+  @on_disk(block) + (@frames.get(block)?.updates else 0)
+}
+
+pub fn Pager.new(policy: Policy) -> Pager {
+  claim every block: Block { result.kept(block) == 0 }
+
+  Pager { policy }
+}
 
 // Counts the pages that have blocks in them.
 pub fn Pager.count(self, purpose: Purpose) -> Size { @queue(purpose).size }
@@ -75,6 +92,8 @@ pub fn Pager.touch(edit self, block: Block) {
 
 // Records that a block's page has had 1 added to it.
 pub fn Pager.update(edit self, block: Block) {
+  claim every other: Block { @kept(other) == (old self).kept(other) + Int(other == block) }
+
   if @frames[block].updates == 0 { _ = @updated.add(block) }
   @frames[block].updates += 1
 }
@@ -82,6 +101,7 @@ pub fn Pager.update(edit self, block: Block) {
 // Puts on disk the count that was read from a block's page.
 pub fn Pager.write_back(edit self, block: Block, count: u64) {
   require @frames.has(block), count == @on_disk(block) + u64(@frames[block].updates)
+  claim @on_disk(block) == (old self).kept(block)
 
   @disk[block] = count
   @frames[block].updates = 0
@@ -101,6 +121,11 @@ pub fn Pager.unload(edit self, page: Unit) -> Purpose? {
 
 // Forgets the block that's in a page, along with its updates. Returns none if the page is empty.
 pub fn Pager.lose(edit self, page: Unit) -> Frame? {
+  claim every block: Block {
+    reported = if result is some(frame) and frame.block == block { frame.updates } else { 0 }
+    @kept(block) == (old self).kept(block) - reported
+  }
+
   block = try @blocks.swap_remove(page)
   frame = @frames.swap_remove(block) else panic("each block in a page has a frame")
   _ = @queue(frame.purpose).remove(frame.rank)
