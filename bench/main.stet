@@ -2,7 +2,7 @@
 
 import lender { App, Config, Guarantee, Kernel }
 import unicode
-import lender/scripted { Machine, Script }
+import lender/scripted { Machine, Policy, Script }
 
 const repeats = 4_000_000
 
@@ -91,6 +91,25 @@ fn time_scripts() -> Text {
   })
 }
 
+// One script updates twice as many blocks as it has pages, scattered over its disk, and flushes.
+fn time_paging(pages: lender.UnitCount, policy: Policy) -> Text {
+  updates = List.filled_by(2 * pages, n => scripted.Step.update(u32.wrap(n * 2_654_435_761)))
+  var machine = Machine.new(Config { slots: 1, pages }, [
+    Script {
+      name: "pager",
+      slots: [0],
+      steps: [scripted.Step.hold(pages, :essential, :page)] + updates + [scripted.Step.flush],
+      disk_time: 1,
+      policy,
+    },
+  ])
+
+  ticks = max(repeats, 16 * pages)
+  time_each(ticks, () => {
+    for _ in 0..ticks / 1000 { _ = machine.run(1000) }
+  })
+}
+
 fn main() {
   var rows: List<List<Text>> = [
     ["pages", "apps", "owns", "borrow_any", "tick", "ask and repossess"],
@@ -108,4 +127,11 @@ fn main() {
   ]
   Console.print(unicode.format_table(rows, List.filled(3, unicode.Align.right)))
   Console.print("A tick of eight scripts that compete for pages takes {time_scripts()} ns.")
+  Console.print("\nNanoseconds for each tick of a script that pages:")
+  rows = [[Text("pages")] + Policy.all.map(policy => Text(policy.name))]
+  for pages in [1 << 3, 1 << 10, 1 << 20] {
+    rows.push([pages.with_commas()] + Policy.all.map(policy => time_paging(pages, policy)))
+  }
+
+  Console.print(unicode.format_table(rows, List.filled(4, unicode.Align.right)))
 }
