@@ -36,6 +36,8 @@ A script's steps repeat forever:
 | `:claim_slot(slot)` | Borrows one particular slot. |
 | `:donate(name)` | Saves, and gives the rest of the turn to another application. |
 | `:end_turn` | Saves, and gives up the rest of the turn. |
+| `:read(block)`, `:update(block)` | Reads a block of its own disk, or adds 1 to it, once the block is in one of its pages. |
+| `:flush` | Writes back each updated block, lowest first. |
 
 `on_warning` and `on_request` say how soon it saves when it's warned, and surrenders when it's
 asked: `:at_once`, `:after(ticks)` or `:ignore`. An application surrenders its spare units first. The
@@ -43,6 +45,48 @@ kernel can't tell them apart, and repossesses the oldest.
 
 demo/main.stet adds a client and a server, and prints the whole trace. Build it with
 `stet build demo/main.stet -o tmp/demo`, and run `tmp/demo`.
+
+## Paging
+Each script has a disk with blocks 0 to 2^32 - 1, and each block is a count that starts at 0. A read
+or an update takes a tick if its block is in one of the script's pages. Otherwise the script faults,
+and loads the block into an empty page, or else into the one that its `policy` chooses:
+`:least_recently_used` (the default), `:most_recently_used` or `:first_loaded`. A fault never
+borrows. With no page the step waits if one is promised, and is skipped if not.
+
+An update is only in its page until the block is written back, which the script does at a `:flush`,
+and before it reuses the page or gives it up. Saving doesn't. Each load or write-back takes
+`disk_time` of the script's own ticks, 3 by default, which the chart shows as `d` in place of `#`.
+The log has each fault, write-back, skipped step and loss. `machine.outcome(app)` has the
+scoreboard's counts, and `machine.page_of(app, block)` and `machine.on_disk(app, block)` follow one
+block.
+
+In demo/twins.stet, a visitor keeps coming for a page from each of these two.
+```stet
+tidy = Script {
+  name: "tidy",
+  slots: [0],
+  steps: [:hold(3, :essential, :page), :update(0), :update(1), :update(2)],
+  disk_time: 2,
+}
+
+mule = Script { ..tidy, name: "mule", slots: [1], on_request: :ignore }
+```
+```text
+122  tidy     writes back block 1 from page 1, with a count of 6
+123  tidy     surrenders page 1
+141  mule     has page 3 repossessed
+141  mule     loses 9 updates of block 0 with page 3
+
+                  tidy  mule
+essentials lost      5     5
+updates             98   124
+faults              28    22
+disk ticks         109    74
+updates lost         0    38
+```
+Each loses five pages. The mule keeps its own for longer and spends less time on the disk, so it
+makes more updates. But repossession destroys 38 of them and leaves it 86, while tidy keeps all 98.
+Cooperating isn't always enough, since a deadline doesn't wait for a write-back.
 
 ## The kernel by itself
 To write applications of your own, call `tick`, and act for whichever one it names.
@@ -72,6 +116,7 @@ fn main() {
 | `borrow_any(app, resource)` | Lends a free one, or else asks another application for one and promises it by the deadline. If nobody can be asked, a borrower that's short of its minimum takes over another's promise, and is told that one's deadline. |
 | `withdraw(app, resource)` | Cancels the application's promise with the latest deadline, and excuses whoever was asked for it. |
 | `give_back(app, resource, unit)` | Returns a unit, which answers the application's oldest request if it has one. |
+| `read_page(app, page)`, `write_page(app, page, value)` | Reads or writes the `u64` in a page that the application owns, at any time and untraced. A page holds 0 whenever it's lent. |
 | `tick()` | Repossesses what's overdue, and says who has the processor. |
 | `end_turn(app)`, `donate(from, to)` | Gives up the rest of a turn, or gives it away. |
 | `owns`, `owner`, `held`, `free`, `minimum`, `requests`, `promised`, `usage`, `now` | Say how things stand. |
@@ -89,7 +134,11 @@ An ownership check is one load from a table. It takes about 2 ns with a thousand
 with 16 million or 268 million, where it misses the cache. Lending a free page or running a tick
 takes 10 to 30 ns. In a shortage, a request, a deadline or an unasked return looks at every
 application, so asking and repossessing takes about 90 ns with 8 of them and 3 µs with 1,000. A page
-costs 12 bytes, and there can be 2^31.
+costs 20 bytes, and there can be 2^31. A read or a write is an ownership check and one more load or
+store.
+
+A tick of a script that does nothing but page takes about 60 ns with 8 pages, and 0.5 µs with a
+million. A disk only takes memory for the blocks that have been written back.
 
 A takeover or a withdrawal looks at every application too, and searches their requests from the
 newest back. That takes about 0.5 µs with a thousand open requests and 35 µs with 65,000. So
@@ -98,10 +147,10 @@ pages, and nearly a minute for 450,000. bench/main.stet measures the times for e
 
 ## What's proved
 These hold for the kernel, after any sequence of calls.
-- `new`, `admit`, `borrow`, `borrow_any`, `withdraw`, `give_back`, `tick`, `end_turn` and `donate`
-  always end. They never panic, if every application that's named was admitted, up to three limits:
-  `last_tick` (nearly 2^56), `max_apps` (2^31 - 1) and 2^56 donations. Running out of memory isn't
-  covered.
+- `new`, `admit`, `borrow`, `borrow_any`, `withdraw`, `give_back`, `read_page`, `write_page`,
+  `tick`, `end_turn` and `donate` always end. They never panic, if every application that's named
+  was admitted, up to three limits: `last_tick` (nearly 2^56), `max_apps` (2^31 - 1) and 2^56
+  donations. Running out of memory isn't covered.
 - Every slot and page has one owner or is free. The counts of what's held and free are true, and add
   up to the whole machine.
 - A free unit is only lent by `borrow` or `borrow_any`, and each call lends just the one that it
@@ -136,6 +185,15 @@ These hold for the kernel, after any sequence of calls.
 - An application is warned on the last ticks of its turn. Unless it gives up the processor, it keeps
   it to the end of the turn and the grace, and no longer.
 - An ownership check can't panic, and doesn't allocate.
+- A page can be read or written by its owner, and by nobody else. A read returns what the owner last
+  wrote since it was lent the page, or else 0, even if the page came straight back from `give_back`.
+  A write changes no other page, and isn't traced.
+
+One thing is proved of scripts, about their own count of each block's updates, on disk and in its
+page together. An update adds exactly 1 to it, and forgetting a lost page takes away exactly the
+number that's returned to be reported. Nothing else changes it, and only a write-back changes the
+disk. That a page really holds that count is checked at each write-back, and that a block has been
+written back is checked whenever a script reuses its page or gives it up.
 
 ## What's only tested
 - Whom the kernel asks or excuses, whether it asks at all for an application that has its minimum,
@@ -143,12 +201,16 @@ These hold for the kernel, after any sequence of calls.
   or takes, and which reason a refusal gives. The same goes for `requests` and `usage` returning the
   records that the proofs are about. The tests compare the kernel with a slow, plain one.
 - That the default patience is no longer than it has to be, and that it gives a script that
-  cooperates a turn in which to answer.
+  cooperates a turn in which to answer. That turn may be too short for its write-backs.
 - The trace, the scripted applications and what's printed. The tests run random scripts side by
   side, audit their traces against the rules, and check what `:hold` and `:end_turn` achieve.
-- That an ownership check takes constant time. test/constant_time.sh counts its instructions with
-  valgrind, and they have to be the same with a million units and 65,536 applications as with four
-  and two. Without valgrind that's skipped, and a test still fails if a check scans the machine.
+- Paging: which page is chosen, when each transfer happens, that each `:update` is recorded, and that
+  only repossession loses one and the log reports it. The tests compare random scripts with a slow,
+  plain player, and account for every update on every tick.
+- That an ownership check, a read and a write take constant time. test/constant_time.sh counts their
+  instructions with valgrind, and they have to be the same with a million units and 65,536
+  applications as with four and two. Without valgrind that's skipped, and a test still fails if a
+  check scans the machine.
 
 It's checked at run time that a script's own records agree with the kernel, that those three limits
 aren't passed, and that an application that borrows, withdraws or is donated to was admitted. Each is
