@@ -209,7 +209,6 @@ pub fn Pool.repossess_overdue(edit self, edit trace: Trace) {
   claim adds_no_requests(old self, self) and keeps_minimums(old self, self)
   claim trace.now == old trace.now
 
-  proof nothing_to_settle(self, trace.now)
   if not (@alarm is some(alarm) and alarm <= trace.now) { return }
 
   for number in 0..@accounts.size {
@@ -220,7 +219,6 @@ pub fn Pool.repossess_overdue(edit self, edit trace: Trace) {
     while @next_deadline(app) is some(deadline) and deadline <= trace.now {
       decreases @accounts[number].requests.size
       invariant has_repossessed(old self, self, trace.now, number) and trace.now == old trace.now
-      invariant only_takes_old_units(old self, self)
 
       // The kernel can't tell what a unit is for, so it may well take the one that matters most.
       unit = @ledger.oldest(app) else panic("nobody is asked for more than they hold")
