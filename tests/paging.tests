@@ -233,8 +233,10 @@ test "a write-back that has had a tick finishes, though its request is withdrawn
 
 // Ann is ready to answer on tick 29, just as she's warned, and bob withdraws at tick 31.
 test "no write-back begins on a tick that's spent heeding a warning" {
+  next_step = each(Step.work(1), Step.end_turn)
+  script = ann_doing([essential(1), :update(0), :work(11), next_step])
   var machine = Machine.new(Config { slots: 2, pages: 1 }, [
-    Script { ..ann_doing([essential(1), :update(0)]), on_request: :after(18) },
+    Script { ..script, on_request: :after(18) },
     bob_doing([essential(1), :work(7), essential(0)]),
   ])
 
