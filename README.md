@@ -204,9 +204,9 @@ written back is checked whenever a script reuses its page or gives it up.
   cooperates a turn in which to answer. That turn may be too short for its write-backs.
 - The trace, the scripted applications and what's printed. The tests run random scripts side by
   side, audit their traces against the rules, and check what `:hold` and `:end_turn` achieve.
-- Paging: which page is chosen, when each transfer happens, that each `:update` is recorded, and that
-  only repossession loses one and the log reports it. The tests compare random scripts with a slow,
-  plain player, and account for every update on every tick.
+- Paging: which page is chosen, when each transfer happens, that each `:update` is recorded, and
+  that only repossession loses one and the log reports it. The tests compare random scripts with a
+  slow, plain player, and account for every update on every tick.
 - That an ownership check, a read and a write take constant time. test/constant_time.sh counts their
   instructions with valgrind, and they have to be the same with a million units and 65,536
   applications as with four and two. Without valgrind that's skipped, and a test still fails if a

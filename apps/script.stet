@@ -40,5 +40,5 @@ pub data Script {
   disk_time: Effort = 3,  // For each transfer of a block to or from its disk.
   policy: Policy = :least_recently_used,
   on_warning: Reaction = :at_once,  // When it starts to save, so as to end its turn.
-  on_request: Reaction = :at_once,  // When it surrenders a unit, which takes no time.
+  on_request: Reaction = :at_once,  // When it surrenders a unit, which may need a write-back first.
 } where steps.size >= 1

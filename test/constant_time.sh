@@ -1,7 +1,7 @@
 #!/bin/sh
-# An ownership check, a read and a write have to take exactly as many instructions on a large machine
-# as on a tiny one. They're counted and not timed, so neither the cache nor a busy computer affects
-# the answer.
+# An ownership check, a read and a write have to take exactly as many instructions on a large
+# machine as on a tiny one. They're counted and not timed, so neither the cache nor a busy computer
+# affects the answer.
 set -eu
 
 if ! command -v valgrind > /dev/null; then
