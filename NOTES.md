@@ -1,5 +1,10 @@
 # Notes
 
+## Open question
+May an application raise its minimum over units that it has already been asked for? For now that's
+refused with `:already_asked`, though the new minimum fits in the machine. Repossessing the unit
+would break rule 3, dropping the request would break rule 6, and a change asks nobody else.
+
 ## Rules that always hold
 1. Every slot and page has exactly one owner, or is free.
 2. Nothing is taken from me unless I was asked for it and the request's deadline has come.
@@ -17,6 +22,8 @@
     change it.
 12. Each of my updates is counted once: it's on disk, or only in a page, or reported lost. Only
     repossession loses one.
+13. All the guarantees always fit in the machine together.
+14. Only my own accepted change alters my guarantee, and it moves no slot or page.
 
 ## Other rules
 - Slots are asked for and repossessed just as pages are. Losing a slot doesn't cut short a turn
@@ -42,8 +49,15 @@
 - A debt that's longer than a turn swallows it, and the rest carries over. A debt never lapses.
 - Applications never exit, and a guarantee doesn't hold units empty. Others may use them until
   they're wanted.
-- The kernel lets any application borrow, withdraw or give back at any time. A script only does so
-  while it has the processor.
+- An application with open requests can raise that minimum only as far as what it holds, less those
+  requests. Its promises don't count, since they may come later or be withdrawn. Once the requests
+  are closed, it can have any minimum that fits.
+- A change that wouldn't fit is refused as `:overcommitted`, even if either minimum also covers a
+  unit that has been asked for.
+- A change leaves every request and promise as it is. A promise that's above a lowered minimum can
+  be taken over, like any other.
+- The kernel lets any application borrow, withdraw, give back or change its guarantee at any time. A
+  script only does so while it has the processor.
 - A `:hold` counts promised units as its own. If it has too many, it first withdraws what it awaits
   for that purpose, and only then gives back units. The kernel can't tell what a promise is for, so
   the latest goes, even if it was asked for with the other purpose in mind.
@@ -53,6 +67,8 @@
   step is `:end_turn`, ending the turn completes it, unless a transfer is under way. No step is
   taken then, so the `:end_turn` comes after the transfer, in a later turn.
 - A script that's refused goes on to its next step. If its donation is refused, it ends its turn.
+- A script's `:set_guarantee` isn't checked at boot. One that can never fit is refused each time
+  that it comes round.
 - A script's slots from boot and from `:claim_slot` are essential. Claiming one that it already has
   as a spare leaves it spare.
 - An eviction loses a script's unsaved work, but not its place in its steps. So one that's evicted
