@@ -121,7 +121,8 @@ pub type Kernel {
     @moves_at_most(old self, none)
   }
 
-  claim every pub method {
+  // No other call alters a guarantee, and set_guarantee says whose it does.
+  claim every pub method except [set_guarantee] {
     every resource: Resource {
       pool.keeps_minimums((old self).pool(resource), @pool(resource))
     }
@@ -184,6 +185,25 @@ pub fn Kernel.admit(edit self, guarantee: Guarantee = Guarantee {}) -> App fails
   @pages.admit(guarantee.pages)
   @processor.admit()
   app
+}
+
+// Replaces an application's guarantee at once, and lends, takes and asks for nothing. It's refused
+// if it doesn't fit beside those of the others, or covers a unit that's promised to somebody else.
+pub fn Kernel.set_guarantee(edit self, app: App, guarantee: Guarantee) fails Refusal {
+  require @has_admitted(app)
+
+  Guarantee { slots, pages } = guarantee
+  if not (@slots.can_change_to(app, slots) and @pages.can_change_to(app, pages)) {
+    fail :overcommitted
+  }
+
+  if not (@slots.can_answer_above(app, slots) and @pages.can_answer_above(app, pages)) {
+    fail :already_asked
+  }
+
+  @slots.set_minimum(app, slots)
+  @pages.set_minimum(app, pages)
+  @trace.record(app, :guaranteed(u32(slots), u32(pages)))
 }
 
 pub fn Kernel.app_count(self) -> Size { @processor.usage.size }

@@ -56,7 +56,13 @@ fn describe_event(event: Event, names: [Text]) -> Text {
     :yielded => "ends its turn"
     :donated(recipient, count) => "donates {ticks(count)} to {names[Int(recipient)]}"
     :evicted => "is evicted"
+    :guaranteed(slots, pages) =>
+      "changes its guarantee to {units(slots, :slot)} and {units(pages, :page)}"
   }
 }
 
 fn ticks(count: Size) -> Text { count.with_noun("tick", "ticks") }
+
+fn units(count: Size, resource: Resource) -> Text {
+  count.with_noun(resource.name, "{resource.name}s")
+}
