@@ -8,6 +8,7 @@ type Few = u32 where it < 8
 type Call =
   | tick
   | admit(Few, Few)
+  | set_guarantee(Few, Few, Few)
   | borrow(Few, Resource, Few)
   | borrow_any(Few, Resource)
   | withdraw(Few, Resource)
@@ -16,7 +17,13 @@ type Call =
   | end_turn(Few)
   | donate(Few, Few)
 
-type Pair { kernel: Kernel, pools: List<PlainPool>, processor: PlainProcessor, now: Size = 0 }
+type Pair {
+  kernel: Kernel,
+  pools: List<PlainPool>,
+  processor: PlainProcessor,
+  now: Size = 0,
+  already_asked: Size = 0,  // How many changes have been refused for that reason.
+}
 
 fn Pair.new(config: Config) -> Pair {
   var pair = Pair {
@@ -47,6 +54,23 @@ fn Pair.admit(edit self, slots: Size, pages: Size) {
   }
 }
 
+// The plain kernel tries the change, and keeps it if no rule is broken.
+fn Pair.set_guarantee(edit self, app: App, slots: Size, pages: Size) {
+  var changed = copy @pools
+  changed[0].minimums[Int(app)] = slots
+  changed[1].minimums[Int(app)] = pages
+  guarantee = Guarantee { slots, pages }
+  if changed.any(pool => pool.is_overcommitted()) {
+    expect @kernel.set_guarantee(app, guarantee) fails :overcommitted
+  } else if changed.any(pool => pool.threatens_a_minimum()) {
+    expect @kernel.set_guarantee(app, guarantee) fails :already_asked
+    @already_asked += 1
+  } else {
+    @kernel.set_guarantee(app, guarantee)
+    @pools = changed
+  }
+}
+
 // Makes a call of both kernels, and expects the same answer and the same state.
 fn Pair.make(edit self, call: Call) {
   match call {
@@ -56,6 +80,7 @@ fn Pair.make(edit self, call: Call) {
       expect @kernel.tick() == @processor.tick(@pools[0])
     }
     :admit(slots, pages) => @admit(slots, pages)
+    :set_guarantee(pick, slots, pages) => @set_guarantee(@app(pick), slots, pages)
     :borrow(pick, resource, unit) => {
       app = @app(pick)
       expected = @pools[Int(resource)].borrow(app, unit)
@@ -117,6 +142,7 @@ fn expect_same(kernel: Kernel, resource: Resource, pool: PlainPool) {
   expect pool.demands.is_empty() or kernel.free(resource) == 0
   for number in 0..pool.minimums.size {
     app = App(u32(number))
+    expect kernel.minimum(app, resource) == pool.minimums[number]
     expect kernel.held(app, resource) == pool.units_of(app).size
     expect kernel.promised(app, resource) == pool.demands.count(demand => demand.waiter == app)
     expect kernel.requests(app, resource).map(request => (request.waiter, Int(request.deadline)))
@@ -195,4 +221,34 @@ test "so do shortages in which the guarantees fill the machine" {
   }
 
   expect takeovers > 100
+}
+
+// Nothing is free for long, so guarantees change in the middle of requests and promises.
+test "so do shortages in which the guarantees keep changing" {
+  set_time_limit(120s)
+  var rng = random.new(10), already_asked = 0, seen = Map<Text, Int>()
+  for _ in 0..300 {
+    var pair = Pair.new(Config { slots: 8, pages: 8, patience: few(edit rng) + 1 })
+    for _ in 0..3 { pair.admit(0, 0) }
+    for resource in Resource.all {
+      for _ in 0..8 { pair.make(:borrow_any(u32(rng.below(2)), resource)) }
+    }
+
+    for _ in 0..150 {
+      (pick, unit, resource) = (few(edit rng), few(edit rng), Resource.all[rng.below(2)])
+      pair.make(match rng.below(16) {
+        0 => :tick
+        1..=2 => :give_back(pick, resource, unit)
+        3 => :withdraw(pick, resource)
+        4..=8 => :set_guarantee(pick, u32(rng.below(5)), u32(rng.below(5)))
+        else => :borrow_any(pick, resource)
+      })
+    }
+
+    already_asked += pair.already_asked
+    for entry in pair.kernel.take_trace() { seen.increment("{entry.event}".cut('(').0) }
+  }
+
+  expect already_asked > 100
+  for event in ["guaranteed", "lost_promise", "repossessed"] { expect seen[event] > 100 }
 }

@@ -28,6 +28,13 @@ pub fn PlainPool.has_room_for(self, minimum: Int) -> Bool {
   @minimums.sum() + minimum <= @units.size
 }
 
+pub fn PlainPool.is_overcommitted(self) -> Bool { @minimums.sum() > @units.size }
+
+// Says whether the open requests would take anybody below their minimum, if no promise arrived.
+pub fn PlainPool.threatens_a_minimum(self) -> Bool {
+  @demands.any(demand => @surplus(demand.asked) < 0)
+}
+
 pub fn PlainPool.read(self, app: App, unit: Unit) -> u64? {
   if not @units_of(app).has(unit) { return none }
   if @writes.last_where(write => write.0 == unit) is some(write) { write.1 } else { 0 }
