@@ -73,7 +73,7 @@ pub fn Process.answer_request(edit self, edit kernel: Kernel, edit notes: List<N
 }
 
 // Uses one tick of the processor. `apps` finds the recipient of a donation. If it was refused a
-// slot or a page, it returns why, so that the caller can note that after the events that led to it.
+// unit or a guarantee, it returns why, for the caller to note after the events that led to it.
 pub fn Process.run(
   edit self,
   activity: Activity,
@@ -111,6 +111,9 @@ pub fn Process.run(
       @top_up(count, purpose, resource, edit kernel) catch refusal { refused = refusal }
     }
     :claim_slot(slot) => @claim_slot(slot, edit kernel) catch refusal { refused = refusal }
+    :set_guarantee(guarantee) => kernel.set_guarantee(@app, guarantee) catch refusal {
+      refused = refusal
+    }
     :donate(name) => {
       recipient = apps.get(name) else panic("the names were checked at boot")
       if not @save(kernel, edit notes) { return none }

@@ -19,6 +19,8 @@ pub type Step =
   | read(Block)       // Reads a block, which it first loads into a page if it has to.
   | update(Block)     // Does the same, and adds 1 to the count in the page.
   | flush             // Writes back each updated block, lowest first.
+  // Replaces both of its minimums, unless the kernel refuses. It borrows and gives back nothing.
+  | set_guarantee(Guarantee)
 
 // How soon an application does what the kernel wants. Until then it carries on with its steps.
 pub type Reaction = at_once | after(Ticks) | ignore

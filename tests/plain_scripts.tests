@@ -175,6 +175,7 @@ fn Player.take_step(edit self, edit machine: PlainMachine) -> Bool {
       machine.kernel.borrow(@app, :slot, slot) catch _ { return true }
       @awaited.push((:slot, :essential))
     }
+    :set_guarantee(guarantee) => machine.kernel.set_guarantee(@app, guarantee) catch _ {}
     :donate(name) => {
       if not @save() { return false }
       to = machine.players.first_where(other => other.script.name == name) else panic("who?")
