@@ -57,20 +57,18 @@ fn cross_off(edit deadlines: List<Int>, deadline: Int) {
 }
 
 // How far above its minimum an application is, by the trace's count of its units and promises.
-fn surplus(
-  machine: Machine,
-  app: App,
-  resource: Resource,
-  owners: Map<Unit, App>,
-  promises: [List<Int>],
-) -> Int {
-  owners.count((_, owner) => owner == app)
-    + promises[Int(app)].size
-    - machine.kernel.minimum(app, resource)
+fn surplus(app: App, owners: Map<Unit, App>, promises: [List<Int>], minimums: [Int]) -> Int {
+  owners.count((_, owner) => owner == app) + promises[Int(app)].size - minimums[Int(app)]
+}
+
+fn minimum_in(guarantee: Guarantee, resource: Resource) -> Int {
+  if resource is :slot { guarantee.slots } else { guarantee.pages }
 }
 
 // Replays what the trace says of one resource.
-fn audit_lending(machine: Machine, notes: [Note], audited: Resource) {
+fn audit_lending(machine: Machine, scripts: [Script], notes: [Note], audited: Resource) {
+  config = machine.kernel.config
+  var minimums = scripts.map(script => minimum_in(script.guarantee, audited))
   var owners = Map<Unit, App>(), deadlines = List.filled(4, List<Int>()), promises = copy deadlines
   var withdrawn: (App, Size)? = none  // The withdrawal that the next release is for.
   var closed: Int? = none  // The deadline of the request that the next unit to be lent settles.
@@ -95,8 +93,8 @@ fn audit_lending(machine: Machine, notes: [Note], audited: Resource) {
       }
       :lost_promise(resource, taker, deadline) if resource == audited => {
         expect promises[number].max() == deadline
-        expect surplus(machine, taker, resource, owners, promises) < 0
-        expect surplus(machine, note.app, resource, owners, promises) > deadlines[number].size
+        expect surplus(taker, owners, promises, minimums) < 0
+        expect surplus(note.app, owners, promises, minimums) > deadlines[number].size
         cross_off(edit promises[number], deadline)
         promises[Int(taker)].push(deadline)
       }
@@ -119,8 +117,11 @@ fn audit_lending(machine: Machine, notes: [Note], audited: Resource) {
         expect owners.swap_remove(unit) == note.app
         closed = deadlines[number].remove(0)
         expect closed == note.at
-        expect owners.count((_, owner) => owner == note.app)
-          >= machine.kernel.minimum(note.app, resource)
+        expect owners.count((_, owner) => owner == note.app) >= minimums[number]
+      }
+      :guaranteed(slots, pages) => {
+        minimums[number] = minimum_in(Guarantee { slots, pages }, audited)
+        expect minimums.sum() <= if audited is :slot { config.slots } else { config.pages }
       }
       else => {}
     }
@@ -128,6 +129,10 @@ fn audit_lending(machine: Machine, notes: [Note], audited: Resource) {
 
   for unit in 0..12 {
     expect machine.kernel.owner(audited, u32(unit)) == owners.get(u32(unit))
+  }
+
+  for number, minimum in minimums {
+    expect machine.kernel.minimum(App(u32(number)), audited) == minimum
   }
 
   expect withdrawn is none
@@ -138,9 +143,10 @@ test "whatever the scripts do, the trace shows that the rules were kept" {
   set_time_limit(120s)
   var rng = random.new(2), repossessed = 0, evictions = 0
   for _ in 0..200 {
-    var machine = any_machine(edit rng)
+    (config, scripts) = (any_config(edit rng), any_scripts(edit rng))
+    var machine = Machine.new(config, scripts)
     run = machine.run(400)
-    for resource in Resource.all { audit_lending(machine, run.notes, resource) }
+    for resource in Resource.all { audit_lending(machine, scripts, run.notes, resource) }
     for number in 0..4 {
       app = App(u32(number))
       var deducted = 0
@@ -175,7 +181,7 @@ test "and so it does when one script's guarantee squeezes the others" {
     scripts[3].steps[0] = :hold(9, :essential, resource)
     var machine = Machine.new(any_config(edit rng), scripts)
     run = machine.run(200)
-    audit_lending(machine, run.notes, resource)
+    audit_lending(machine, scripts, run.notes, resource)
     takeovers += run.notes.count(note => note.what is :kernel(:lost_promise(_, _, _)))
   }
 
@@ -384,7 +390,7 @@ test "each update is on disk, in a page or reported lost, and only repossession 
       notes.append(run.notes)
     }
 
-    for resource in Resource.all { audit_lending(machine, notes, resource) }
+    for resource in Resource.all { audit_lending(machine, scripts, notes, resource) }
   }
 
   expect lost > 100 and written > 100
@@ -418,4 +424,33 @@ test "random scripts page just as the plain player does" {
   }
 
   expect seen.size == 4 and seen.all((_, count) => count > 100)
+}
+
+test "random scripts that change their guarantees keep the rules, and match the plain player" {
+  set_time_limit(120s)
+  var rng = random.new(11), notes = List<Note>()
+  for _ in 0..700 {
+    var (config, scripts) = any_pagers(edit rng)
+    for edit script in scripts {
+      for _ in 0..3 {
+        guarantee = Guarantee { slots: between(edit rng, 0, 2), pages: between(edit rng, 0, 4) }
+        script.steps.insert(rng.below(script.steps.size), :set_guarantee(guarantee))
+      }
+    }
+
+    var machine = Machine.new(config, scripts), plain = PlainMachine.new(config, scripts)
+    run = machine.run(400)
+    for _ in 0..400 { plain.tick() }
+    for resource in Resource.all { audit_lending(machine, scripts, run.notes, resource) }
+    expect run.notes.filter(note => note.what is :kernel(_))
+      == plain.notes.filter(note => note.what is :kernel(_))
+    expect run.notes.filter(is_about_a_block) == plain.notes.filter(is_about_a_block)
+    notes.append(run.notes)
+  }
+
+  expect notes.count(note => note.what is :kernel(:guaranteed(_, _))) > 100
+  expect notes.count(note => note.what is :kernel(:repossessed(_, _))) > 100
+  expect notes.count(note => note.what is :kernel(:lost_promise(_, _, _))) > 10
+  expect notes.count(note => note.what == :refused(:overcommitted)) > 100
+  expect notes.count(note => note.what == :refused(:already_asked)) > 100
 }
