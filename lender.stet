@@ -190,7 +190,33 @@ pub fn Kernel.admit(edit self, guarantee: Guarantee = Guarantee {}) -> App fails
 // Replaces an application's guarantee at once, and lends, takes and asks for nothing. It's refused
 // if it doesn't fit beside those of the others, or covers a unit that's promised to somebody else.
 pub fn Kernel.set_guarantee(edit self, app: App, guarantee: Guarantee) fails Refusal {
+  spec fits = (old self).has_room_to_change(app, :slot, guarantee.slots)
+    and (old self).has_room_to_change(app, :page, guarantee.pages)
+  spec covers_a_request = (old self).is_asked_below(app, :slot, guarantee.slots)
+    or (old self).is_asked_below(app, :page, guarantee.pages)
+
   require @has_admitted(app)
+  claim never panics
+  claim terminates
+  claim if not fits {
+    fails :overcommitted
+  } else if covers_a_request {
+    fails :already_asked
+  } else {
+    succeeds
+  }
+
+  claim if fails { identical(self, old self) }
+  claim if succeeds {
+    pool.sets_minimum(old @slots, @slots, app, guarantee.slots)
+      and pool.sets_minimum(old @pages, @pages, app, guarantee.pages)
+  }
+
+  // Keeping what I have, or giving some of it up, is never refused.
+  claim if guarantee.slots <= (old self).minimum(app, :slot)
+      and guarantee.pages <= (old self).minimum(app, :page) {
+    succeeds
+  }
 
   Guarantee { slots, pages } = guarantee
   if not (@slots.can_change_to(app, slots) and @pages.can_change_to(app, pages)) {
@@ -203,6 +229,7 @@ pub fn Kernel.set_guarantee(edit self, app: App, guarantee: Guarantee) fails Ref
 
   @slots.set_minimum(app, slots)
   @pages.set_minimum(app, pages)
+  prove slots <= @config.slots and pages <= @config.pages
   @trace.record(app, :guaranteed(u32(slots), u32(pages)))
 }
 
@@ -414,6 +441,16 @@ pub fn Kernel.take_trace(edit self) -> List<Entry> { replace(edit @trace.entries
 
 spec fn Kernel.has_room_for(self, resource: Resource, minimum: Int) -> Bool {
   @pool(resource).accounts.sum(account => account.minimum) + minimum <= @pool(resource).ledger.size
+}
+
+spec fn Kernel.has_room_to_change(self, app: App, resource: Resource, minimum: Int) -> Bool {
+  @has_room_for(resource, minimum - @minimum(app, resource))
+}
+
+// The application has been asked for units, and would have fewer than `minimum` without them.
+spec fn Kernel.is_asked_below(self, app: App, resource: Resource, minimum: Int) -> Bool {
+  asked = @requests(app, resource).size
+  asked > 0 and @held(app, resource) - asked < minimum
 }
 
 // Every unit apart from `moved` has the owner that it had before, or is still free.
