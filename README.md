@@ -38,6 +38,7 @@ A script's steps repeat forever:
 | `:end_turn` | Saves, and gives up the rest of the turn. |
 | `:read(block)`, `:update(block)` | Reads a block of its own disk, or adds 1 to it, once the block is in one of its pages. |
 | `:flush` | Writes back each updated block, lowest first. |
+| `:set_guarantee(guarantee)` | Replaces its guarantee, which takes a tick and isn't work. The log shows the new minimums or the refusal, and either way it goes on. |
 
 `on_warning` and `on_request` say how soon it saves when it's warned, and surrenders when it's
 asked: `:at_once`, `:after(ticks)` or `:ignore`. An application surrenders its spare units first. The
@@ -112,6 +113,7 @@ fn main() {
 | Call | What it does |
 |-|-|
 | `admit(guarantee)` | Adds an application, if all the guaranteed minimums still fit. |
+| `set_guarantee(app, guarantee)` | Replaces both of the application's minimums at once. See "Changing a guarantee". |
 | `borrow(app, resource, unit)` | Lends one particular slot or page, if it's free. |
 | `borrow_any(app, resource)` | Lends a free one, or else asks another application for one and promises it by the deadline. If nobody can be asked, a borrower that's short of its minimum takes over another's promise, and is told that one's deadline. |
 | `withdraw(app, resource)` | Cancels the application's promise with the latest deadline, and excuses whoever was asked for it. |
@@ -129,13 +131,33 @@ The patience is the time from a request to its deadline. If the `Config` gives n
 
 A call that's refused fails with a `Refusal`. NOTES.md has the finer rules.
 
+## Changing a guarantee
+An application that needs many pages for one burst can give up its guarantee afterward, and the room
+is there for the next admission or change. `kernel.set_guarantee(app, Guarantee { pages: 1 })` sets
+both minimums, so here that of slots becomes 0. It needs no turn, and is traced as
+`:guaranteed(slots, pages)`, even if they're the same as before.
+
+The change lends nothing, takes nothing and asks nobody. An application that's guaranteed more than
+it holds borrows the rest in the usual way, and one that holds more keeps it until somebody asks.
+Here ann is guaranteed all four pages until tick 22, and bob wants three.
+```text
+11  bob  is refused: the guaranteed minimums wouldn't fit in the machine
+22  ann  changes its guarantee to 0 slots and 1 page
+31  bob  changes its guarantee to 0 slots and 3 pages
+32  ann  is asked for a page for bob, before tick 62
+```
+A change that's refused leaves both minimums as they were, and isn't traced. There are two reasons:
+- `:overcommitted`, if either minimum wouldn't fit beside those of the others.
+- `:already_asked`, if the application has open requests, and answering them would leave it below
+  the new minimum. Those units are promised to others, so it has to answer first.
+
 ## Speed
 An ownership check is one load from a table. It takes about 2 ns with a thousand pages, and 20 ns
 with 16 million or 268 million, where it misses the cache. Lending a free page or running a tick
 takes 10 to 30 ns. In a shortage, a request, a deadline or an unasked return looks at every
 application, so asking and repossessing takes about 90 ns with 8 of them and 3 µs with 1,000. A page
 costs 20 bytes, and there can be 2^31. A read or a write is an ownership check and one more load or
-store.
+store. Changing a guarantee takes about 4 ns, and looks at no other application.
 
 A tick of a script that does nothing but page takes about 60 ns with 8 pages, and 0.5 µs with a
 million. A disk only takes memory for the blocks that have been written back.
@@ -147,10 +169,10 @@ pages, and nearly a minute for 450,000. bench/main.stet measures the times for e
 
 ## What's proved
 These hold for the kernel, after any sequence of calls.
-- `new`, `admit`, `borrow`, `borrow_any`, `withdraw`, `give_back`, `read_page`, `write_page`,
-  `tick`, `end_turn` and `donate` always end. They never panic, if every application that's named
-  was admitted, up to three limits: `last_tick` (nearly 2^56), `max_apps` (2^31 - 1) and 2^56
-  donations. Running out of memory isn't covered.
+- `new`, `admit`, `set_guarantee`, `borrow`, `borrow_any`, `withdraw`, `give_back`, `read_page`,
+  `write_page`, `tick`, `end_turn` and `donate` always end. They never panic, if every application
+  that's named was admitted, up to three limits: `last_tick` (nearly 2^56), `max_apps` (2^31 - 1)
+  and 2^56 donations. Running out of memory isn't covered.
 - Every slot and page has one owner or is free. The counts of what's held and free are true, and add
   up to the whole machine.
 - A free unit is only lent by `borrow` or `borrow_any`, and each call lends just the one that it
@@ -175,7 +197,12 @@ These hold for the kernel, after any sequence of calls.
   asked. The one that loses it loses its latest, and isn't left short of its own minimum, counting
   its promises. The request keeps its giver, its deadline and its place, and no other changes.
 - A tick never takes an application below its minimum, and takes nothing from one that's already
-  there. The minimums never change, and `admit` refuses just those that wouldn't fit in the machine.
+  there.
+- All the guarantees fit in the machine together, and `admit` refuses just those that wouldn't.
+- Only an application's own accepted `set_guarantee` alters its minimums, and they're then the ones
+  that it gave. That call moves no unit, and alters no request and no page's number. It's refused
+  just for the two reasons above, in that order, and then it changes nothing. Keeping or lowering
+  both minimums is never refused.
 - Each tick is charged to the application that has it. What it has run, passed up or still has to
   run equals what it was given plus its debt. Nobody uses a turn before their debt is deducted, no
   more is deducted than was overstayed, and the vector is late by exactly the ticks that are owed.
@@ -198,8 +225,9 @@ written back is checked whenever a script reuses its page or gives it up.
 ## What's only tested
 - Whom the kernel asks or excuses, whether it asks at all for an application that has its minimum,
   whose promise is taken over, which of several promises with one deadline goes, which unit it lends
-  or takes, and which reason a refusal gives. The same goes for `requests` and `usage` returning the
-  records that the proofs are about. The tests compare the kernel with a slow, plain one.
+  or takes, and which reason a refusal gives, apart from `set_guarantee`'s. The same goes for
+  `requests` and `usage` returning the records that the proofs are about. The tests compare the
+  kernel with a slow, plain one.
 - That the default patience is no longer than it has to be, and that it gives a script that
   cooperates a turn in which to answer. That turn may be too short for its write-backs.
 - The trace, the scripted applications and what's printed. The tests run random scripts side by
@@ -213,5 +241,6 @@ written back is checked whenever a script reuses its page or gives it up.
   check scans the machine.
 
 It's checked at run time that a script's own records agree with the kernel, that those three limits
-aren't passed, and that an application that borrows, withdraws or is donated to was admitted. Each is
-a panic, and so is asking for the counts or the requests of an application that wasn't.
+aren't passed, and that an application that borrows, withdraws, changes its guarantee or is donated
+to was admitted. Each is a panic, and so is asking for the counts or the requests of an application
+that wasn't.
