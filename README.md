@@ -148,8 +148,9 @@ Here ann is guaranteed all four pages until tick 22, and bob wants three.
 ```
 A change that's refused leaves both minimums as they were, and isn't traced. There are two reasons:
 - `:overcommitted`, if either minimum wouldn't fit beside those of the others.
-- `:already_asked`, if the application has open requests, and answering them would leave it below
-  the new minimum. Those units are promised to others, so it has to answer first.
+- `:already_asked`, if the application has open requests for slots or for pages, and answering them
+  would leave it below its new minimum of that kind. Those units are promised to others, so it has
+  to answer first.
 
 ## Speed
 An ownership check is one load from a table. It takes about 2 ns with a thousand pages, and 20 ns
@@ -168,59 +169,70 @@ the time to take over half of a machine grows with the square of its size: it's 
 pages, and nearly a minute for 450,000. bench/main.stet measures the times for each call.
 
 ## What's proved
-These hold for the kernel, after any sequence of calls.
-- `new`, `admit`, `set_guarantee`, `borrow`, `borrow_any`, `withdraw`, `give_back`, `read_page`,
-  `write_page`, `tick`, `end_turn` and `donate` always end. They never panic, if every application
-  that's named was admitted, up to three limits: `last_tick` (nearly 2^56), `max_apps` (2^31 - 1)
-  and 2^56 donations. Running out of memory isn't covered.
+These hold for the kernel, after any sequence of calls. The kernel takes each call to come from the
+application that it names, so nothing stops your own code from acting in another's name.
+
+**Ownership**
 - Every slot and page has one owner or is free. The counts of what's held and free are true, and add
   up to the whole machine.
 - A free unit is only lent by `borrow` or `borrow_any`, and each call lends just the one that it
   names or returns.
-- The count of what an application has been promised is true, and no request is open while a unit of
-  its kind is free.
-- An application loses a unit only by giving that unit back, or on a tick that's at or after the
-  deadline of a request to it, and it ends up with at most one fewer for each such request. A
-  deadline is always the full patience after the request was made.
-- The patience never changes. One that's given is used exactly, and the default is at least 100 and
-  at least `slots * (turn + grace)`, unless that's more than 2^32 - 1, which it then is.
-- What's promised arrives by its deadline, unless it's withdrawn or taken over. Each promise is
-  backed by a request with that deadline, no request outlives its deadline, and one is only closed
-  by giving its waiter a unit, or by its waiter's `withdraw`. A surrender closes the giver's oldest.
-  On a tick, each request that's due leaves the application that was asked with exactly one unit
-  fewer, and its waiter with one more.
-- `withdraw` closes just the request behind the caller's latest promise, and moves no unit. It's
-  refused just when the caller has no promise of that kind, and then it changes nothing.
-- `borrow_any` is never refused while a unit is free, or to an application that's short of its
-  minimum, counting its promises.
-- Only such an application takes over a promise, and only when nothing is free and nobody can be
-  asked. The one that loses it loses its latest, and isn't left short of its own minimum, counting
-  its promises. The request keeps its giver, its deadline and its place, and no other changes.
-- A tick never takes an application below its minimum, and takes nothing from one that's already
-  there.
-- All the guarantees fit in the machine together, and `admit` refuses just those that wouldn't.
-- Only an application's own accepted `set_guarantee` alters its minimums, and they're then the ones
-  that it gave. That call moves no unit, and alters no request and no page's number. It's refused
-  just for the two reasons above, in that order, and then it changes nothing. Keeping or lowering
-  both minimums is never refused.
-- Each tick is charged to the application that has it. What it has run, passed up or still has to
-  run equals what it was given plus its debt. Nobody uses a turn before their debt is deducted, no
-  more is deducted than was overstayed, and the vector is late by exactly the ticks that are owed.
-- Turns go round the slots in order. Each goes to whoever owns the slot as it begins, or is idle if
-  nobody does, and a donation gives the rest of it to the recipient. Either is shortened only by the
-  debt of the application that gets it, and nobody gets the processor in any other way.
-- An application is warned on the last ticks of its turn. Unless it gives up the processor, it keeps
-  it to the end of the turn and the grace, and no longer.
 - An ownership check can't panic, and doesn't allocate.
 - A page can be read or written by its owner, and by nobody else. A read returns what the owner last
   wrote since it was lent the page, or else 0, even if the page came straight back from `give_back`.
   A write changes no other page, and isn't traced.
 
-One thing is proved of scripts, about their own count of each block's updates, on disk and in its
-page together. An update adds exactly 1 to it, and forgetting a lost page takes away exactly the
-number that's returned to be reported. Nothing else changes it, and only a write-back changes the
-disk. That a page really holds that count is checked at each write-back, and that a block has been
-written back is checked whenever a script reuses its page or gives it up.
+**Requests and promises.** A request asks one application for a unit that's promised to another,
+its waiter.
+- An application loses a unit only by giving that unit back, or when the deadline of a request to it
+  has come. A deadline is always the full patience after the request was made.
+- Each request that reaches its deadline leaves the application that was asked with exactly one unit
+  fewer, and the waiter with one more. A unit that's surrendered sooner answers the oldest request.
+- What's promised arrives by its deadline, unless the waiter withdraws it or it's taken over.
+- The count of what an application has been promised is true, and no request is open while a unit of
+  its kind is free.
+- `withdraw` cancels just the caller's promise with the latest deadline, and the request behind it.
+  It moves no unit. It's refused just when the caller has no promise of that kind, and then it
+  changes nothing.
+- The patience never changes, and one that's given is used exactly. The default is at least 100, and
+  covers `slots * (turn + grace)` up to a limit of 2^32 - 1.
+
+**Guarantees.** An application is short if what it holds and is promised is less than its minimum.
+- A tick never takes an application below its minimum, and takes nothing from one that's already
+  there.
+- `borrow_any` is never refused while a unit is free, or to an application that's short.
+- Only an application that's short takes over a promise, and only when nothing is free and nobody
+  can be asked. The other loses its promise with the latest deadline, and isn't left short. The
+  request changes only its waiter, and no other request changes.
+- All the guarantees fit in the machine together, and `admit` refuses just those that wouldn't.
+- Only an application's own accepted `set_guarantee` alters its minimums, and they're then the ones
+  that it gave. That call moves no unit, and alters no request and nothing that a page holds.
+- `set_guarantee` is refused just for the two reasons under "Changing a guarantee", in that order,
+  and then it changes nothing. Keeping or lowering both minimums is never refused.
+
+**Turns.** An application's debt is the ticks that it has overstayed and not yet had deducted.
+- Each tick is charged to the application that has it. Nobody uses a turn before their whole debt is
+  deducted, and no more is deducted than was overstayed.
+- The ticks that an application has run, passed up or has left in its turn add up to those that it
+  was given, plus its debt. Turns run behind time by exactly the sum of the debts.
+- Turns go round the slots in order. Each goes to whoever owns the slot as it begins, or is idle if
+  nobody does, and a donation gives the rest of it to the recipient. Either is shortened only by the
+  debt of the application that gets it, and nobody gets the processor in any other way.
+- An application is warned on the last ticks of its turn. Unless it gives up the processor, it keeps
+  it to the end of the turn and the grace, and no longer.
+
+**No crashes**
+- `new`, `admit`, `set_guarantee`, `borrow`, `borrow_any`, `withdraw`, `give_back`, `read_page`,
+  `write_page`, `tick`, `end_turn` and `donate` always end. They never panic, if every application
+  that's named was admitted, up to three limits: `last_tick` (nearly 2^56), `max_apps` (2^31 - 1)
+  and 2^56 donations. Running out of memory isn't covered.
+
+**Scripts.** Each update is on disk, only in a page, or reported lost. Just the bookkeeping behind
+that rule is proved: a script's record of a block goes up by 1 when an update is recorded, and down
+only when its page is recorded as lost, by the updates that weren't on disk. Only a write-back
+changes the disk. That a script records each update, and reports each loss, is only tested. That a
+page agrees with the record is checked at each write-back, and that a block has been written back is
+checked whenever a script reuses its page or gives it up.
 
 ## What's only tested
 - Whom the kernel asks or excuses, whether it asks at all for an application that has its minimum,
@@ -228,6 +240,8 @@ written back is checked whenever a script reuses its page or gives it up.
   or takes, and which reason a refusal gives, apart from `set_guarantee`'s. The same goes for
   `requests` and `usage` returning the records that the proofs are about. The tests compare the
   kernel with a slow, plain one.
+- That a deadline moves just one unit for each request. The proofs fix how many each application
+  ends up with, but would let two that are both overdue have other units swapped as well.
 - That the default patience is no longer than it has to be, and that it gives a script that
   cooperates a turn in which to answer. That turn may be too short for its write-backs.
 - The trace, the scripted applications and what's printed. The tests run random scripts side by
