@@ -77,9 +77,10 @@ test "a fault never borrows, so with no page its step is skipped" {
 }
 
 // Ann is asked at tick 11, and her load has 7 ticks of her first turn and 3 of her second.
-test "a script surrenders no page during a load, and answers before it reads the block" {
+test "a script keeps the page that it's loading, and answers before it reads the block" {
+  hold = each(essential(1), spare(1))
   var machine = Machine.new(Config { slots: 2, pages: 1 }, [
-    Script { ..ann_doing([essential(1), :read(0)]), disk_time: 10 },
+    Script { ..ann_doing([hold, :read(0)]), disk_time: 10 },
     bob_doing([essential(1), :read(0)]),
   ])
 
@@ -97,6 +98,38 @@ test "but it does surrender a slot" {
 
   _ = machine.run(21)
   expect machine.kernel.owns(bob, :slot, 2) and machine.outcome(ann).surrendered == 1
+}
+
+// Ann's flush begins in her turn at tick 81, and has all of her next.
+test "an empty spare page is surrendered, though a flush takes the whole turn" {
+  steps: List<Step> = [essential(1), spare(1), :update(0), :work(2), :flush]
+  var machine = Machine.new(Config { slots: 8, pages: 2 }, [
+    Script { ..ann_doing(steps), disk_time: 10 },
+    bob_doing([:end_turn, essential(1)]),
+  ])
+
+  run = machine.run(250)
+  expect run.notes.has(Note { at: 91, app: ann, what: :kernel(:asked(:page, bob, 203)) })
+  expect story(run, ann)[1..]
+    == [(161, :kernel(:surrendered(:page, 1))), (241, :wrote_back(0, 0, 1))]
+  outcome = machine.outcome(ann)
+  expect (outcome.disk_ticks, outcome.repossessed, outcome.updates_lost) == (20, 0, 0)
+  expect machine.on_disk(ann, 0) == 1
+}
+
+test "so is one whose block is unchanged, and the write-back carries on" {
+  steps: List<Step> = [essential(1), spare(1), :update(0), :read(1), :flush]
+  var machine = Machine.new(Config { slots: 2, pages: 2, patience: 11 }, [
+    Script { ..ann_doing(steps), disk_time: 10 },
+    bob_doing([:end_turn, :end_turn, :end_turn, essential(1)]),
+  ])
+
+  var run = machine.run(80)
+  expect run.notes.has(Note { at: 71, app: ann, what: :kernel(:asked(:page, bob, 82)) })
+  expect machine.page_of(ann, 1) == 1
+  run = machine.run(20)
+  expect story(run, ann) == [(81, :kernel(:surrendered(:page, 1))), (82, :wrote_back(0, 0, 1))]
+  expect machine.outcome(ann).updates_lost == 0 and machine.page_of(ann, 1) is none
 }
 
 test "repossession abandons that page's load and no other" {
