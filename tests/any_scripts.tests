@@ -333,6 +333,44 @@ fn any_pagers(edit rng: random.Rng) -> (Config, List<Script>) {
   (Config { ..any_config(edit rng), slots: 5, pages: between(edit rng, 4, 8) }, scripts)
 }
 
+// Ann's two essential pages are guaranteed, and she uses only two blocks. So whenever she's asked
+// for a page, she has an empty spare one.
+test "however slow its disk, a script with an empty spare page answers on its next tick" {
+  set_time_limit(120s)
+  ann = App(0)
+  var rng = random.new(12), answered_while_busy = 0
+  for _ in 0..200 {
+    var (config, scripts) = any_pagers(edit rng)
+    var steps: List<Step> = [:hold(2, :essential, :page), :hold(6, :spare, :page)]
+    for _ in 0..6 {
+      block = between(edit rng, 0, 1)
+      steps.push([Step.read(block), :update(block), :flush, :work(block + 1)][rng.below(4)])
+    }
+
+    scripts[0] = Script {
+      ..scripts[0],
+      steps,
+      guarantee: Guarantee { slots: 1, pages: 2 },
+      disk_time: between(edit rng, 1, 30),
+      on_request: :at_once,
+    }
+
+    var machine = Machine.new(Config { ..config, pages: 8, patience: none }, scripts)
+    for _ in 0..400 {
+      was_asked = not machine.kernel.requests(ann, :page).is_empty()
+      run = machine.run(1)
+      if run.ticks[0].app() != ann { continue }
+
+      expect machine.kernel.requests(ann, :page).is_empty()
+      answered_while_busy += Int(was_asked and not run.disk_ticks.is_empty())
+    }
+
+    expect machine.outcome(ann).essentials_lost == 0 and machine.outcome(ann).updates_lost == 0
+  }
+
+  expect answered_while_busy > 100
+}
+
 fn loses_updates(note: Note, app: App, block: u32) -> Int {
   if note.app == app and note.what is :lost_updates(lost, _, count) and lost == block {
     count

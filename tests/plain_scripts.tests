@@ -59,8 +59,7 @@ pub fn PlainMachine.tick(edit self) {
   is_heeding =
     activity is not :running(_) and me.script.on_warning.is_due(@kernel.now() - me.warned_at)
 
-  me.answer(:slot, edit @kernel)
-  if me.job is none { me.answer(:page, edit @kernel) }
+  for resource in Resource.all { me.answer(resource, edit @kernel) }
   if is_heeding {
     if me.save() {
       @kernel.end_turn(app)
@@ -146,8 +145,10 @@ fn Player.is_asked(self, resource: Resource, kernel: Kernel) -> Bool {
 }
 
 fn Player.answer(edit self, resource: Resource, edit kernel: Kernel) {
-  while @is_asked(resource, kernel) and @unwritten(@to_surrender(resource)) == 0 {
-    @give_back(@to_surrender(resource), edit kernel)
+  while @is_asked(resource, kernel) {
+    chosen = @to_surrender(resource)
+    if @unwritten(chosen) > 0 or (resource is :page and @job?.page == chosen.unit) { return }
+    @give_back(chosen, edit kernel)
   }
 }
 
