@@ -24,6 +24,8 @@ would break rule 3, dropping the request would break rule 6, and a change asks n
     repossession loses one.
 13. All the guarantees always fit in the machine together.
 14. Only my own accepted change alters my guarantee, and it moves no slot or page.
+15. A transfer never delays my surrender of a chosen page that needs no write-back, unless it's the
+    transfer's own page.
 
 ## Other rules
 - Slots are asked for and repossessed just as pages are. Losing a slot doesn't cut short a turn
@@ -84,8 +86,9 @@ would break rule 3, dropping the request would break rule 6, and a change asks n
   borrowing.
 - A transfer takes effect on its last tick, so the block that a load replaces is in its page until
   then. On its next tick the script answers requests first, and chooses afresh.
-- During a transfer, even a paused one, a script takes no step and surrenders no page. It still
-  surrenders slots.
+- During a transfer, even a paused one, a script takes no step, but answers requests as at any other
+  time. If the page that it chooses needs a write-back or is the transfer's own, the request waits,
+  and it chooses afresh on its next tick. A surrender takes no tick, and the transfer carries on.
 - A transfer that has had a tick carries on, even if it's no longer needed. None begins on a tick
   that's spent heeding a warning, though a page that needs no write-back is still surrendered then.
 - A write-back that a request needs comes before the script's step, even in the middle of its work.

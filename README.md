@@ -57,6 +57,9 @@ borrows. With no page the step waits if one is promised, and is skipped if not.
 An update is only in its page until the block is written back, which the script does at a `:flush`,
 and before it reuses the page or gives it up. Saving doesn't. Each load or write-back takes
 `disk_time` of the script's own ticks, 3 by default, which the chart shows as `d` in place of `#`.
+Meanwhile it takes no step, but still surrenders the page that it chooses for a request, unless that
+page needs a write-back or is the transfer's own.
+
 The log has each fault, write-back, skipped step and loss. `machine.outcome(app)` has the
 scoreboard's counts, and `machine.page_of(app, block)` and `machine.on_disk(app, block)` follow one
 block.
@@ -247,8 +250,9 @@ checked whenever a script reuses its page or gives it up.
 - The trace, the scripted applications and what's printed. The tests run random scripts side by
   side, audit their traces against the rules, and check what `:hold` and `:end_turn` achieve.
 - Paging: which page is chosen, when each transfer happens, that each `:update` is recorded, and
-  that only repossession loses one and the log reports it. The tests compare random scripts with a
-  slow, plain player, and account for every update on every tick.
+  that only repossession loses one and the log reports it. So is that a transfer holds up no other
+  page's surrender. The tests compare random scripts with a slow, plain player, and account for
+  every update on every tick.
 - That an ownership check, a read and a write take constant time. test/constant_time.sh counts their
   instructions with valgrind, and they have to be the same with a million units and 65,536
   applications as with four and two. Without valgrind that's skipped, and a test still fails if a

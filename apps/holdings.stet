@@ -43,6 +43,8 @@ pub fn Holdings.receive(edit self, unit: Unit) {
   shelf.units.push_back(unit)
 }
 
+pub fn Holdings.newest(self, purpose: Purpose) -> Unit? { @shelf(purpose).units.last() }
+
 pub fn Holdings.take_newest(edit self, purpose: Purpose) -> Unit? {
   @shelf(purpose).units.pop_back()
 }

@@ -57,7 +57,7 @@ pub fn Process.claim_slot(edit self, slot: Unit, edit kernel: Kernel) fails Refu
 pub fn Process.answer_request(edit self, edit kernel: Kernel, edit notes: List<Note>) -> Bool {
   for resource in Resource.all {
     purpose = @purpose_to_surrender(resource, kernel) else continue
-    if resource is :page and @transfer is not none { continue }
+    if resource is :page and @is_transferring_choice(purpose) { continue }
     if @write_back_before_release(purpose, resource) is not none { continue }
 
     if purpose is :essential {
@@ -284,6 +284,12 @@ fn Process.write_back_before_release(self, purpose: Purpose, resource: Resource)
   if resource is :slot or @pages.has_unit(purpose) { return none }
   frame = try @pager.choice_for(purpose)
   if frame.updates > 0 { write_back_of(frame) } else { none }
+}
+
+// Says whether the page that it would release is the one that a transfer is using.
+fn Process.is_transferring_choice(self, purpose: Purpose) -> Bool {
+  @transfer is some(transfer)
+    and (@pages.newest(purpose) else @pager.choice_for(purpose)?.page) == transfer.page
 }
 
 // Gives back the newest unit that has no block in it, or else the policy's choice of page.
