@@ -240,6 +240,16 @@ test "a hold writes back what it gives back, and lasts until it has finished" {
   expect (machine.on_disk(ann, 1), machine.on_disk(ann, 0)) == (1, 0)
 }
 
+test "the log has a hold's give-backs and write-backs in order, even within a tick" {
+  script = ann_doing([spare(2), essential(1), :update(0), :update(1), spare(0)])
+  var machine = Machine.new(Config { slots: 1, pages: 3 }, [Script { ..script, disk_time: 1 }])
+  expect story(machine.run(20), ann)[2..] == [
+    (7, :kernel(:gave_back(:page, 1))),
+    (7, :wrote_back(1, 0, 1)),
+    (8, :kernel(:gave_back(:page, 0))),
+  ]
+}
+
 test "an eviction only pauses a transfer, and leaves pages alone" {
   script = Script { ..ann_doing([essential(1), :update(0)]), on_warning: :ignore, disk_time: 15 }
   var machine = Machine.new(Config { slots: 2, pages: 1 }, [script])
