@@ -438,7 +438,7 @@ fn is_about_a_block(note: Note) -> Bool {
   note.what is :faulted(_, _) | :wrote_back(_, _, _) | :lost_updates(_, _, _) | :skipped(_)
 }
 
-test "random scripts page just as the plain player does" {
+test "random scripts page just as the plain player does, and log it all in the same order" {
   set_time_limit(120s)
   var rng = random.new(9), seen = Map<Text, Int>()
   for _ in 0..500 {
@@ -446,9 +446,7 @@ test "random scripts page just as the plain player does" {
     var machine = Machine.new(config, scripts), plain = PlainMachine.new(config, scripts)
     run = machine.run(400)
     for _ in 0..400 { plain.tick() }
-    expect run.notes.filter(note => note.what is :kernel(_))
-      == plain.notes.filter(note => note.what is :kernel(_))
-    expect run.notes.filter(is_about_a_block) == plain.notes.filter(is_about_a_block)
+    expect run.notes == plain.notes
     expect run.disk_ticks.map(tick => Int(tick)) == plain.disk_ticks
     for player in plain.players {
       for block in blocks {
@@ -480,9 +478,7 @@ test "random scripts that change their guarantees keep the rules, and match the 
     run = machine.run(400)
     for _ in 0..400 { plain.tick() }
     for resource in Resource.all { audit_lending(machine, scripts, run.notes, resource) }
-    expect run.notes.filter(note => note.what is :kernel(_))
-      == plain.notes.filter(note => note.what is :kernel(_))
-    expect run.notes.filter(is_about_a_block) == plain.notes.filter(is_about_a_block)
+    expect run.notes == plain.notes
     notes.append(run.notes)
   }
 

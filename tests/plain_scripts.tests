@@ -27,15 +27,16 @@ pub data Player {
   job: Job? = none,
   steps_done: Int = 0,
   worked: Int = 0,
+  unsaved: Int = 0,
   saving: Int? = none,  // The ticks that a save still needs, if there's work to save.
   warned_at: Int = 0,
 }
 
-// Its notes are only the kernel's events and those about blocks.
 pub data PlainMachine {
   kernel: Kernel,
   players: List<Player> = [],
   notes: List<Note> = [],
+  noted: Int = 0,  // How many of the entries in the kernel's trace are among the notes already.
   disk_ticks: List<Int> = [],
 }
 
@@ -59,9 +60,9 @@ pub fn PlainMachine.tick(edit self) {
   is_heeding =
     activity is not :running(_) and me.script.on_warning.is_due(@kernel.now() - me.warned_at)
 
-  for resource in Resource.all { me.answer(resource, edit @kernel) }
+  for resource in Resource.all { me.answer(resource, edit self) }
   if is_heeding {
-    if me.save() {
+    if me.save(edit self) {
       @kernel.end_turn(app)
       if me.job is none and me.step() is :end_turn { me.steps_done += 1 }
     }
@@ -76,8 +77,9 @@ pub fn PlainMachine.tick(edit self) {
 }
 
 fn PlainMachine.catch_up(edit self) {
-  for Entry { at, app, event } in @kernel.take_trace() {
-    @notes.push(Note { at, app, what: :kernel(event) })
+  noted = replace(edit @noted, 0)
+  for number, Entry { at, app, event } in @kernel.take_trace() {
+    if number >= noted { @notes.push(Note { at, app, what: :kernel(event) }) }
     edit me = @players[Int(app)]
     match event {
       :lent(resource, unit) => {
@@ -91,15 +93,29 @@ fn PlainMachine.catch_up(edit self) {
         if gone.block is some(block) and me.unwritten(gone) > 0 {
           @notes.push(Note { at, app, what: :lost_updates(block, unit, me.unwritten(gone)) })
         }
+
+        if gone.purpose is :essential {
+          @notes.push(Note { at, app, what: :lost_essential(resource, unit) })
+        }
       }
       :warned => me.warned_at = at
-      :evicted => me.saving = none
+      :evicted => {
+        if me.unsaved > 0 { @notes.push(Note { at, app, what: :lost_work(me.unsaved) }) }
+        (me.unsaved, me.saving) = (0, none)
+      }
       else => {}
     }
   }
 }
 
+// It looks at a copy of the kernel, to see what has happened there first.
 fn PlainMachine.note(edit self, app: App, what: Happening) {
+  var kernel = copy @kernel
+  for entry in kernel.take_trace()[@noted..] {
+    @notes.push(Note { at: entry.at, app: entry.app, what: :kernel(entry.event) })
+    @noted += 1
+  }
+
   @notes.push(Note { at: @kernel.now(), app, what })
 }
 
@@ -144,11 +160,12 @@ fn Player.is_asked(self, resource: Resource, kernel: Kernel) -> Bool {
     .any(request => @script.on_request.is_due(kernel.now() + kernel.patience - request.deadline))
 }
 
-fn Player.answer(edit self, resource: Resource, edit kernel: Kernel) {
-  while @is_asked(resource, kernel) {
+fn Player.answer(edit self, resource: Resource, edit machine: PlainMachine) {
+  while @is_asked(resource, machine.kernel) {
     chosen = @to_surrender(resource)
     if @unwritten(chosen) > 0 or (resource is :page and @job?.page == chosen.unit) { return }
-    @give_back(chosen, edit kernel)
+    if chosen.purpose is :essential { machine.note(@app, :nothing_spare(resource)) }
+    @give_back(chosen, edit machine.kernel)
   }
 }
 
@@ -157,9 +174,10 @@ fn Player.give_back(edit self, held: Held, edit kernel: Kernel) {
   _ = @held.remove(@find(held.resource, held.unit))
 }
 
-fn Player.save(edit self) -> Bool {
+fn Player.save(edit self, edit machine: PlainMachine) -> Bool {
   left = @saving else return true
   @saving = if left > 1 { left - 1 } else { none }
+  if @saving is none { machine.note(@app, :saved_work(replace(edit @unsaved, 0))) }
   @saving is none
 }
 
@@ -168,22 +186,33 @@ fn Player.take_step(edit self, edit machine: PlainMachine) -> Bool {
   match copy @step() {
     :work(effort) => {
       @saving = @saving else @script.save_time
+      @unsaved += 1
       @worked = (@worked + 1) % effort
       return @worked == 0
     }
-    :hold(count, purpose, resource) => @hold(count, purpose, resource, edit machine.kernel)
+    :hold(count, purpose, resource) => @hold(count, purpose, resource, edit machine)
     :claim_slot(slot) => {
-      machine.kernel.borrow(@app, :slot, slot) catch _ { return true }
+      if machine.kernel.owns(@app, :slot, slot) { return true }
+      machine.kernel.borrow(@app, :slot, slot) catch refusal {
+        machine.note(@app, :refused(refusal))
+        return true
+      }
+
       @awaited.push((:slot, :essential))
     }
-    :set_guarantee(guarantee) => machine.kernel.set_guarantee(@app, guarantee) catch _ {}
+    :set_guarantee(guarantee) => machine.kernel.set_guarantee(@app, guarantee) catch refusal {
+      machine.note(@app, :refused(refusal))
+    }
     :donate(name) => {
-      if not @save() { return false }
+      if not @save(edit machine) { return false }
       to = machine.players.first_where(other => other.script.name == name) else panic("who?")
-      machine.kernel.donate(@app, to.app) catch _ { machine.kernel.end_turn(@app) }
+      machine.kernel.donate(@app, to.app) catch refusal {
+        machine.note(@app, :refused(refusal))
+        machine.kernel.end_turn(@app)
+      }
     }
     :end_turn => {
-      if not @save() { return false }
+      if not @save(edit machine) { return false }
       machine.kernel.end_turn(@app)
     }
     :read(block) => return @use_block(block, 0, edit machine)
@@ -197,19 +226,22 @@ fn Player.take_step(edit self, edit machine: PlainMachine) -> Bool {
   @job is none
 }
 
-fn Player.hold(edit self, count: Int, purpose: Purpose, resource: Resource, edit kernel: Kernel) {
+fn Player.hold(edit self, count: Int, purpose: Purpose, resource: Resource, edit machine: PlainMachine) {
   loop {
     total = @units(resource, purpose).size + @awaited.count(each => each == (resource, purpose))
     if total == count { return }
     if total < count {
-      _ = kernel.borrow_any(@app, resource) catch _ { return }
+      _ = machine.kernel.borrow_any(@app, resource) catch refusal {
+        return machine.note(@app, :refused(refusal))
+      }
+
       @awaited.push((resource, purpose))
     } else if @stop_awaiting(resource, [purpose]) is not none {
-      kernel.withdraw(@app, resource)
+      machine.kernel.withdraw(@app, resource)
     } else {
       held = @to_give_back(resource, purpose) else panic("it has too many")
       if @unwritten(held) > 0 { return @write_back(held) }
-      @give_back(held, edit kernel)
+      @give_back(held, edit machine.kernel)
     }
   }
 }
