@@ -26,6 +26,7 @@ would break rule 3, dropping the request would break rule 6, and a change asks n
 14. Only my own accepted change alters my guarantee, and it moves no slot or page.
 15. A transfer never delays my surrender of a chosen page that needs no write-back, unless it's the
     transfer's own page.
+16. The log gives events in the order in which they happened.
 
 ## Other rules
 - Slots are asked for and repossessed just as pages are. Losing a slot doesn't cut short a turn

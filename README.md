@@ -248,7 +248,8 @@ checked whenever a script reuses its page or gives it up.
 - That the default patience is no longer than it has to be, and that it gives a script that
   cooperates a turn in which to answer. That turn may be too short for its write-backs.
 - The trace, the scripted applications and what's printed. The tests run random scripts side by
-  side, audit their traces against the rules, and check what `:hold` and `:end_turn` achieve.
+  side, audit their traces against the rules, and check what `:hold` and `:end_turn` achieve. They
+  compare the whole log, and so its order, with that of a slow, plain player.
 - Paging: which page is chosen, when each transfer happens, that each `:update` is recorded, and
   that only repossession loses one and the log reports it. So is that a transfer holds up no other
   page's surrender. The tests compare random scripts with a slow, plain player, and account for

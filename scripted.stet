@@ -4,6 +4,7 @@ pub module
 
 import unicode
 import ./apps/holdings
+import ./apps/log { Log }
 import ./apps/note
 import ./apps/pager
 import ./apps/process { Process }
@@ -66,18 +67,18 @@ pub fn Machine.new(config: Config, scripts: [Script]) -> Machine fails BootError
 // Runs for some more ticks. The result has an item for each, so make a very long run in pieces.
 pub fn Machine.run(edit self, ticks: Size) -> Run {
   first_tick = @kernel.now() + 1
-  var activities = List<Activity>(), notes = List<Note>(), disk_ticks = List<Tick>()
+  var activities = List<Activity>(), log = Log.new(), disk_ticks = List<Tick>()
   for _ in 0..ticks {
     activity = @kernel.tick()
     activities.push(activity)
-    @deliver_events(edit notes)
+    @deliver_events(edit log)
     app = activity.app() else continue
     before = @outcome(app).disk_ticks
-    @resume(app, activity, edit notes)
+    @resume(app, activity, edit log)
     if @outcome(app).disk_ticks > before { disk_ticks.push(@kernel.now()) }
   }
 
-  Run { names: @apps.keys(), first_tick, ticks: activities, notes, disk_ticks }
+  Run { names: @apps.keys(), first_tick, ticks: activities, notes: log.into_notes(), disk_ticks }
 }
 
 // Finds an application by the name of its script.
@@ -137,22 +138,16 @@ fn Machine.start(edit self, script: Script) fails Refusal {
 
 // Lets the application that has this tick answer its requests, and then take a step. Units are
 // surrendered one at a time, so that it always knows what it holds.
-fn Machine.resume(edit self, app: App, activity: Activity, edit notes: List<Note>) {
-  while @processes[Int(app)].answer_request(edit @kernel, edit notes) {
-    @deliver_events(edit notes)
-  }
+fn Machine.resume(edit self, app: App, activity: Activity, edit log: Log) {
+  while @processes[Int(app)].answer_request(edit @kernel, edit log) { @deliver_events(edit log) }
 
-  refused = @processes[Int(app)].run(activity, edit @kernel, @apps, edit notes)
-  @deliver_events(edit notes)
-  if refused is some(refusal) {
-    notes.push(Note { at: @kernel.now(), app, what: :refused(refusal) })
-  }
+  @processes[Int(app)].run(activity, edit @kernel, @apps, edit log)
+  @deliver_events(edit log)
 }
 
-// Moves the kernel's latest events to the notes, and tells each application of its own.
-fn Machine.deliver_events(edit self, edit notes: List<Note>) {
-  for entry in @kernel.take_trace() {
-    notes.push(Note { at: entry.at, app: entry.app, what: :kernel(entry.event) })
-    @processes[Int(entry.app)].notice(entry, @kernel, edit notes)
-  }
+// Moves the kernel's latest events to the log, and tells each application of its own.
+fn Machine.deliver_events(edit self, edit log: Log) {
+  log.deliver(edit @kernel, (entry, edit kernel, edit same_log) => {
+    @processes[Int(entry.app)].notice(entry, edit kernel, edit same_log)
+  })
 }

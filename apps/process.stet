@@ -2,7 +2,7 @@
 
 import ../lender { Activity, App, Entry, Kernel, Refusal, Resource, Unit }
 import ./holdings { Holdings, Purpose }
-import ./note { Happening, Note }
+import ./log { Log }
 import ./pager { Block, Frame, Pager }
 import ./script { Script }
 
@@ -54,14 +54,14 @@ pub fn Process.claim_slot(edit self, slot: Unit, edit kernel: Kernel) fails Refu
 
 // Surrenders a unit for one request that it's ready to answer. Returns false if there's none, or if
 // the answer has to wait for the disk.
-pub fn Process.answer_request(edit self, edit kernel: Kernel, edit notes: List<Note>) -> Bool {
+pub fn Process.answer_request(edit self, edit kernel: Kernel, edit log: Log) -> Bool {
   for resource in Resource.all {
     purpose = @purpose_to_surrender(resource, kernel) else continue
     if resource is :page and @is_transferring_choice(purpose) { continue }
     if @write_back_before_release(purpose, resource) is not none { continue }
 
     if purpose is :essential {
-      @note(:nothing_spare(resource), kernel, edit notes)
+      log.add(@app, :nothing_spare(resource), edit kernel)
       @outcome.essentials_lost += 1
     }
 
@@ -72,77 +72,76 @@ pub fn Process.answer_request(edit self, edit kernel: Kernel, edit notes: List<N
   false
 }
 
-// Uses one tick of the processor. `apps` finds the recipient of a donation. If it was refused a
-// unit or a guarantee, it returns why, for the caller to note after the events that led to it.
+// Uses one tick of the processor. `apps` finds the recipient of a donation.
 pub fn Process.run(
   edit self,
   activity: Activity,
   edit kernel: Kernel,
   apps: Map<Text, App>,
-  edit notes: List<Note>,
-) -> Refusal? {
+  edit log: Log,
+) {
   is_heeding = @is_heeding(activity)
   if activity is not :running(_) { @ticks_since_warning += 1 }
 
   // An end_turn does just what a warning wants, so it's only put off during a transfer.
   if is_heeding and (@script.steps[@step] is not :end_turn or @transfer is not none) {
-    if @save(kernel, edit notes) { @end_turn(edit kernel) }
-    return none
+    if @save(edit kernel, edit log) { @end_turn(edit kernel) }
+    return
   }
 
   if not is_heeding and @transfer_before_step(kernel) is some(transfer) {
-    @advance(transfer, edit kernel, edit notes)
-    return none
+    @advance(transfer, edit kernel, edit log)
+    return
   }
 
-  var refused: Refusal? = none
   match @script.steps[@step] {
     :work(effort) => {
       @outcome.unsaved_work += 1
       @ticks_into_step += 1
-      if @ticks_into_step < effort { return none }
+      if @ticks_into_step < effort { return }
     }
     :hold(count, purpose, resource) => {
       if @cut_down(count, purpose, resource, edit kernel) is some(write_back) {
-        @advance(write_back, edit kernel, edit notes)
-        return none
+        @advance(write_back, edit kernel, edit log)
+        return
       }
 
-      @top_up(count, purpose, resource, edit kernel) catch refusal { refused = refusal }
+      @top_up(count, purpose, resource, edit kernel) catch refusal {
+        log.add(@app, :refused(refusal), edit kernel)
+      }
     }
-    :claim_slot(slot) => @claim_slot(slot, edit kernel) catch refusal { refused = refusal }
+    :claim_slot(slot) => @claim_slot(slot, edit kernel) catch refusal {
+      log.add(@app, :refused(refusal), edit kernel)
+    }
     :set_guarantee(guarantee) => kernel.set_guarantee(@app, guarantee) catch refusal {
-      refused = refusal
+      log.add(@app, :refused(refusal), edit kernel)
     }
     :donate(name) => {
       recipient = apps.get(name) else panic("the names were checked at boot")
-      if not @save(kernel, edit notes) { return none }
+      if not @save(edit kernel, edit log) { return }
       kernel.donate(@app, recipient) catch refusal {
-        @note(:refused(refusal), kernel, edit notes)
+        log.add(@app, :refused(refusal), edit kernel)
         @end_turn(edit kernel)
       }
     }
     :end_turn => {
-      if not @save(kernel, edit notes) { return none }
+      if not @save(edit kernel, edit log) { return }
       @end_turn(edit kernel)
     }
-    :read(block) => if not @access(block, is_update: false, edit kernel, edit notes) { return none }
-    :update(block) => if not @access(block, is_update: true, edit kernel, edit notes) {
-      return none
-    }
+    :read(block) => if not @access(block, is_update: false, edit kernel, edit log) { return }
+    :update(block) => if not @access(block, is_update: true, edit kernel, edit log) { return }
     :flush => if @pager.lowest_updated() is some(frame) {
-      @advance(write_back_of(frame), edit kernel, edit notes)
-      return none
+      @advance(write_back_of(frame), edit kernel, edit log)
+      return
     }
   }
 
   @ticks_into_step = 0
   @step = if @step + 1 < @script.steps.size { @step + 1 } else { 0 }
-  refused
 }
 
 // Learns of something that the kernel did to this application.
-pub fn Process.notice(edit self, entry: Entry, kernel: Kernel, edit notes: List<Note>) {
+pub fn Process.notice(edit self, entry: Entry, edit kernel: Kernel, edit log: Log) {
   match entry.event {
     :lent(resource, unit) => @holdings(resource).receive(unit)
     :surrendered(_, _) => @outcome.surrendered += 1
@@ -150,12 +149,12 @@ pub fn Process.notice(edit self, entry: Entry, kernel: Kernel, edit notes: List<
       @outcome.repossessed += 1
       purpose = match resource {
         :slot => @slots.take_oldest(unit)
-        :page => @lose_page(unit, kernel, edit notes)
+        :page => @lose_page(unit, edit kernel, edit log)
       }
 
       if purpose is :essential {
         @outcome.essentials_lost += 1
-        @note(:lost_essential(resource, unit), kernel, edit notes)
+        log.add(@app, :lost_essential(resource, unit), edit kernel)
       }
     }
     :lost_promise(resource, _, _) => @holdings(resource).lose_promise()
@@ -165,7 +164,7 @@ pub fn Process.notice(edit self, entry: Entry, kernel: Kernel, edit notes: List<
       @outcome.lost_work += lost
       @outcome.evictions += 1
       @ticks_into_save = 0
-      if lost > 0 { @note(:lost_work(lost), kernel, edit notes) }
+      if lost > 0 { log.add(@app, :lost_work(lost), edit kernel) }
     }
     else => {}
   }
@@ -197,9 +196,9 @@ fn Process.access(
   block: Block,
   is_update: Bool,
   edit kernel: Kernel,
-  edit notes: List<Note>,
+  edit log: Log,
 ) -> Bool {
-  page = @pager.page_of(block) else return not @fault(block, edit kernel, edit notes)
+  page = @pager.page_of(block) else return not @fault(block, edit kernel, edit log)
   count = @read_page(page, kernel)
   @pager.touch(block)
   if is_update {
@@ -215,7 +214,7 @@ fn Process.access(
 
 // Spends this tick on loading a block, on making room for it, or on waiting for a page. Returns
 // false if it has no page to wait for, and skips the step.
-fn Process.fault(edit self, block: Block, edit kernel: Kernel, edit notes: List<Note>) -> Bool {
+fn Process.fault(edit self, block: Block, edit kernel: Kernel, edit log: Log) -> Bool {
   transfer = if @pages.first_to_fill() is some(page) {
     Transfer { kind: :load, block, page }
   } else if @pager.choice() is some(frame) {
@@ -226,21 +225,21 @@ fn Process.fault(edit self, block: Block, edit kernel: Kernel, edit notes: List<
     }
   } else {
     is_promised = kernel.promised(@app, :page) > 0
-    if not is_promised { @note(:skipped(block), kernel, edit notes) }
+    if not is_promised { log.add(@app, :skipped(block), edit kernel) }
     return is_promised
   }
 
   if transfer.kind is :load {
     @outcome.faults += 1
-    @note(:faulted(block, transfer.page), kernel, edit notes)
+    log.add(@app, :faulted(block, transfer.page), edit kernel)
   }
 
-  @advance(transfer, edit kernel, edit notes)
+  @advance(transfer, edit kernel, edit log)
   true
 }
 
 // Spends this tick on a transfer, which takes effect if it's the last.
-fn Process.advance(edit self, transfer: Transfer, edit kernel: Kernel, edit notes: List<Note>) {
+fn Process.advance(edit self, transfer: Transfer, edit kernel: Kernel, edit log: Log) {
   Transfer { kind, block, page, ticks } = transfer
   @outcome.disk_ticks += 1
   if ticks + 1 < @script.disk_time {
@@ -258,7 +257,7 @@ fn Process.advance(edit self, transfer: Transfer, edit kernel: Kernel, edit note
     :write_back => {
       count = @read_page(page, kernel)
       @pager.write_back(block, count)
-      @note(:wrote_back(block, page, count), kernel, edit notes)
+      log.add(@app, :wrote_back(block, page, count), edit kernel)
     }
   }
 }
@@ -268,12 +267,12 @@ fn write_back_of(frame: Frame) -> Transfer {
 }
 
 // Forgets a page that was repossessed, and says what it was for.
-fn Process.lose_page(edit self, page: Unit, kernel: Kernel, edit notes: List<Note>) -> Purpose {
+fn Process.lose_page(edit self, page: Unit, edit kernel: Kernel, edit log: Log) -> Purpose {
   if @transfer?.page == page { @transfer = none }
   frame = @pager.lose(page) else return @pages.take_oldest(page)
   @outcome.updates_lost += frame.updates
   if frame.updates > 0 {
-    @note(:lost_updates(frame.block, page, frame.updates), kernel, edit notes)
+    log.add(@app, :lost_updates(frame.block, page, frame.updates), edit kernel)
   }
 
   frame.purpose
@@ -358,7 +357,7 @@ fn Process.write_page(self, page: Unit, count: u64, edit kernel: Kernel) {
 }
 
 // Spends this tick on saving, and says whether everything is now saved.
-fn Process.save(edit self, kernel: Kernel, edit notes: List<Note>) -> Bool {
+fn Process.save(edit self, edit kernel: Kernel, edit log: Log) -> Bool {
   if @outcome.unsaved_work == 0 { return true }
   @ticks_into_save += 1
   if @ticks_into_save < @script.save_time { return false }
@@ -366,14 +365,10 @@ fn Process.save(edit self, kernel: Kernel, edit notes: List<Note>) -> Bool {
   saved = replace(edit @outcome.unsaved_work, 0)
   @outcome.saved_work += saved
   @ticks_into_save = 0
-  @note(:saved_work(saved), kernel, edit notes)
+  log.add(@app, :saved_work(saved), edit kernel)
   true
 }
 
 fn Process.end_turn(self, edit kernel: Kernel) {
   kernel.end_turn(@app) catch _ { panic("a process only runs when it has the processor") }
-}
-
-fn Process.note(self, what: Happening, kernel: Kernel, edit notes: List<Note>) {
-  notes.push(Note { at: kernel.now(), app: @app, what })
 }

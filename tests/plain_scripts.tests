@@ -226,7 +226,13 @@ fn Player.take_step(edit self, edit machine: PlainMachine) -> Bool {
   @job is none
 }
 
-fn Player.hold(edit self, count: Int, purpose: Purpose, resource: Resource, edit machine: PlainMachine) {
+fn Player.hold(
+  edit self,
+  count: Int,
+  purpose: Purpose,
+  resource: Resource,
+  edit machine: PlainMachine,
+) {
   loop {
     total = @units(resource, purpose).size + @awaited.count(each => each == (resource, purpose))
     if total == count { return }
