@@ -95,6 +95,4 @@ would break rule 3, dropping the request would break rule 6, and a change asks n
 - A write-back that a request needs comes before the script's step, even in the middle of its work.
 - Repossession abandons that page's transfer and no other. The ticks that it had still count as disk
   ticks, and a load that has to start again is another fault.
-- The default patience makes no allowance for transfers, so a script that cooperates but has a slow
-  disk, or many pages to write back, can still lose updates.
 - A read or update that's skipped isn't counted as one. A flush never waits and is never skipped.

@@ -132,6 +132,12 @@ The patience is the time from a request to its deadline. If the `Config` gives n
 `slots * (turn + grace)`, so that a round of the vector fits in it, but at least 100 and at most
 2^32 - 1. One that's given is used exactly, however short. `kernel.patience` is the one in force.
 
+If the grace is shorter than a turn, and a round fits in that limit, the default gives a turn in
+which to answer to a script that keeps a slot of its own, even one that overstays. With any longer
+grace a debt can swallow that turn, and a script that only runs on donations may get none. The
+default allows nothing for write-backs, so give a longer patience to scripts that have a slow disk
+or many updated pages.
+
 A call that's refused fails with a `Refusal`. NOTES.md has the finer rules.
 
 ## Changing a guarantee
@@ -245,8 +251,9 @@ checked whenever a script reuses its page or gives it up.
   kernel with a slow, plain one.
 - That a deadline moves just one unit for each request. The proofs fix how many each application
   ends up with, but would let two that are both overdue have other units swapped as well.
-- That the default patience is no longer than it has to be, and that it gives a script that
-  cooperates a turn in which to answer. That turn may be too short for its write-backs.
+- That the default patience is no longer than it has to be, and that it gives a turn in which to
+  answer to a script that keeps a slot of its own, if the grace is shorter than a turn. The tests
+  include scripts that overstay. That turn may be too short for its write-backs.
 - The trace, the scripted applications and what's printed. The tests run random scripts side by
   side, audit their traces against the rules, and check what `:hold` and `:end_turn` achieve. They
   compare the whole log, and so its order, with that of a slow, plain player.

@@ -306,6 +306,42 @@ test "with the default patience, nothing is repossessed from a script that coope
   expect surrendered > 100
 }
 
+// Ann keeps her slot, but saves so late or so slowly that she often overstays. She could be asked
+// just after any tick of hers, so her next has to come within the patience.
+test "if the grace is shorter than a turn, it gives a turn to a script that overstays too" {
+  set_time_limit(120s)
+  ann = App(0)
+  var rng = random.new(13), surrendered = 0, overstayed = 0
+  for _ in 0..100 {
+    // There are enough slots for the patience to be a round, and not just its floor of 100.
+    (slots, turn) = (between(edit rng, 34, 50), between(edit rng, 3, 6))
+    grace = turn - between(edit rng, 1, 2)
+    timing = Timing { turn, warning: between(edit rng, 1, turn - 1), grace }
+    var scripts = any_scripts(edit rng)
+    scripts[0] = Script {
+      ..scripts[0],
+      guarantee: Guarantee { slots: 1 },
+      steps: [:hold(12, :spare, :page), :work(between(edit rng, 1, 9))],
+      save_time: between(edit rng, 1, 12),
+      on_request: :at_once,
+    }
+
+    for slot in 4..slots { scripts[between(edit rng, 1, 3)].slots.push(slot) }
+    var machine = Machine.new(Config { slots, pages: 12, timing }, scripts)
+    var waited = 0
+    for activity in machine.run(2000).ticks {
+      waited = if activity.app() == ann { 0 } else { waited + 1 }
+      expect waited < machine.kernel.patience
+    }
+
+    expect machine.outcome(ann).repossessed == 0
+    surrendered += machine.outcome(ann).surrendered
+    overstayed += machine.kernel.usage(ann).overstayed
+  }
+
+  expect surrendered > 100 and overstayed > 100
+}
+
 const blocks: List<u32> = [0, 1, 2, 3, 1000, u32.max_value()]
 
 fn any_paging_step(edit rng: random.Rng, number: Int) -> Step {

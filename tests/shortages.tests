@@ -243,3 +243,43 @@ test "a patience that's given is used, though it's too short for that" {
     expect times_of(run, App(0), :repossessed(:page, u32(page))) == [111]
   }
 }
+
+// Tidy's save runs through the whole grace, and it's asked for a page as the next turn begins.
+fn slow_saver(grace: u32) -> Machine {
+  tidy = Script {
+    name: "tidy",
+    slots: [0],
+    steps: [:hold(1, :essential, :page), :hold(1, :spare, :page), :work(1000)],
+    save_time: 6,
+  }
+
+  db = Script {
+    name: "db",
+    slots: [1],
+    guarantee: Guarantee { pages: 1 },
+    steps: [:end_turn, :hold(1, :essential, :page), :work(1000)],
+  }
+
+  steps: List<Step> = [:end_turn, :end_turn, :work(1000)]
+  ox = Script { name: "ox", slots: [3], steps, on_warning: :ignore }
+  config = Config { slots: 13, pages: 2, timing: Timing { turn: 4, grace } }
+  Machine.new(config, [tidy, db, Script { ..ox, name: "mule", slots: [2] }, ox])
+}
+
+test "with a grace as long as a turn, a debt can swallow the only turn before the deadline" {
+  tidy = App(0)
+  var machine = slow_saver(4)
+  run = machine.run(200)
+  expect not run.ticks[60..164].any(activity => activity.app() == tidy)
+  expect times_of(run, tidy, :repossessed(:page, 0)) == [165]
+}
+
+test "with a shorter grace, some of that turn is left in which to answer" {
+  (tidy, db) = (App(0), App(1))
+  var machine = slow_saver(3)
+  run = machine.run(200)
+  expect times_of(run, tidy, :asked(:page, db, 160)) == [60]
+  expect times_of(run, tidy, :deducted(3)).has(108)
+  expect times_of(run, tidy, :surrendered(:page, 1)) == [108]
+  expect machine.outcome(tidy).repossessed == 0
+}
