@@ -44,6 +44,11 @@ A script's steps repeat forever:
 asked: `:at_once`, `:after(ticks)` or `:ignore`. An application surrenders its spare units first. The
 kernel can't tell them apart, and repossesses the oldest.
 
+A script needs the processor to ask for a slot. So one that has no slot, and hasn't been promised
+one, runs only when it's donated to, even if slots are free. That goes for one that boots with none,
+and for one that surrenders its last. A guarantee of one slot protects a script's last slot, but
+doesn't lend it one.
+
 demo/main.stet adds a client and a server, and prints the whole trace. Build it with
 `stet build demo/main.stet -o tmp/demo`, and run `tmp/demo`.
 

@@ -93,3 +93,28 @@ test "a warning doesn't make one end_turn give up two turns" {
   _ = machine.run(4 * 12)
   expect machine.outcome(first) == Outcome { saved_work: 4 * work }
 }
+
+test "a guarantee lends no slot, so a script that boots with none never starts" {
+  ann = Script { name: "ann", guarantee: Guarantee { slots: 1 }, steps: [:claim_slot(0)] }
+  var machine = Machine.new(config, [ann])
+  expect machine.run(100).ticks.all(activity => activity is :idle)
+}
+
+// The hog is guaranteed both slots for long enough to get ann's, and then gives that one back.
+test "a script that surrenders its only slot never runs again, unless a guarantee protects it" {
+  (slots, runs_again): (Size, Bool) = each((0, false), (1, true))
+  steps: List<scripted.Step> = [
+    :set_guarantee(Guarantee { slots: 2 }),
+    :hold(1, :spare, :slot),
+    :end_turn,
+    :hold(0, :spare, :slot),
+    :set_guarantee(Guarantee {}),
+    :work(1000),
+  ]
+
+  ann = Script { ..worker("ann", 1), guarantee: Guarantee { slots } }
+  var machine = Machine.new(config, [Script { name: "hog", slots: [0], steps }, ann])
+  _ = machine.run(24)
+  expect machine.kernel.owner(:slot, 1) == if runs_again { second } else { none }
+  expect machine.run(100).ticks.any(activity => activity.app() == second) == runs_again
+}
