@@ -1,10 +1,5 @@
 # Notes
 
-## Open question
-May an application raise its minimum over units that it has already been asked for? For now that's
-refused with `:already_asked`, though the new minimum fits in the machine. Repossessing the unit
-would break rule 3, dropping the request would break rule 6, and a change asks nobody else.
-
 ## Rules that always hold
 1. Every slot and page has exactly one owner, or is free.
 2. Nothing is taken from me unless I was asked for it and the request's deadline has come.
@@ -53,8 +48,10 @@ would break rule 3, dropping the request would break rule 6, and a change asks n
 - Applications never exit, and a guarantee doesn't hold units empty. Others may use them until
   they're wanted.
 - An application with open requests can raise that minimum only as far as what it holds, less those
-  requests. Its promises don't count, since they may come later or be withdrawn. Once the requests
-  are closed, it can have any minimum that fits.
+  requests. Its promises don't count, since they may come later or be withdrawn. That holds even if
+  a waiter keeps withdrawing and asking again. Once the requests are closed, it can have any minimum
+  that fits.
+- Requests that cross between two applications don't cancel out.
 - A change that wouldn't fit is refused as `:overcommitted`, even if either minimum also covers a
   unit that has been asked for.
 - A change leaves every request and promise as it is. A promise that's above a lowered minimum can
