@@ -1,7 +1,8 @@
 // Takes over or withdraws promises on a machine of a million pages, for test/bulk_promises.sh to
-// time. The argument is `takeovers` or `withdrawals`.
+// time. The argument is `takeovers`, `withdrawals`, or a seed from which to draw an order of calls.
 
-import lender { App, Config, Event, Guarantee }
+import lender { App, Config, Event, Guarantee, Kernel }
+import random
 import lender/scripted { Machine, Run, Script, Step }
 
 const pages = 1 << 20
@@ -70,10 +71,67 @@ fn withdraw_all() {
   check([mule, db].all(app => machine.kernel.held(app, :page) == half), "each ends with half")
 }
 
+// Makes as many calls as there are pages, in bursts of a drawn length. Each burst is one
+// application's, and the clock ticks at a drawn rate.
+fn in_bursts(edit kernel: Kernel, edit rng: random.Rng, call: fn(edit Kernel, Int)) {
+  (burst, per_tick) = (1 << rng.below(5).pow(2), 1 << rng.below(21))
+  var pick = 0
+  for done in 0..pages {
+    if done % burst == 0 { pick = rng.below(1 << 30) }
+    if done % per_tick == 0 { _ = kernel.tick() }
+    if done % 1024 == 0 { _ = kernel.take_trace() }
+    call(edit kernel, pick)
+  }
+}
+
+// Some waiters ask for every page that some givers hold. Then the promises are taken over, or
+// withdrawn, or both of those among new requests and surrenders.
+fn in_drawn_order(seed: u32) {
+  var rng = random.new(seed)
+  var kernel = Kernel.new(Config { slots: 1, pages, patience: u32.max_value() })
+  givers = List.filled_by(1 + rng.below(3), _ => kernel.admit())
+  waiters = List.filled_by(2 + rng.below(4), _ => kernel.admit())
+  taker = kernel.admit()
+  for page in 0..pages { kernel.borrow(givers[page % givers.size], :page, u32(page)) }
+
+  // A waiter that's short of its minimum is never refused.
+  in_bursts(edit kernel, edit rng, (edit asked, pick) => {
+    waiter = waiters[pick % waiters.size]
+    asked.set_guarantee(waiter, Guarantee { pages }) catch _ { panic("no other has a guarantee") }
+    _ = asked.borrow_any(waiter, :page) catch _ { panic("it's short") }
+    asked.set_guarantee(waiter, Guarantee {}) catch _ { panic("it's lower") }
+  })
+
+  kernel.set_guarantee(taker, Guarantee { pages })
+  in_bursts(edit kernel, edit rng, (edit asked, pick) => {
+    kind = if seed % 3 < 2 { Int(seed % 3) } else { pick / 64 % 5 }
+    (waiter, giver) = (waiters[pick % waiters.size], givers[pick % givers.size])
+    {
+      match kind {
+        0 => _ = asked.borrow_any(taker, :page)
+        1 => asked.withdraw(waiter, :page)
+        2 => asked.withdraw(taker, :page)
+        3 => _ = asked.borrow_any(waiter, :page)
+        else => if asked.requests(giver, :page).first() is not none {
+          asked.give_back(
+            giver,
+            :page,
+            u32((asked.held(giver, :page) - 1) * givers.size + Int(giver)),
+          )
+        }
+      }
+    } catch _ {}
+  })
+
+  left = waiters.sum(waiter => kernel.promised(waiter, :page))
+  check(left < pages * 3 / 4, "many of the promises have gone")
+}
+
 fn main() {
   match Env.args() {
     ["takeovers"] => take_over_all()
     ["withdrawals"] => withdraw_all()
-    else => panic("usage: bulk takeovers | withdrawals")
+    [arg] if arg.to_int() is some(seed) => in_drawn_order(u32(seed))
+    else => panic("usage: bulk takeovers | withdrawals | SEED")
   }
 }

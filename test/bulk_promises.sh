@@ -7,6 +7,6 @@ work=$(mktemp -d)
 trap 'rm -rf "$work"' EXIT
 stet build bench/bulk.stet -o "$work/bulk"
 
-for case in takeovers withdrawals; do
+for case in takeovers withdrawals $(seq 24); do
   timeout 10 "$work/bulk" "$case" || { echo "case $case was wrong or too slow (status $?)"; exit 1; }
 done
