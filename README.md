@@ -129,7 +129,8 @@ fn main() {
 | `read_page(app, page)`, `write_page(app, page, value)` | Reads or writes the `u64` in a page that the application owns, at any time and untraced. A page holds 0 whenever it's lent. |
 | `tick()` | Repossesses what's overdue, and says who has the processor. |
 | `end_turn(app)`, `donate(from, to)` | Gives up the rest of a turn, or gives it away. |
-| `owns`, `owner`, `held`, `free`, `minimum`, `requests`, `promised`, `usage`, `now` | Say how things stand. |
+| `requests(app, resource)` | Returns an iterator over the requests that the application has yet to answer, oldest first. It has a `size`, and `list()` copies them. |
+| `owns`, `owner`, `held`, `free`, `minimum`, `promised`, `usage`, `now` | Say how things stand. |
 | `app_count()`, `has_admitted(app)` | Say who has been admitted. |
 | `take_trace()` | Returns the events since it was last called. They pile up until then. |
 
@@ -174,13 +175,15 @@ application, so asking and repossessing takes about 90 ns with 8 of them and 3 �
 costs 20 bytes, and there can be 2^31. A read or a write is an ownership check and one more load or
 store. Changing a guarantee takes about 4 ns, and looks at no other application.
 
-A tick of a script that does nothing but page takes about 60 ns with 8 pages, and 0.5 µs with a
+A tick of a script that does nothing but page takes about 70 ns with 8 pages, and 0.5 µs with a
 million. A disk only takes memory for the blocks that have been written back.
 
-A takeover or a withdrawal looks at every application too, and searches their requests from the
-newest back. That takes about 0.5 µs with a thousand open requests and 35 µs with 65,000. So
-the time to take over half of a machine grows with the square of its size: it's a second for 65,000
-pages, and nearly a minute for 450,000. bench/main.stet measures the times for each call.
+A takeover or a withdrawal looks at every application too, and finds its promise by an index. With a
+few applications that takes 0.1 to 0.2 µs among a thousand open requests, and 0.2 to 0.7 µs among a
+million, in whatever order they were made. With 1,000 applications it takes about 5 µs. Those are
+averages, since each such call first indexes the requests that have come since the last. A script
+takes over or withdraws half of a million pages in about half a second. bench/main.stet measures the
+times for each call.
 
 ## What's proved
 These hold for the kernel, after any sequence of calls. The kernel takes each call to come from the
@@ -270,6 +273,8 @@ checked whenever a script reuses its page or gives it up.
   instructions with valgrind, and they have to be the same with a million units and 65,536
   applications as with four and two. Without valgrind that's skipped, and a test still fails if a
   check scans the machine.
+- That many takeovers or withdrawals are quick. test/bulk_promises.sh gives each of its runs 10
+  seconds for a million pages, with the promises made in many orders.
 
 It's checked at run time that a script's own records agree with the kernel, that those three limits
 aren't passed, and that an application that borrows, withdraws, changes its guarantee or is donated

@@ -9,6 +9,7 @@ pub module
 import ./kernel/ledger
 import ./kernel/pool { Account, Pool }
 import ./kernel/processor { Processor }
+import ./kernel/queue
 import ./kernel/refusal
 import ./kernel/trace { Trace }
 
@@ -18,7 +19,8 @@ pub type App = ledger.App
 pub type Unit = ledger.Unit
 pub type UnitCount = ledger.UnitCount
 pub type Offer = pool.Offer
-pub type Request = pool.Request
+pub type Request = queue.Request
+pub type Requests = queue.Requests
 pub type Refusal = refusal.Refusal
 pub type Ticks = trace.Ticks
 pub type Timing = processor.Timing
@@ -290,9 +292,10 @@ pub fn Kernel.minimum(self, app: App, resource: Resource) -> Size {
   @account(app, resource).minimum
 }
 
-// The requests that an application has yet to answer, oldest first. Each is for one unit.
-pub fn Kernel.requests(self, app: App, resource: Resource) -> read Deque<Request> {
-  @account(app, resource).requests
+// The requests that an application has yet to answer, oldest first. Each is for one unit. They
+// aren't copied, so their `size` and `first()` take constant time.
+pub fn Kernel.requests(self, app: App, resource: Resource) -> Requests {
+  @account(app, resource).requests.iter()
 }
 
 // How many units are on their way to an application.

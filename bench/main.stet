@@ -57,7 +57,7 @@ fn fill(edit kernel: Kernel, app: App) {
   }
 }
 
-// Every page has been asked for, and the promises that go are slow to find among the newer ones.
+// Every page has been asked for, and the promises that go are behind all the newer ones.
 fn measure_promises(pages: lender.UnitCount) -> List<Text> {
   var kernel = Kernel.new(Config { slots: 1, pages })
   (hog, early, late) = (kernel.admit(), kernel.admit(), kernel.admit(Guarantee { pages }))
@@ -124,6 +124,7 @@ fn main() {
     ["open requests", "take over", "withdraw"],
     measure_promises(1 << 10),
     measure_promises(1 << 16),
+    measure_promises(1 << 20),
   ]
   Console.print(unicode.format_table(rows, List.filled(3, unicode.Align.right)))
   Console.print("A tick of eight scripts that compete for pages takes {time_scripts()} ns.")

@@ -145,10 +145,13 @@ fn expect_same(kernel: Kernel, resource: Resource, pool: PlainPool) {
     expect kernel.minimum(app, resource) == pool.minimums[number]
     expect kernel.held(app, resource) == pool.units_of(app).size
     expect kernel.promised(app, resource) == pool.demands.count(demand => demand.waiter == app)
-    expect kernel.requests(app, resource).map(request => (request.waiter, Int(request.deadline)))
-      == pool.demands
-        .filter(demand => demand.asked == app)
-        .map(demand => (demand.waiter, demand.deadline))
+    requests = kernel.requests(app, resource)
+    demands = pool.demands.filter(demand => demand.asked == app)
+    expect requests.map(request => (request.waiter, Int(request.deadline)))
+      == demands.map(demand => (demand.waiter, demand.deadline))
+    expect requests.size == demands.size and requests.is_empty() == demands.is_empty()
+    expect requests.count(request => request.waiter == App(0))
+      == demands.count(demand => demand.waiter == App(0))
   }
 }
 
@@ -251,4 +254,36 @@ test "so do shortages in which the guarantees keep changing" {
 
   expect already_asked > 100
   for event in ["guaranteed", "lost_promise", "repossessed"] { expect seen[event] > 100 }
+}
+
+// Three waiters' requests are mixed in two givers' long queues, and go from the middle of them.
+test "so do takeovers and withdrawals among many requests" {
+  set_time_limit(120s)
+  var rng = random.new(14), seen = Map<Text, Int>()
+  for _ in 0..8 {
+    var pair = Pair.new(Config { slots: 1, pages: 60, patience: 30 })
+    for minimum in [0, 20, 20, 20, 0] { pair.admit(0, minimum) }
+    for _ in 0..60 { pair.make(:borrow_any(u32(rng.below(2)), :page)) }
+    for _ in 0..120 {
+      pair.make(if rng.below(8) == 0 { :tick } else { :borrow_any(u32(2 + rng.below(3)), :page) })
+    }
+
+    for waiter in 2..5 { pair.set_guarantee(App(u32(waiter)), 0, 0) }
+    pair.set_guarantee(App(5), 0, 60)
+    for _ in 0..20 { pair.make(:borrow_any(5, :page)) }
+    for _ in 0..200 {
+      pick = u32(2 + rng.below(4))
+      pair.make(match rng.below(10) {
+        0 => :tick
+        1 => :give_back(u32(rng.below(2)), :page, few(edit rng))
+        2..=4 => :withdraw(pick, :page)
+        5 => :borrow_any(pick, :page)
+        else => :borrow_any(5, :page)
+      })
+    }
+
+    for entry in pair.kernel.take_trace() { seen.increment("{entry.event}".cut('(').0) }
+  }
+
+  for event in ["withdrew", "lost_promise", "repossessed"] { expect seen[event] > 100 }
 }
