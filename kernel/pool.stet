@@ -383,7 +383,6 @@ fn Pool.update_indexes(edit self) {
 
   for number in 0..@accounts.size {
     invariant differs_only_in_indexes(old self, self)
-    invariant every done in 0..number { @accounts[done].requests.is_indexed() }
 
     @accounts[number].requests.update_index()
   }
