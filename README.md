@@ -139,10 +139,10 @@ The patience is the time from a request to its deadline. If the `Config` gives n
 2^32 - 1. One that's given is used exactly, however short. `kernel.patience` is the one in force.
 
 If the grace is shorter than a turn, and a round fits in that limit, the default gives a turn in
-which to answer to a script that keeps a slot of its own, even one that overstays. With any longer
-grace a debt can swallow that turn, and a script that only runs on donations may get none. The
-default allows nothing for write-backs, so give a longer patience to scripts that have a slow disk
-or many updated pages.
+which to answer to a script that keeps a slot of its own, even one that overstays. With a grace of a
+turn or more, a debt can swallow that turn. A script that only runs on donations may get none
+either. The default allows nothing for write-backs, so give a longer patience if scripts have slow
+disks or many updated pages.
 
 A call that's refused fails with a `Refusal`. NOTES.md has the finer rules.
 
