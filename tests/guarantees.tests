@@ -245,3 +245,25 @@ test "a stubborn script can't get out of a request by raising its guarantee" {
   expect log.contains("22  mule  is refused: the new minimum would cover a unit that it has")
   expect log.contains("26  ann   borrows page 0")
 }
+
+test "requests that cross between two applications don't cancel each other" {
+  var kernel = Kernel.new(Config { slots: 1, pages: 6, patience: 5 })
+  (ann, bob) = (kernel.admit(), kernel.admit())
+  borrow_four(edit kernel, ann, :page)
+  for page in 4..6 { kernel.borrow(bob, :page, u32(page)) }
+  expect kernel.borrow_any(bob, :page) == :promised(5)
+
+  run_until(edit kernel, 1)
+  kernel.set_guarantee(ann, Guarantee { pages: 3 })
+  expect kernel.borrow_any(ann, :page) == :promised(6)
+  _ = kernel.take_trace()
+  run_until(edit kernel, 6)
+  expect kernel.take_trace() == [
+    Entry { at: 5, app: ann, event: :repossessed(:page, 0) },
+    Entry { at: 5, app: bob, event: :lent(:page, 0) },
+    Entry { at: 6, app: bob, event: :repossessed(:page, 4) },
+    Entry { at: 6, app: ann, event: :lent(:page, 4) },
+  ]
+
+  expect kernel.held(ann, :page) == 4 and kernel.held(bob, :page) == 2
+}

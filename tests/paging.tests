@@ -321,3 +321,24 @@ test "a flush goes from the lowest block, leaves out those only read, and then t
   expect story(machine.run(20), ann)[3..]
     == [(8, :wrote_back(4, 2, 1)), (9, :wrote_back(9, 0, 1)), (12, :faulted(2, 0))]
 }
+
+// Ann is asked at tick 31, while her load into page 1 is paused.
+test "a request for an updated spare page waits for a load, and then for its write-back" {
+  var machine = Machine.new(Config { slots: 2, pages: 2 }, [
+    Script { ..ann_doing([spare(1), :update(0), essential(1), :read(1)]), disk_time: 10 },
+    bob_doing([:end_turn, essential(1)]),
+  ])
+
+  expect machine.run(46).notes
+    .has(Note { at: 31, app: ann, what: :kernel(:asked(:page, bob, 131)) })
+  expect machine.page_of(ann, 1) is none
+  _ = machine.run(1)
+  expect machine.page_of(ann, 1) == 1
+
+  run = machine.run(43)
+  expect run.disk_ticks.first() == 48
+  expect story(run, ann) == [(81, :wrote_back(0, 0, 1)), (82, :kernel(:surrendered(:page, 0)))]
+  outcome = machine.outcome(ann)
+  expect (outcome.reads, outcome.faults, outcome.disk_ticks, outcome.updates_lost) == (1, 2, 30, 0)
+  expect machine.on_disk(ann, 0) == 1
+}

@@ -234,3 +234,18 @@ test "the default patience is a round of overstayed turns, from 100 up to the lo
 test "a patience that's given is in force, however short" {
   expect Kernel.new(Config { slots: 12, pages: 0, patience: 1 }).patience == 1
 }
+
+test "an application's requests are counted and indexed without the one that was withdrawn" {
+  var kernel = hogged(8, [0, 0, 0])
+  for now, app in [bob, ann, bob, bob] {
+    expect_promises(edit kernel, app, :page, [now + 5])
+    wait(edit kernel, 1)
+  }
+
+  kernel.withdraw(ann, :page)
+  expect owed_by(kernel, hog, :page) == [(bob, 5), (bob, 7), (bob, 8)]
+  requests = kernel.requests(hog, :page)
+  expect requests.size == 3 and requests.list().size == 3
+  expect requests.first()?.deadline == 5 and requests.last()?.deadline == 8
+  expect requests.get(1)?.deadline == 7 and requests.get(3) is none
+}

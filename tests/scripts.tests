@@ -118,3 +118,49 @@ test "a script that surrenders its only slot never runs again, unless a guarante
   expect machine.kernel.owner(:slot, 1) == if runs_again { second } else { none }
   expect machine.run(100).ticks.any(activity => activity.app() == second) == runs_again
 }
+
+test "claiming a slot that a script already has borrows nothing, and leaves a spare one spare" {
+  steps: List<scripted.Step> = [
+    :hold(1, :spare, :slot),
+    :claim_slot(1),
+    :hold(0, :spare, :slot),
+    :work(1000),
+  ]
+  var machine =
+    Machine.new(Config { slots: 3, pages: 0 }, [Script { name: "ann", slots: [0, 0], steps }])
+  expect machine.run(3).log().lines() == [
+    "0  ann  borrows slot 0",
+    "1  ann  gets its turn in slot 0",
+    "1  ann  borrows slot 1",
+    "3  ann  gives back slot 1",
+  ]
+}
+
+test "a script can't boot with a slot past the end of the vector" {
+  _ = Machine.new(Config { slots: 3, pages: 0 }, [worker("ann", 3)]) catch error {
+    expect "{error}" == "can't start ann: there's no slot or page with that number"
+    return
+  }
+
+  panic("it booted")
+}
+
+test "a script that's evicted while it saves for an end_turn gives up its next turn" {
+  timing = Timing { turn: 6, warning: 2, grace: 1 }
+  var machine = Machine.new(Config { slots: 1, pages: 0, timing }, [
+    Script { ..worker("ann", 0), steps: [:work(6), :end_turn], on_warning: :ignore, save_time: 3 },
+  ])
+
+  run = machine.run(20)
+  expect run.notes.filter(note => note.at == 8).map(note => note.what) == [
+    :kernel(:overstayed(1)),
+    :kernel(:evicted),
+    :lost_work(6),
+    :kernel(:turn_began(0)),
+    :kernel(:deducted(1)),
+    :kernel(:yielded),
+  ]
+
+  expect run.chart().lines()[1] == "ann   ####ww!#....####ww!#"
+  expect machine.outcome(first) == Outcome { evictions: 2, lost_work: 12 }
+}

@@ -283,3 +283,26 @@ test "with a shorter grace, some of that turn is left in which to answer" {
   expect times_of(run, tidy, :surrendered(:page, 1)) == [108]
   expect machine.outcome(tidy).repossessed == 0
 }
+
+test "a script that answers as it's warned surrenders, saves and ends its turn, in that order" {
+  (ann, bob) = (App(0), App(1))
+  var machine = Machine.new(Config { slots: 2, pages: 2 }, [
+    Script {
+      name: "ann",
+      slots: [0],
+      steps: [:hold(2, :spare, :page), :work(1000)],
+      on_request: :after(18),
+    },
+    Script { name: "bob", slots: [1], steps: [:hold(1, :essential, :page), :work(1000)] },
+  ])
+
+  run = machine.run(29)
+  expect times_of(run, ann, :asked(:page, bob, 111)) == [11]
+  expect run.notes.filter(note => note.at == 29).map(note => (note.app, note.what)) == [
+    (ann, :kernel(:warned)),
+    (ann, :kernel(:surrendered(:page, 1))),
+    (bob, :kernel(:lent(:page, 1))),
+    (ann, :saved_work(8)),
+    (ann, :kernel(:yielded)),
+  ]
+}
