@@ -3,19 +3,19 @@
 pub module
 
 import unicode
-import ./apps/holdings
 import ./apps/log { Log }
 import ./apps/note
 import ./apps/pager
 import ./apps/process { Process }
 import ./apps/run
 import ./apps/script
+import ./apps/shelves
 import ./lender { Activity, App, Config, Kernel, Refusal, Tick, Unit }
 
 pub type Script = script.Script
 pub type Step = script.Step
 pub type Effort = script.Effort
-pub type Purpose = holdings.Purpose
+pub type Purpose = shelves.Purpose
 pub type Reaction = script.Reaction
 pub type Block = pager.Block
 pub type Policy = pager.Policy
@@ -88,13 +88,13 @@ pub fn Machine.outcome(self, app: App) -> Outcome { @processes[Int(app)].outcome
 
 // Returns none if the block isn't in any of the application's pages.
 pub fn Machine.page_of(self, app: App, block: Block) -> Unit? {
-  @processes[Int(app)].pager.page_of(block)
+  @processes[Int(app)].holdings.pages.page_of(block)
 }
 
 // Returns a block's count on the application's disk, which leaves out updates that are only in a
 // page.
 pub fn Machine.on_disk(self, app: App, block: Block) -> u64 {
-  @processes[Int(app)].pager.on_disk(block)
+  @processes[Int(app)].holdings.pages.on_disk(block)
 }
 
 // Sets the applications side by side, with a column for each.

@@ -1,10 +1,11 @@
 // Plays one script, using only the calls that the kernel offers to everybody.
 
 import ../lender { Activity, App, Entry, Kernel, Refusal, Resource, Unit }
-import ./holdings { Holdings, Purpose }
+import ./holdings { Holdings }
 import ./log { Log }
-import ./pager { Block, Frame, Pager }
+import ./pager { Block }
 import ./script { Script }
+import ./shelves { Held, Purpose }
 
 // How an application has fared. Work is counted in ticks.
 pub data Outcome {
@@ -31,9 +32,7 @@ pub type Process {
   app: App,
   pub readonly script: Script,
   pub readonly outcome: Outcome = Outcome {},
-  slots: Holdings = Holdings.new(),
-  pages: Holdings = Holdings.new(),  // The empty ones, and those that it awaits.
-  pub readonly pager: Pager,
+  pub readonly holdings: Holdings,
   transfer: Transfer? = none,  // One that has had a tick, and needs more.
   step: Size = 0,
   ticks_into_step: Size = 0,
@@ -42,30 +41,29 @@ pub type Process {
 }
 
 pub fn Process.new(app: App, take script: Script) -> Process {
-  Process { app, pager: Pager.new(script.policy), script }
+  Process { app, holdings: Holdings.new(script.policy), script }
 }
 
 // Borrows a particular slot, unless it already has it.
 pub fn Process.claim_slot(edit self, slot: Unit, edit kernel: Kernel) fails Refusal {
   if kernel.owns(@app, :slot, slot) { return }
   kernel.borrow(@app, :slot, slot)
-  @slots.await_one(:essential)
+  @holdings.await_one(:essential, :slot)
 }
 
 // Surrenders a unit for one request that it's ready to answer. Returns false if there's none, or if
 // the answer has to wait for the disk.
 pub fn Process.answer_request(edit self, edit kernel: Kernel, edit log: Log) -> Bool {
   for resource in Resource.all {
-    purpose = @purpose_to_surrender(resource, kernel) else continue
-    if resource is :page and @is_transferring_choice(purpose) { continue }
-    if @write_back_before_release(purpose, resource) is not none { continue }
+    held = @next_to_surrender(resource, kernel) else continue
+    if held.updates > 0 or (resource is :page and @transfer?.page == held.unit) { continue }
 
-    if purpose is :essential {
+    if held.purpose is :essential {
       log.add(@app, :nothing_spare(resource), edit kernel)
       @outcome.essentials_lost += 1
     }
 
-    @release(purpose, resource, edit kernel)
+    @give_back(resource, held, edit kernel)
     return true
   }
 
@@ -130,8 +128,8 @@ pub fn Process.run(
     }
     :read(block) => if not @access(block, is_update: false, edit kernel, edit log) { return }
     :update(block) => if not @access(block, is_update: true, edit kernel, edit log) { return }
-    :flush => if @pager.lowest_updated() is some(frame) {
-      @advance(write_back_of(frame), edit kernel, edit log)
+    :flush => if @next_to_flush() is some(write_back) {
+      @advance(write_back, edit kernel, edit log)
       return
     }
   }
@@ -143,21 +141,18 @@ pub fn Process.run(
 // Learns of something that the kernel did to this application.
 pub fn Process.notice(edit self, entry: Entry, edit kernel: Kernel, edit log: Log) {
   match entry.event {
-    :lent(resource, unit) => @holdings(resource).receive(unit)
+    :lent(resource, unit) => @holdings.receive(resource, unit)
     :surrendered(_, _) => @outcome.surrendered += 1
     :repossessed(resource, unit) => {
       @outcome.repossessed += 1
-      purpose = match resource {
-        :slot => @slots.take_oldest(unit)
-        :page => @lose_page(unit, edit kernel, edit log)
-      }
-
-      if purpose is :essential {
+      lost = @holdings.lose(resource, unit)
+      if resource is :page { @lose_page(lost, edit kernel, edit log) }
+      if lost.purpose is :essential {
         @outcome.essentials_lost += 1
         log.add(@app, :lost_essential(resource, unit), edit kernel)
       }
     }
-    :lost_promise(resource, _, _) => @holdings(resource).lose_promise()
+    :lost_promise(resource, _, _) => @holdings.lose_promise(resource)
     :warned => @ticks_since_warning = 0
     :evicted => {
       lost = replace(edit @outcome.unsaved_work, 0)
@@ -175,20 +170,22 @@ fn Process.is_heeding(self, activity: Activity) -> Bool {
   activity is not :running(_) and @script.on_warning.is_due(@ticks_since_warning)
 }
 
-// Says which kind of unit has to go, if there's a request that it's ready to answer.
-fn Process.purpose_to_surrender(self, resource: Resource, kernel: Kernel) -> Purpose? {
+// Chooses the unit to part with, if there's a request that it's ready to answer.
+fn Process.next_to_surrender(self, resource: Resource, kernel: Kernel) -> Held? {
   request = try kernel.requests(@app, resource).first()
   asked_at = request.deadline - kernel.patience
   if not @script.on_request.is_due(kernel.now() - asked_at) { return none }
-  has_spare =
-    @holdings(resource).has_unit(:spare) or (resource is :page and @pager.count(:spare) > 0)
-  if has_spare { :spare } else { :essential }
+  @holdings.next_to_go(:spare, resource)
+    else @holdings.next_to_go(:essential, resource)
+    else panic("it's only asked for what it holds")
 }
 
 // Returns the transfer that's under way, or else the write-back that a request is waiting for.
 fn Process.transfer_before_step(self, kernel: Kernel) -> Transfer? {
-  @transfer else @write_back_before_release(try @purpose_to_surrender(:page, kernel), :page)
+  @transfer else write_back_of(try @next_to_surrender(:page, kernel))
 }
+
+fn Process.next_to_flush(self) -> Transfer? { write_back_of(try @holdings.pages.lowest_updated()) }
 
 // Spends this tick on a read or an update, or on getting its block. Says whether the step is over.
 fn Process.access(
@@ -198,12 +195,12 @@ fn Process.access(
   edit kernel: Kernel,
   edit log: Log,
 ) -> Bool {
-  page = @pager.page_of(block) else return not @fault(block, edit kernel, edit log)
+  page = @holdings.pages.page_of(block) else return not @fault(block, edit kernel, edit log)
   count = @read_page(page, kernel)
-  @pager.touch(block)
+  @holdings.pages.touch(block)
   if is_update {
     @write_page(page, count + 1, edit kernel)
-    @pager.update(block)
+    @holdings.pages.update(block)
     @outcome.updates += 1
   } else {
     @outcome.reads += 1
@@ -215,20 +212,13 @@ fn Process.access(
 // Spends this tick on loading a block, on making room for it, or on waiting for a page. Returns
 // false if it has no page to wait for, and skips the step.
 fn Process.fault(edit self, block: Block, edit kernel: Kernel, edit log: Log) -> Bool {
-  transfer = if @pages.first_to_fill() is some(page) {
-    Transfer { kind: :load, block, page }
-  } else if @pager.choice() is some(frame) {
-    if frame.updates > 0 {
-      write_back_of(frame)
-    } else {
-      Transfer { kind: :load, block, page: frame.page }
-    }
-  } else {
+  page = @holdings.pages.next_to_fill() else {
     is_promised = kernel.promised(@app, :page) > 0
     if not is_promised { log.add(@app, :skipped(block), edit kernel) }
     return is_promised
   }
 
+  transfer = write_back_of(page) else Transfer { kind: :load, block, page: page.unit }
   if transfer.kind is :load {
     @outcome.faults += 1
     log.add(@app, :faulted(block, transfer.page), edit kernel)
@@ -250,64 +240,35 @@ fn Process.advance(edit self, transfer: Transfer, edit kernel: Kernel, edit log:
   @transfer = none
   match kind {
     :load => {
-      purpose = @pager.unload(page) else @pages.take_oldest(page)
-      @write_page(page, @pager.on_disk(block), edit kernel)
-      @pager.load(block, page, purpose)
+      @write_page(page, @holdings.pages.on_disk(block), edit kernel)
+      @holdings.pages.load(block, page)
     }
     :write_back => {
       count = @read_page(page, kernel)
-      @pager.write_back(block, count)
+      @holdings.pages.write_back(block, count)
       log.add(@app, :wrote_back(block, page, count), edit kernel)
     }
   }
 }
 
-fn write_back_of(frame: Frame) -> Transfer {
-  Transfer { kind: :write_back, block: frame.block, page: frame.page }
+// Returns the write-back that a page needs, if it has updates that aren't on disk.
+fn write_back_of(page: Held) -> Transfer? {
+  if page.updates == 0 { return none }
+  Transfer { kind: :write_back, block: try page.block, page: page.unit }
 }
 
-// Forgets a page that was repossessed, and says what it was for.
-fn Process.lose_page(edit self, page: Unit, edit kernel: Kernel, edit log: Log) -> Purpose {
-  if @transfer?.page == page { @transfer = none }
-  frame = @pager.lose(page) else return @pages.take_oldest(page)
-  @outcome.updates_lost += frame.updates
-  if frame.updates > 0 {
-    log.add(@app, :lost_updates(frame.block, page, frame.updates), edit kernel)
+// Abandons any transfer of a page that was repossessed, and reports the updates that went with it.
+fn Process.lose_page(edit self, page: Held, edit kernel: Kernel, edit log: Log) {
+  if @transfer?.page == page.unit { @transfer = none }
+  if page.updates > 0 and page.block is some(block) {
+    @outcome.updates_lost += page.updates
+    log.add(@app, :lost_updates(block, page.unit, page.updates), edit kernel)
   }
-
-  frame.purpose
 }
 
-// Returns the write-back that has to finish before it can release a unit, if there's one.
-fn Process.write_back_before_release(self, purpose: Purpose, resource: Resource) -> Transfer? {
-  if resource is :slot or @pages.has_unit(purpose) { return none }
-  frame = try @pager.choice_for(purpose)
-  if frame.updates > 0 { write_back_of(frame) } else { none }
-}
-
-// Says whether the page that it would release is the one that a transfer is using.
-fn Process.is_transferring_choice(self, purpose: Purpose) -> Bool {
-  @transfer is some(transfer)
-    and (@pages.newest(purpose) else @pager.choice_for(purpose)?.page) == transfer.page
-}
-
-// Gives back the newest unit that has no block in it, or else the policy's choice of page.
-fn Process.release(edit self, purpose: Purpose, resource: Resource, edit kernel: Kernel) {
-  unit = @holdings(resource).take_newest(purpose) else {
-    frame = @pager.choice_for(purpose) else panic("it only parts with what it holds")
-    _ = @pager.unload(frame.page)
-    frame.page
-  }
-
-  kernel.give_back(@app, resource, unit) catch _ { panic("it owns all that its records list") }
-}
-
-// Counts the units that it holds or awaits for a purpose.
-fn Process.count(self, purpose: Purpose, resource: Resource) -> Int {
-  match resource {
-    :slot => @slots.count(purpose)
-    :page => @pages.count(purpose) + @pager.count(purpose)
-  }
+fn Process.give_back(edit self, resource: Resource, held: Held, edit kernel: Kernel) {
+  @holdings.release(resource, held)
+  kernel.give_back(@app, resource, held.unit) catch _ { panic("it owns all that its records list") }
 }
 
 // Withdraws promises, and then gives back units, until it has no more than that many. A unit may
@@ -320,12 +281,13 @@ fn Process.cut_down(
   resource: Resource,
   edit kernel: Kernel,
 ) -> Transfer? {
-  while @count(purpose, resource) > count {
-    if @holdings(resource).stop_awaiting(purpose) {
+  while @holdings.count(purpose, resource) > count {
+    if @holdings.stop_awaiting(purpose, resource) {
       kernel.withdraw(@app, resource) catch _ { panic("it has been promised all that it awaits") }
     } else {
-      if @write_back_before_release(purpose, resource) is some(write_back) { return write_back }
-      @release(purpose, resource, edit kernel)
+      held = @holdings.next_to_go(purpose, resource) else panic("it has more than that many")
+      if write_back_of(held) is some(write_back) { return write_back }
+      @give_back(resource, held, edit kernel)
     }
   }
 
@@ -335,16 +297,9 @@ fn Process.cut_down(
 // Borrows until it has that many. If it's refused, it keeps what it has borrowed so far.
 fn Process.top_up(edit self, count: Size, purpose: Purpose, resource: Resource, edit kernel: Kernel)
     fails Refusal {
-  while @count(purpose, resource) < count {
+  while @holdings.count(purpose, resource) < count {
     _ = kernel.borrow_any(@app, resource)
-    @holdings(resource).await_one(purpose)
-  }
-}
-
-fn Process.holdings(self, resource: Resource) -> edit Holdings {
-  match resource {
-    :slot => @slots
-    :page => @pages
+    @holdings.await_one(purpose, resource)
   }
 }
 
