@@ -4,7 +4,7 @@ import ../lender { Activity, App, Entry, Kernel, Refusal, Resource, Unit }
 import ./holdings { Holdings }
 import ./log { Log }
 import ./pager { Block }
-import ./script { Script }
+import ./script { Effort, Script }
 import ./shelves { Held, Purpose }
 
 // How an application has fared. Work is counted in ticks.
@@ -27,6 +27,13 @@ type Direction = load | write_back
 
 // A block on its way between the disk and a page.
 data Transfer { kind: Direction, block: Block, page: Unit, ticks: Size = 0 }
+
+// How far a script has got with its step on this tick.
+type Progress =
+  | done
+  | unfinished            // It comes back to the step on its next tick.
+  | needs_disk(Transfer)  // The step is unfinished, and this tick goes to that transfer.
+  | refused(Refusal)      // It gives up on the step.
 
 pub type Process {
   app: App,
@@ -78,64 +85,107 @@ pub fn Process.run(
   apps: Map<Text, App>,
   edit log: Log,
 ) {
+  progress = @play(activity, edit kernel, apps, edit log)
+  @follow_up(progress, edit kernel, edit log)
+}
+
+// Heeds a warning, or else turns to a transfer that can't wait, or else takes its step.
+fn Process.play(
+  edit self,
+  activity: Activity,
+  edit kernel: Kernel,
+  apps: Map<Text, App>,
+  edit log: Log,
+) -> Progress {
   is_heeding = @is_heeding(activity)
   if activity is not :running(_) { @ticks_since_warning += 1 }
+  if is_heeding { return @heed_warning(edit kernel, edit log) }
+  if @transfer_before_step(kernel) is some(transfer) { return :needs_disk(transfer) }
+  @take_step(edit kernel, apps, edit log) catch refusal { :refused(refusal) }
+}
 
-  // An end_turn does just what a warning wants, so it's only put off during a transfer.
-  if is_heeding and (@script.steps[@step] is not :end_turn or @transfer is not none) {
-    if @save(edit kernel, edit log) { @end_turn(edit kernel) }
-    return
-  }
-
-  if not is_heeding and @transfer_before_step(kernel) is some(transfer) {
-    @advance(transfer, edit kernel, edit log)
-    return
-  }
-
-  match @script.steps[@step] {
-    :work(effort) => {
-      @outcome.unsaved_work += 1
-      @ticks_into_step += 1
-      if @ticks_into_step < effort { return }
+// Spends the rest of the tick as its progress calls for.
+fn Process.follow_up(edit self, progress: Progress, edit kernel: Kernel, edit log: Log) {
+  match progress {
+    :done => @go_to_next_step()
+    :unfinished => {}
+    :needs_disk(transfer) => @advance(transfer, edit kernel, edit log)
+    :refused(refusal) => {
+      log.add(@app, :refused(refusal), edit kernel)
+      if @script.steps[@step] is :donate(_) { @end_turn(edit kernel) }
+      @go_to_next_step()
     }
+  }
+}
+
+fn Process.go_to_next_step(edit self) {
+  @ticks_into_step = 0
+  @step = if @step + 1 < @script.steps.size { @step + 1 } else { 0 }
+}
+
+fn Process.take_step(
+  edit self,
+  edit kernel: Kernel,
+  apps: Map<Text, App>,
+  edit log: Log,
+) -> Progress fails Refusal {
+  match @script.steps[@step] {
+    :work(effort) => @work_toward(effort)
     :hold(count, purpose, resource) => {
       if @cut_down(count, purpose, resource, edit kernel) is some(write_back) {
-        @advance(write_back, edit kernel, edit log)
-        return
+        return :needs_disk(write_back)
       }
 
-      @top_up(count, purpose, resource, edit kernel) catch refusal {
-        log.add(@app, :refused(refusal), edit kernel)
-      }
+      @top_up(count, purpose, resource, edit kernel)
+      :done
     }
-    :claim_slot(slot) => @claim_slot(slot, edit kernel) catch refusal {
-      log.add(@app, :refused(refusal), edit kernel)
+    :claim_slot(slot) => {
+      @claim_slot(slot, edit kernel)
+      :done
     }
-    :set_guarantee(guarantee) => kernel.set_guarantee(@app, guarantee) catch refusal {
-      log.add(@app, :refused(refusal), edit kernel)
+    :set_guarantee(guarantee) => {
+      kernel.set_guarantee(@app, guarantee)
+      :done
     }
     :donate(name) => {
       recipient = apps.get(name) else panic("the names were checked at boot")
-      if not @save(edit kernel, edit log) { return }
-      kernel.donate(@app, recipient) catch refusal {
-        log.add(@app, :refused(refusal), edit kernel)
-        @end_turn(edit kernel)
-      }
+      @save_and_donate(recipient, edit kernel, edit log)
     }
-    :end_turn => {
-      if not @save(edit kernel, edit log) { return }
-      @end_turn(edit kernel)
-    }
-    :read(block) => if not @access(block, is_update: false, edit kernel, edit log) { return }
-    :update(block) => if not @access(block, is_update: true, edit kernel, edit log) { return }
-    :flush => if @next_to_flush() is some(write_back) {
-      @advance(write_back, edit kernel, edit log)
-      return
-    }
+    :end_turn => @save_and_end_turn(edit kernel, edit log)
+    :read(block) => @access(block, is_update: false, edit kernel, edit log)
+    :update(block) => @access(block, is_update: true, edit kernel, edit log)
+    :flush => if @next_to_flush() is some(write_back) { :needs_disk(write_back) } else { :done }
   }
+}
 
-  @ticks_into_step = 0
-  @step = if @step + 1 < @script.steps.size { @step + 1 } else { 0 }
+fn Process.work_toward(edit self, effort: Effort) -> Progress {
+  @outcome.unsaved_work += 1
+  @ticks_into_step += 1
+  if @ticks_into_step < effort { :unfinished } else { :done }
+}
+
+// Its step is put off. But an end_turn does just what a warning wants, so this completes one,
+// unless a transfer has to come first.
+fn Process.heed_warning(edit self, edit kernel: Kernel, edit log: Log) -> Progress {
+  progress = @save_and_end_turn(edit kernel, edit log)
+  if @script.steps[@step] is :end_turn and @transfer is none { progress } else { :unfinished }
+}
+
+fn Process.save_and_end_turn(edit self, edit kernel: Kernel, edit log: Log) -> Progress {
+  if not @save(edit kernel, edit log) { return :unfinished }
+  @end_turn(edit kernel)
+  :done
+}
+
+fn Process.save_and_donate(
+  edit self,
+  recipient: App,
+  edit kernel: Kernel,
+  edit log: Log,
+) -> Progress fails Refusal {
+  if not @save(edit kernel, edit log) { return :unfinished }
+  kernel.donate(@app, recipient)
+  :done
 }
 
 // Learns of something that the kernel did to this application.
@@ -187,15 +237,15 @@ fn Process.transfer_before_step(self, kernel: Kernel) -> Transfer? {
 
 fn Process.next_to_flush(self) -> Transfer? { write_back_of(try @holdings.pages.lowest_updated()) }
 
-// Spends this tick on a read or an update, or on getting its block. Says whether the step is over.
+// Spends this tick on a read or an update, or on getting its block.
 fn Process.access(
   edit self,
   block: Block,
   is_update: Bool,
   edit kernel: Kernel,
   edit log: Log,
-) -> Bool {
-  page = @holdings.pages.page_of(block) else return not @fault(block, edit kernel, edit log)
+) -> Progress {
+  page = @holdings.pages.page_of(block) else return @fault(block, edit kernel, edit log)
   count = @read_page(page, kernel)
   @holdings.pages.touch(block)
   if is_update {
@@ -206,31 +256,29 @@ fn Process.access(
     @outcome.reads += 1
   }
 
-  true
+  :done
 }
 
-// Spends this tick on loading a block, on making room for it, or on waiting for a page. Returns
-// false if it has no page to wait for, and skips the step.
-fn Process.fault(edit self, block: Block, edit kernel: Kernel, edit log: Log) -> Bool {
-  page = @holdings.pages.next_to_fill() else {
-    is_promised = kernel.promised(@app, :page) > 0
-    if not is_promised { log.add(@app, :skipped(block), edit kernel) }
-    return is_promised
+// Loads a block, or makes room for it, or waits for a page. With none to wait for, it skips the
+// step.
+fn Process.fault(self, block: Block, edit kernel: Kernel, edit log: Log) -> Progress {
+  if @holdings.pages.next_to_fill() is some(page) {
+    return :needs_disk(write_back_of(page) else Transfer { kind: :load, block, page: page.unit })
   }
 
-  transfer = write_back_of(page) else Transfer { kind: :load, block, page: page.unit }
-  if transfer.kind is :load {
-    @outcome.faults += 1
-    log.add(@app, :faulted(block, transfer.page), edit kernel)
-  }
-
-  @advance(transfer, edit kernel, edit log)
-  true
+  if kernel.promised(@app, :page) > 0 { return :unfinished }
+  log.add(@app, :skipped(block), edit kernel)
+  :done
 }
 
 // Spends this tick on a transfer, which takes effect if it's the last.
 fn Process.advance(edit self, transfer: Transfer, edit kernel: Kernel, edit log: Log) {
   Transfer { kind, block, page, ticks } = transfer
+  if kind is :load and ticks == 0 {
+    @outcome.faults += 1
+    log.add(@app, :faulted(block, page), edit kernel)
+  }
+
   @outcome.disk_ticks += 1
   if ticks + 1 < @script.disk_time {
     @transfer = Transfer { ..transfer, ticks: ticks + 1 }
