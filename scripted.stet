@@ -10,7 +10,7 @@ import ./apps/process { Process }
 import ./apps/run
 import ./apps/script
 import ./apps/shelves
-import ./lender { Activity, App, Config, Kernel, Refusal, Tick, Unit }
+import ./lender { Activity, App, Config, Kernel, Refusal, Unit }
 
 pub type Script = script.Script
 pub type Step = script.Step
@@ -66,19 +66,15 @@ pub fn Machine.new(config: Config, scripts: [Script]) -> Machine fails BootError
 
 // Runs for some more ticks. The result has an item for each, so make a very long run in pieces.
 pub fn Machine.run(edit self, ticks: Size) -> Run {
-  first_tick = @kernel.now() + 1
-  var activities = List<Activity>(), log = Log.new(), disk_ticks = List<Tick>()
+  var log = Log.new(@apps.keys(), @kernel.now())
   for _ in 0..ticks {
     activity = @kernel.tick()
-    activities.push(activity)
+    log.begin_tick(@kernel.now(), activity)
     @deliver_events(edit log)
-    app = activity.app() else continue
-    before = @outcome(app).disk_ticks
-    @resume(app, activity, edit log)
-    if @outcome(app).disk_ticks > before { disk_ticks.push(@kernel.now()) }
+    if activity.app() is some(app) { @resume(app, activity, edit log) }
   }
 
-  Run { names: @apps.keys(), first_tick, ticks: activities, notes: log.into_notes(), disk_ticks }
+  log.into_run()
 }
 
 // Finds an application by the name of its script.
@@ -138,16 +134,24 @@ fn Machine.start(edit self, script: Script) fails Refusal {
 
 // Lets the application that has this tick answer its requests, and then take a step. Units are
 // surrendered one at a time, so that it always knows what it holds.
+//
+// A script's notes go straight into the log, but the kernel's events wait in its trace until
+// they're delivered. So each of these calls has to make its notes before it causes any event. A
+// note that comes after events, such as a refusal that ends a hold, is left to `follow_up`.
 fn Machine.resume(edit self, app: App, activity: Activity, edit log: Log) {
   while @processes[Int(app)].answer_request(edit @kernel, edit log) { @deliver_events(edit log) }
 
-  @processes[Int(app)].run(activity, edit @kernel, @apps, edit log)
+  progress = @processes[Int(app)].play(activity, edit @kernel, @apps, edit log)
+  @deliver_events(edit log)
+  @processes[Int(app)].follow_up(progress, edit @kernel, edit log)
   @deliver_events(edit log)
 }
 
-// Moves the kernel's latest events to the log, and tells each application of its own.
+// Logs each of the kernel's latest events, and tells its application before it logs the next. So a
+// note of what a repossession or an eviction cost comes right after that event.
 fn Machine.deliver_events(edit self, edit log: Log) {
-  log.deliver(edit @kernel, (entry, edit kernel, edit same_log) => {
-    @processes[Int(entry.app)].notice(entry, edit kernel, edit same_log)
-  })
+  for entry in @kernel.take_trace() {
+    log.add_event(entry)
+    @processes[Int(entry.app)].notice(entry.event, edit log)
+  }
 }

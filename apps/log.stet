@@ -1,37 +1,32 @@
-// Merges the kernel's trace with the applications' own notes, in the order that things happened.
+// Records a run as it happens. Each note goes on the end, so see `Machine.resume` for how the
+// scripts' notes and the kernel's events come in the right order.
 
-import ../lender { App, Entry, Kernel }
+import ../lender { Activity, App, Entry, Tick }
 import ./note { Happening, Note }
+import ./run { Run }
 
-pub type Log {
-  notes: List<Note> = [],
-  undelivered: List<Entry> = [],  // They're in the notes, but their applications haven't been told.
+pub type Log { now: Tick, run: Run }
+
+// Begins a run whose first tick is the one after `now`.
+pub fn Log.new(take names: List<Text>, now: Tick) -> Log {
+  Log { now, run: Run { names, first_tick: now + 1, ticks: [], notes: [] } }
 }
 
-pub fn Log.new() -> Log { Log {} }
-
-// Adds an application's note, after all that the kernel has done so far.
-pub fn Log.add(edit self, app: App, what: Happening, edit kernel: Kernel) {
-  for entry in kernel.take_trace() {
-    @add_event(entry)
-    @undelivered.push(entry)
-  }
-
-  @notes.push(Note { at: kernel.now(), app, what })
+pub fn Log.begin_tick(edit self, now: Tick, activity: Activity) {
+  @now = now
+  @run.ticks.push(activity)
 }
 
-// Passes each new event to `notice`. What that notes of a tick's events follows the one that it's
-// about, and not the last of them.
-pub fn Log.deliver(edit self, edit kernel: Kernel, notice: fn(Entry, edit Kernel, edit Log)) {
-  for entry in replace(edit @undelivered, []) { notice(entry, edit kernel, edit self) }
-  for entry in kernel.take_trace() {
-    @add_event(entry)
-    notice(entry, edit kernel, edit self)
-  }
+// Adds a script's own note of something that happened on this tick.
+pub fn Log.add(edit self, app: App, what: Happening) {
+  @run.notes.push(Note { at: @now, app, what })
 }
 
-pub fn Log.into_notes(take self) -> List<Note> { take @notes }
-
-fn Log.add_event(edit self, entry: Entry) {
-  @notes.push(Note { at: entry.at, app: entry.app, what: :kernel(entry.event) })
+pub fn Log.add_event(edit self, entry: Entry) {
+  @run.notes.push(Note { at: entry.at, app: entry.app, what: :kernel(entry.event) })
 }
+
+// Records that this tick was spent on a transfer.
+pub fn Log.add_disk_tick(edit self) { @run.disk_ticks.push(@now) }
+
+pub fn Log.into_run(take self) -> Run { take @run }

@@ -1,6 +1,6 @@
 // Plays one script, using only the calls that the kernel offers to everybody.
 
-import ../lender { Activity, App, Entry, Kernel, Refusal, Resource, Unit }
+import ../lender { Activity, App, Event, Kernel, Refusal, Resource, Unit }
 import ./holdings { Holdings }
 import ./log { Log }
 import ./pager { Block }
@@ -23,13 +23,13 @@ pub data Outcome {
   updates_lost: Size = 0,
 }
 
-type Direction = load | write_back
+pub type Direction = load | write_back
 
 // A block on its way between the disk and a page.
-data Transfer { kind: Direction, block: Block, page: Unit, ticks: Size = 0 }
+pub data Transfer { kind: Direction, block: Block, page: Unit, ticks: Size = 0 }
 
 // How far a script has got with its step on this tick.
-type Progress =
+pub type Progress =
   | done
   | unfinished            // It comes back to the step on its next tick.
   | needs_disk(Transfer)  // The step is unfinished, and this tick goes to that transfer.
@@ -66,7 +66,7 @@ pub fn Process.answer_request(edit self, edit kernel: Kernel, edit log: Log) -> 
     if held.updates > 0 or (resource is :page and @transfer?.page == held.unit) { continue }
 
     if held.purpose is :essential {
-      log.add(@app, :nothing_spare(resource), edit kernel)
+      log.add(@app, :nothing_spare(resource))
       @outcome.essentials_lost += 1
     }
 
@@ -77,20 +77,9 @@ pub fn Process.answer_request(edit self, edit kernel: Kernel, edit log: Log) -> 
   false
 }
 
-// Uses one tick of the processor. `apps` finds the recipient of a donation.
-pub fn Process.run(
-  edit self,
-  activity: Activity,
-  edit kernel: Kernel,
-  apps: Map<Text, App>,
-  edit log: Log,
-) {
-  progress = @play(activity, edit kernel, apps, edit log)
-  @follow_up(progress, edit kernel, edit log)
-}
-
-// Heeds a warning, or else turns to a transfer that can't wait, or else takes its step.
-fn Process.play(
+// Heeds a warning, or else turns to a transfer that can't wait, or else takes its step. `apps`
+// finds the recipient of a donation.
+pub fn Process.play(
   edit self,
   activity: Activity,
   edit kernel: Kernel,
@@ -104,14 +93,14 @@ fn Process.play(
   @take_step(edit kernel, apps, edit log) catch refusal { :refused(refusal) }
 }
 
-// Spends the rest of the tick as its progress calls for.
-fn Process.follow_up(edit self, progress: Progress, edit kernel: Kernel, edit log: Log) {
+// Spends the rest of the tick as the result of `play` calls for, once its events are logged.
+pub fn Process.follow_up(edit self, progress: Progress, edit kernel: Kernel, edit log: Log) {
   match progress {
     :done => @go_to_next_step()
     :unfinished => {}
     :needs_disk(transfer) => @advance(transfer, edit kernel, edit log)
     :refused(refusal) => {
-      log.add(@app, :refused(refusal), edit kernel)
+      log.add(@app, :refused(refusal))
       if @script.steps[@step] is :donate(_) { @end_turn(edit kernel) }
       @go_to_next_step()
     }
@@ -172,7 +161,7 @@ fn Process.heed_warning(edit self, edit kernel: Kernel, edit log: Log) -> Progre
 }
 
 fn Process.save_and_end_turn(edit self, edit kernel: Kernel, edit log: Log) -> Progress {
-  if not @save(edit kernel, edit log) { return :unfinished }
+  if not @save(edit log) { return :unfinished }
   @end_turn(edit kernel)
   :done
 }
@@ -183,23 +172,23 @@ fn Process.save_and_donate(
   edit kernel: Kernel,
   edit log: Log,
 ) -> Progress fails Refusal {
-  if not @save(edit kernel, edit log) { return :unfinished }
+  if not @save(edit log) { return :unfinished }
   kernel.donate(@app, recipient)
   :done
 }
 
 // Learns of something that the kernel did to this application.
-pub fn Process.notice(edit self, entry: Entry, edit kernel: Kernel, edit log: Log) {
-  match entry.event {
+pub fn Process.notice(edit self, event: Event, edit log: Log) {
+  match event {
     :lent(resource, unit) => @holdings.receive(resource, unit)
     :surrendered(_, _) => @outcome.surrendered += 1
     :repossessed(resource, unit) => {
       @outcome.repossessed += 1
       lost = @holdings.lose(resource, unit)
-      if resource is :page { @lose_page(lost, edit kernel, edit log) }
+      if resource is :page { @lose_page(lost, edit log) }
       if lost.purpose is :essential {
         @outcome.essentials_lost += 1
-        log.add(@app, :lost_essential(resource, unit), edit kernel)
+        log.add(@app, :lost_essential(resource, unit))
       }
     }
     :lost_promise(resource, _, _) => @holdings.lose_promise(resource)
@@ -209,7 +198,7 @@ pub fn Process.notice(edit self, entry: Entry, edit kernel: Kernel, edit log: Lo
       @outcome.lost_work += lost
       @outcome.evictions += 1
       @ticks_into_save = 0
-      if lost > 0 { log.add(@app, :lost_work(lost), edit kernel) }
+      if lost > 0 { log.add(@app, :lost_work(lost)) }
     }
     else => {}
   }
@@ -245,7 +234,7 @@ fn Process.access(
   edit kernel: Kernel,
   edit log: Log,
 ) -> Progress {
-  page = @holdings.pages.page_of(block) else return @fault(block, edit kernel, edit log)
+  page = @holdings.pages.page_of(block) else return @fault(block, kernel, edit log)
   count = @read_page(page, kernel)
   @holdings.pages.touch(block)
   if is_update {
@@ -261,13 +250,13 @@ fn Process.access(
 
 // Loads a block, or makes room for it, or waits for a page. With none to wait for, it skips the
 // step.
-fn Process.fault(self, block: Block, edit kernel: Kernel, edit log: Log) -> Progress {
+fn Process.fault(self, block: Block, kernel: Kernel, edit log: Log) -> Progress {
   if @holdings.pages.next_to_fill() is some(page) {
     return :needs_disk(write_back_of(page) else Transfer { kind: :load, block, page: page.unit })
   }
 
   if kernel.promised(@app, :page) > 0 { return :unfinished }
-  log.add(@app, :skipped(block), edit kernel)
+  log.add(@app, :skipped(block))
   :done
 }
 
@@ -276,10 +265,11 @@ fn Process.advance(edit self, transfer: Transfer, edit kernel: Kernel, edit log:
   Transfer { kind, block, page, ticks } = transfer
   if kind is :load and ticks == 0 {
     @outcome.faults += 1
-    log.add(@app, :faulted(block, page), edit kernel)
+    log.add(@app, :faulted(block, page))
   }
 
   @outcome.disk_ticks += 1
+  log.add_disk_tick()
   if ticks + 1 < @script.disk_time {
     @transfer = Transfer { ..transfer, ticks: ticks + 1 }
     return
@@ -294,7 +284,7 @@ fn Process.advance(edit self, transfer: Transfer, edit kernel: Kernel, edit log:
     :write_back => {
       count = @read_page(page, kernel)
       @holdings.pages.write_back(block, count)
-      log.add(@app, :wrote_back(block, page, count), edit kernel)
+      log.add(@app, :wrote_back(block, page, count))
     }
   }
 }
@@ -306,11 +296,11 @@ fn write_back_of(page: Held) -> Transfer? {
 }
 
 // Abandons any transfer of a page that was repossessed, and reports the updates that went with it.
-fn Process.lose_page(edit self, page: Held, edit kernel: Kernel, edit log: Log) {
+fn Process.lose_page(edit self, page: Held, edit log: Log) {
   if @transfer?.page == page.unit { @transfer = none }
   if page.updates > 0 and page.block is some(block) {
     @outcome.updates_lost += page.updates
-    log.add(@app, :lost_updates(block, page.unit, page.updates), edit kernel)
+    log.add(@app, :lost_updates(block, page.unit, page.updates))
   }
 }
 
@@ -360,7 +350,7 @@ fn Process.write_page(self, page: Unit, count: u64, edit kernel: Kernel) {
 }
 
 // Spends this tick on saving, and says whether everything is now saved.
-fn Process.save(edit self, edit kernel: Kernel, edit log: Log) -> Bool {
+fn Process.save(edit self, edit log: Log) -> Bool {
   if @outcome.unsaved_work == 0 { return true }
   @ticks_into_save += 1
   if @ticks_into_save < @script.save_time { return false }
@@ -368,7 +358,7 @@ fn Process.save(edit self, edit kernel: Kernel, edit log: Log) -> Bool {
   saved = replace(edit @outcome.unsaved_work, 0)
   @outcome.saved_work += saved
   @ticks_into_save = 0
-  log.add(@app, :saved_work(saved), edit kernel)
+  log.add(@app, :saved_work(saved))
   true
 }
 
