@@ -80,7 +80,7 @@ pub fn Machine.run(edit self, ticks: Size) -> Run {
 // Finds an application by the name of its script.
 pub fn Machine.app(self, name: Str) -> App? { @apps.get(name) }
 
-pub fn Machine.outcome(self, app: App) -> Outcome { @processes[Int(app)].outcome }
+pub fn Machine.outcome(self, app: App) -> Outcome { @processes[Int(app)].outcome() }
 
 // Returns none if the block isn't in any of the application's pages.
 pub fn Machine.page_of(self, app: App, block: Block) -> Unit? {

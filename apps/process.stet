@@ -6,6 +6,7 @@ import ./log { Log }
 import ./pager { Block }
 import ./script { Effort, Script }
 import ./shelves { Held, Purpose }
+import ./work { Work }
 
 // How an application has fared. Work is counted in ticks.
 pub data Outcome {
@@ -38,17 +39,32 @@ pub type Progress =
 pub type Process {
   app: App,
   pub readonly script: Script,
-  pub readonly outcome: Outcome = Outcome {},
+  counts: Outcome = Outcome {},
+  work: Work,
   pub readonly holdings: Holdings,
   transfer: Transfer? = none,  // One that has had a tick, and needs more.
   step: Size = 0,
   ticks_into_step: Size = 0,
-  ticks_into_save: Size = 0,
   ticks_since_warning: Size = 0,
 }
 
 pub fn Process.new(app: App, take script: Script) -> Process {
-  Process { app, holdings: Holdings.new(script.policy), script }
+  Process {
+    app,
+    work: Work.new(app, script.save_time),
+    holdings: Holdings.new(script.policy),
+    script,
+  }
+}
+
+pub fn Process.outcome(self) -> Outcome {
+  Outcome {
+    ..@counts,
+    saved_work: @work.saved,
+    unsaved_work: @work.unsaved,
+    lost_work: @work.lost,
+    evictions: @work.evictions,
+  }
 }
 
 // Borrows a particular slot, unless it already has it.
@@ -67,7 +83,7 @@ pub fn Process.answer_request(edit self, edit kernel: Kernel, edit log: Log) -> 
 
     if held.purpose is :essential {
       log.add(@app, :nothing_spare(resource))
-      @outcome.essentials_lost += 1
+      @counts.essentials_lost += 1
     }
 
     @give_back(resource, held, edit kernel)
@@ -148,7 +164,7 @@ fn Process.take_step(
 }
 
 fn Process.work_toward(edit self, effort: Effort) -> Progress {
-  @outcome.unsaved_work += 1
+  @work.add_tick()
   @ticks_into_step += 1
   if @ticks_into_step < effort { :unfinished } else { :done }
 }
@@ -161,7 +177,7 @@ fn Process.heed_warning(edit self, edit kernel: Kernel, edit log: Log) -> Progre
 }
 
 fn Process.save_and_end_turn(edit self, edit kernel: Kernel, edit log: Log) -> Progress {
-  if not @save(edit log) { return :unfinished }
+  if not @work.save(edit log) { return :unfinished }
   @end_turn(edit kernel)
   :done
 }
@@ -172,7 +188,7 @@ fn Process.save_and_donate(
   edit kernel: Kernel,
   edit log: Log,
 ) -> Progress fails Refusal {
-  if not @save(edit log) { return :unfinished }
+  if not @work.save(edit log) { return :unfinished }
   kernel.donate(@app, recipient)
   :done
 }
@@ -181,25 +197,19 @@ fn Process.save_and_donate(
 pub fn Process.notice(edit self, event: Event, edit log: Log) {
   match event {
     :lent(resource, unit) => @holdings.receive(resource, unit)
-    :surrendered(_, _) => @outcome.surrendered += 1
+    :surrendered(_, _) => @counts.surrendered += 1
     :repossessed(resource, unit) => {
-      @outcome.repossessed += 1
+      @counts.repossessed += 1
       lost = @holdings.lose(resource, unit)
       if resource is :page { @lose_page(lost, edit log) }
       if lost.purpose is :essential {
-        @outcome.essentials_lost += 1
+        @counts.essentials_lost += 1
         log.add(@app, :lost_essential(resource, unit))
       }
     }
     :lost_promise(resource, _, _) => @holdings.lose_promise(resource)
     :warned => @ticks_since_warning = 0
-    :evicted => {
-      lost = replace(edit @outcome.unsaved_work, 0)
-      @outcome.lost_work += lost
-      @outcome.evictions += 1
-      @ticks_into_save = 0
-      if lost > 0 { log.add(@app, :lost_work(lost)) }
-    }
+    :evicted => @work.notice_eviction(edit log)
     else => {}
   }
 }
@@ -240,9 +250,9 @@ fn Process.access(
   if is_update {
     @write_page(page, count + 1, edit kernel)
     @holdings.pages.update(block)
-    @outcome.updates += 1
+    @counts.updates += 1
   } else {
-    @outcome.reads += 1
+    @counts.reads += 1
   }
 
   :done
@@ -264,11 +274,11 @@ fn Process.fault(self, block: Block, kernel: Kernel, edit log: Log) -> Progress 
 fn Process.advance(edit self, transfer: Transfer, edit kernel: Kernel, edit log: Log) {
   Transfer { kind, block, page, ticks } = transfer
   if kind is :load and ticks == 0 {
-    @outcome.faults += 1
+    @counts.faults += 1
     log.add(@app, :faulted(block, page))
   }
 
-  @outcome.disk_ticks += 1
+  @counts.disk_ticks += 1
   log.add_disk_tick()
   if ticks + 1 < @script.disk_time {
     @transfer = Transfer { ..transfer, ticks: ticks + 1 }
@@ -299,7 +309,7 @@ fn write_back_of(page: Held) -> Transfer? {
 fn Process.lose_page(edit self, page: Held, edit log: Log) {
   if @transfer?.page == page.unit { @transfer = none }
   if page.updates > 0 and page.block is some(block) {
-    @outcome.updates_lost += page.updates
+    @counts.updates_lost += page.updates
     log.add(@app, :lost_updates(block, page.unit, page.updates))
   }
 }
@@ -347,19 +357,6 @@ fn Process.read_page(self, page: Unit, kernel: Kernel) -> u64 {
 
 fn Process.write_page(self, page: Unit, count: u64, edit kernel: Kernel) {
   kernel.write_page(@app, page, count) catch _ { panic("it owns the page that it's using") }
-}
-
-// Spends this tick on saving, and says whether everything is now saved.
-fn Process.save(edit self, edit log: Log) -> Bool {
-  if @outcome.unsaved_work == 0 { return true }
-  @ticks_into_save += 1
-  if @ticks_into_save < @script.save_time { return false }
-
-  saved = replace(edit @outcome.unsaved_work, 0)
-  @outcome.saved_work += saved
-  @ticks_into_save = 0
-  log.add(@app, :saved_work(saved))
-  true
 }
 
 fn Process.end_turn(self, edit kernel: Kernel) {
