@@ -3,21 +3,21 @@
 pub module
 
 import unicode
+import ./apps/held
 import ./apps/log { Log }
 import ./apps/note
 import ./apps/pager
 import ./apps/process { Process }
 import ./apps/run
 import ./apps/script
-import ./apps/shelves
 import ./lender { Activity, App, Config, Kernel, Refusal, Unit }
 
 pub type Script = script.Script
 pub type Step = script.Step
 pub type Effort = script.Effort
-pub type Purpose = shelves.Purpose
+pub type Purpose = held.Purpose
 pub type Reaction = script.Reaction
-pub type Block = pager.Block
+pub type Block = held.Block
 pub type Policy = pager.Policy
 pub type Outcome = process.Outcome
 pub type Run = run.Run

@@ -1,8 +1,9 @@
 // A script's own record of the slots and pages that it holds or awaits.
 
 import ../lender { Resource, Unit }
+import ./held { Held, Purpose }
 import ./pager { Pager, Policy }
-import ./shelves { Held, Purpose, Shelves }
+import ./shelves { Shelves }
 
 // How many units the kernel has agreed to lend, and what they'll be for.
 type Awaited { essential: Size = 0, spare: Size = 0 }

@@ -1,7 +1,7 @@
 // The trace of a machine, which has what its applications made of the kernel's events as well.
 
 import ../lender { App, Event, Refusal, Resource, Tick, Unit }
-import ./pager { Block }
+import ./held { Block }
 
 pub type Happening =
   | kernel(Event)

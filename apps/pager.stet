@@ -6,10 +6,8 @@
 
 import sorted { SortedMap, SortedSet }
 import ../lender { Unit }
-import ./shelves { Held, Purpose, Shelves }
-
-// The number of a block on the application's own disk.
-pub type Block = u32
+import ./held { Block, Held, Purpose }
+import ./shelves { Shelves }
 
 // Which block has to leave when a page is needed.
 pub type Policy = least_recently_used | most_recently_used | first_loaded

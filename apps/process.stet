@@ -1,11 +1,12 @@
 // Plays one script, using only the calls that the kernel offers to everybody.
 
 import ../lender { Activity, App, Event, Kernel, Refusal, Resource, Unit }
+import ./driver { Driver }
+import ./held { Held, Purpose }
 import ./holdings { Holdings }
 import ./log { Log }
-import ./pager { Block }
+import ./progress { Progress, Transfer, write_back_of }
 import ./script { Effort, Script }
-import ./shelves { Held, Purpose }
 import ./work { Work }
 
 // How an application has fared. Work is counted in ticks.
@@ -24,25 +25,13 @@ pub data Outcome {
   updates_lost: Size = 0,
 }
 
-pub type Direction = load | write_back
-
-// A block on its way between the disk and a page.
-pub data Transfer { kind: Direction, block: Block, page: Unit, ticks: Size = 0 }
-
-// How far a script has got with its step on this tick.
-pub type Progress =
-  | done
-  | unfinished            // It comes back to the step on its next tick.
-  | needs_disk(Transfer)  // The step is unfinished, and this tick goes to that transfer.
-  | refused(Refusal)      // It gives up on the step.
-
 pub type Process {
   app: App,
   pub readonly script: Script,
   counts: Outcome = Outcome {},
   work: Work,
   pub readonly holdings: Holdings,
-  transfer: Transfer? = none,  // One that has had a tick, and needs more.
+  driver: Driver,
   step: Size = 0,
   ticks_into_step: Size = 0,
   ticks_since_warning: Size = 0,
@@ -53,6 +42,7 @@ pub fn Process.new(app: App, take script: Script) -> Process {
     app,
     work: Work.new(app, script.save_time),
     holdings: Holdings.new(script.policy),
+    driver: Driver.new(app, script.disk_time),
     script,
   }
 }
@@ -64,6 +54,11 @@ pub fn Process.outcome(self) -> Outcome {
     unsaved_work: @work.unsaved,
     lost_work: @work.lost,
     evictions: @work.evictions,
+    reads: @driver.reads,
+    updates: @driver.updates,
+    faults: @driver.faults,
+    disk_ticks: @driver.disk_ticks,
+    updates_lost: @driver.updates_lost,
   }
 }
 
@@ -79,7 +74,7 @@ pub fn Process.claim_slot(edit self, slot: Unit, edit kernel: Kernel) fails Refu
 pub fn Process.answer_request(edit self, edit kernel: Kernel, edit log: Log) -> Bool {
   for resource in Resource.all {
     held = @next_to_surrender(resource, kernel) else continue
-    if held.updates > 0 or (resource is :page and @transfer?.page == held.unit) { continue }
+    if held.updates > 0 or (resource is :page and @driver.transfer?.page == held.unit) { continue }
 
     if held.purpose is :essential {
       log.add(@app, :nothing_spare(resource))
@@ -114,7 +109,7 @@ pub fn Process.follow_up(edit self, progress: Progress, edit kernel: Kernel, edi
   match progress {
     :done => @go_to_next_step()
     :unfinished => {}
-    :needs_disk(transfer) => @advance(transfer, edit kernel, edit log)
+    :needs_disk(transfer) => @driver.advance(transfer, edit @holdings.pages, edit kernel, edit log)
     :refused(refusal) => {
       log.add(@app, :refused(refusal))
       if @script.steps[@step] is :donate(_) { @end_turn(edit kernel) }
@@ -157,9 +152,9 @@ fn Process.take_step(
       @save_and_donate(recipient, edit kernel, edit log)
     }
     :end_turn => @save_and_end_turn(edit kernel, edit log)
-    :read(block) => @access(block, is_update: false, edit kernel, edit log)
-    :update(block) => @access(block, is_update: true, edit kernel, edit log)
-    :flush => if @next_to_flush() is some(write_back) { :needs_disk(write_back) } else { :done }
+    :read(block) => @driver.read(block, edit @holdings.pages, kernel, edit log)
+    :update(block) => @driver.update(block, edit @holdings.pages, edit kernel, edit log)
+    :flush => driver.flush(@holdings.pages)
   }
 }
 
@@ -173,7 +168,11 @@ fn Process.work_toward(edit self, effort: Effort) -> Progress {
 // unless a transfer has to come first.
 fn Process.heed_warning(edit self, edit kernel: Kernel, edit log: Log) -> Progress {
   progress = @save_and_end_turn(edit kernel, edit log)
-  if @script.steps[@step] is :end_turn and @transfer is none { progress } else { :unfinished }
+  if @script.steps[@step] is :end_turn and @driver.transfer is none {
+    progress
+  } else {
+    :unfinished
+  }
 }
 
 fn Process.save_and_end_turn(edit self, edit kernel: Kernel, edit log: Log) -> Progress {
@@ -201,7 +200,7 @@ pub fn Process.notice(edit self, event: Event, edit log: Log) {
     :repossessed(resource, unit) => {
       @counts.repossessed += 1
       lost = @holdings.lose(resource, unit)
-      if resource is :page { @lose_page(lost, edit log) }
+      if resource is :page { @driver.notice_loss(lost, edit log) }
       if lost.purpose is :essential {
         @counts.essentials_lost += 1
         log.add(@app, :lost_essential(resource, unit))
@@ -231,87 +230,7 @@ fn Process.next_to_surrender(self, resource: Resource, kernel: Kernel) -> Held? 
 
 // Returns the transfer that's under way, or else the write-back that a request is waiting for.
 fn Process.transfer_before_step(self, kernel: Kernel) -> Transfer? {
-  @transfer else write_back_of(try @next_to_surrender(:page, kernel))
-}
-
-fn Process.next_to_flush(self) -> Transfer? { write_back_of(try @holdings.pages.lowest_updated()) }
-
-// Spends this tick on a read or an update, or on getting its block.
-fn Process.access(
-  edit self,
-  block: Block,
-  is_update: Bool,
-  edit kernel: Kernel,
-  edit log: Log,
-) -> Progress {
-  page = @holdings.pages.page_of(block) else return @fault(block, kernel, edit log)
-  count = @read_page(page, kernel)
-  @holdings.pages.touch(block)
-  if is_update {
-    @write_page(page, count + 1, edit kernel)
-    @holdings.pages.update(block)
-    @counts.updates += 1
-  } else {
-    @counts.reads += 1
-  }
-
-  :done
-}
-
-// Loads a block, or makes room for it, or waits for a page. With none to wait for, it skips the
-// step.
-fn Process.fault(self, block: Block, kernel: Kernel, edit log: Log) -> Progress {
-  if @holdings.pages.next_to_fill() is some(page) {
-    return :needs_disk(write_back_of(page) else Transfer { kind: :load, block, page: page.unit })
-  }
-
-  if kernel.promised(@app, :page) > 0 { return :unfinished }
-  log.add(@app, :skipped(block))
-  :done
-}
-
-// Spends this tick on a transfer, which takes effect if it's the last.
-fn Process.advance(edit self, transfer: Transfer, edit kernel: Kernel, edit log: Log) {
-  Transfer { kind, block, page, ticks } = transfer
-  if kind is :load and ticks == 0 {
-    @counts.faults += 1
-    log.add(@app, :faulted(block, page))
-  }
-
-  @counts.disk_ticks += 1
-  log.add_disk_tick()
-  if ticks + 1 < @script.disk_time {
-    @transfer = Transfer { ..transfer, ticks: ticks + 1 }
-    return
-  }
-
-  @transfer = none
-  match kind {
-    :load => {
-      @write_page(page, @holdings.pages.on_disk(block), edit kernel)
-      @holdings.pages.load(block, page)
-    }
-    :write_back => {
-      count = @read_page(page, kernel)
-      @holdings.pages.write_back(block, count)
-      log.add(@app, :wrote_back(block, page, count))
-    }
-  }
-}
-
-// Returns the write-back that a page needs, if it has updates that aren't on disk.
-fn write_back_of(page: Held) -> Transfer? {
-  if page.updates == 0 { return none }
-  Transfer { kind: :write_back, block: try page.block, page: page.unit }
-}
-
-// Abandons any transfer of a page that was repossessed, and reports the updates that went with it.
-fn Process.lose_page(edit self, page: Held, edit log: Log) {
-  if @transfer?.page == page.unit { @transfer = none }
-  if page.updates > 0 and page.block is some(block) {
-    @counts.updates_lost += page.updates
-    log.add(@app, :lost_updates(block, page.unit, page.updates))
-  }
+  @driver.transfer else write_back_of(try @next_to_surrender(:page, kernel))
 }
 
 fn Process.give_back(edit self, resource: Resource, held: Held, edit kernel: Kernel) {
@@ -349,14 +268,6 @@ fn Process.top_up(edit self, count: Size, purpose: Purpose, resource: Resource, 
     _ = kernel.borrow_any(@app, resource)
     @holdings.await_one(purpose, resource)
   }
-}
-
-fn Process.read_page(self, page: Unit, kernel: Kernel) -> u64 {
-  kernel.read_page(@app, page) catch _ { panic("it owns the page that it's using") }
-}
-
-fn Process.write_page(self, page: Unit, count: u64, edit kernel: Kernel) {
-  kernel.write_page(@app, page, count) catch _ { panic("it owns the page that it's using") }
 }
 
 fn Process.end_turn(self, edit kernel: Kernel) {

@@ -1,8 +1,8 @@
 // What a scripted application does, and how well it behaves.
 
 import ../lender { Guarantee, Resource, Ticks, Unit }
-import ./pager { Block, Policy }
-import ./shelves { Purpose }
+import ./held { Block, Purpose }
+import ./pager { Policy }
 
 // How long something takes.
 pub type Effort = Ticks where it >= 1

@@ -1,21 +1,9 @@
-// Slots, or empty pages, by what they're for and in the order in which they came. The kernel
-// doesn't know what a unit is for, which is why an application chooses better than it does.
+// Slots, or empty pages, by what they're for and in the order in which they came.
 
 import ../lender { Unit }
-import ./pager { Block }
+import ./held { Held, Purpose }
 
-// A spare unit is one that's cheap to lose, such as a page of a cache.
-pub type Purpose = essential | spare
-
-// A slot or a page, as the script that holds it knows it.
-pub data Held {
-  unit: Unit,
-  purpose: Purpose,
-  block: Block? = none,  // A slot or an empty page has none.
-  updates: Size = 0,     // Those that aren't on disk, so they need a write-back.
-}
-
-// Oldest first.
+// Each has its oldest unit first.
 pub type Shelves { essential: Deque<Unit> = Deque(), spare: Deque<Unit> = Deque() }
 
 pub fn Shelves.new() -> Shelves { Shelves {} }
