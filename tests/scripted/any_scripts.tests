@@ -3,7 +3,7 @@
 import lender { App, Config, Guarantee, Resource, Timing, Unit }
 import random
 import lender/scripted { Machine, Note, Policy, Purpose, Reaction, Script, Step }
-import ./plain_scripts { PlainMachine }
+import ./plain { PlainMachine }
 
 const names: List<Text> = ["ann", "bob", "cy", "di"]
 

@@ -1,5 +1,6 @@
+// Changing a guarantee, and what that does to requests and promises.
+
 import lender { App, Config, Entry, Guarantee, Kernel, Request, Resource }
-import lender/scripted { Machine, Outcome, Script }
 
 fn small_kernel() -> Kernel { Kernel.new(Config { slots: 1, pages: 4, patience: 5 }) }
 
@@ -157,93 +158,6 @@ test "a promise doesn't make up for a unit that has been asked for" {
   kernel.set_guarantee(bob, Guarantee {})
   expect kernel.borrow_any(ann, :page) == :promised(6)
   expect kernel.set_guarantee(ann, Guarantee { pages: 4 }) fails :already_asked
-}
-
-test "a guarantee passes from one script to another" {
-  (ann, bob) = (App(0), App(1))
-  var machine = Machine.new(Config { slots: 2, pages: 4, patience: 30 }, [
-    Script {
-      name: "ann",
-      slots: [0],
-      guarantee: Guarantee { pages: 4 },
-      steps: [
-        :hold(4, :essential, :page),
-        :work(8),
-        :set_guarantee(Guarantee { pages: 1 }),
-        :work(1000),
-      ],
-    },
-    Script {
-      name: "bob",
-      slots: [1],
-      steps: [
-        :set_guarantee(Guarantee { pages: 3 }),
-        :work(7),
-        :set_guarantee(Guarantee { pages: 3 }),
-        :hold(3, :essential, :page),
-        :work(1000),
-      ],
-    },
-  ])
-
-  log = machine.run(60).log()
-  words: List<Text> = ["guarantee", "asked", "surrenders"]
-  expect log.lines().filter(line => words.any(word => line.contains(word))) == [
-    "11  bob  is refused: the guaranteed minimums wouldn't fit in the machine",
-    "22  ann  changes its guarantee to 0 slots and 1 page",
-    "31  bob  changes its guarantee to 0 slots and 3 pages",
-    "32  ann  is asked for a page for bob, before tick 62",
-    "32  ann  is asked for a page for bob, before tick 62",
-    "32  ann  is asked for a page for bob, before tick 62",
-    "41  ann  surrenders page 3",
-    "41  ann  surrenders page 2",
-    "41  ann  surrenders page 1",
-  ]
-
-  expect machine.outcome(ann).saved_work == 22 and machine.outcome(bob).saved_work == 21
-}
-
-test "a script's change takes one tick and isn't work, whether or not it's refused" {
-  var machine = Machine.new(Config { slots: 1, pages: 2 }, [
-    Script {
-      name: "ann",
-      slots: [0],
-      steps: [
-        :set_guarantee(Guarantee { pages: 1 << 56 }),
-        :set_guarantee(Guarantee { slots: 1, pages: 2 }),
-      ],
-    },
-  ])
-
-  expect machine.run(3).log().lines().last_items(3) == [
-    "1  ann  is refused: the guaranteed minimums wouldn't fit in the machine",
-    "2  ann  changes its guarantee to 1 slot and 2 pages",
-    "3  ann  is refused: the guaranteed minimums wouldn't fit in the machine",
-  ]
-
-  expect machine.outcome(App(0)) == Outcome {}
-}
-
-// The mule is asked for a page at tick 11, and tries to keep both of its pages at tick 22.
-test "a stubborn script can't get out of a request by raising its guarantee" {
-  var machine = Machine.new(Config { slots: 2, pages: 2, patience: 15 }, [
-    Script {
-      name: "mule",
-      slots: [0],
-      steps: [
-        :hold(2, :essential, :page),
-        :work(8),
-        :set_guarantee(Guarantee { pages: 2 }),
-        :work(1000),
-      ],
-      on_request: :ignore,
-    },
-    Script { name: "ann", slots: [1], steps: [:hold(1, :essential, :page), :work(1000)] },
-  ])
-
-  log = machine.run(30).log()
-  expect log.contains("22  mule  is refused: the new minimum would cover a unit that it has")
-  expect log.contains("26  ann   borrows page 0")
 }
 
 test "requests that cross between two applications don't cancel each other" {

@@ -1,3 +1,5 @@
+// Makes the same random calls of the kernel and of the plain one, and compares them after each.
+
 import lender { App, Config, Guarantee, Kernel, Offer, Refusal, Resource, Timing }
 import random
 import ./plain { PlainPool, PlainProcessor }

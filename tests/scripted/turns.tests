@@ -1,3 +1,5 @@
+// How scripts boot, get slots and use their turns: saving, eviction and donation.
+
 import lender { App, Config, Guarantee, Timing }
 import lender/scripted { BootError, Machine, Outcome, Script }
 

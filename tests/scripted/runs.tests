@@ -1,3 +1,5 @@
+// What a run records, and how its log, its chart and the scoreboard are printed.
+
 import lender { Config, Timing }
 import lender/scripted { Machine, Script }
 

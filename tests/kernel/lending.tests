@@ -1,3 +1,5 @@
+// Admission, and borrowing and giving back while units are free.
+
 import lender { Config, Guarantee, Kernel }
 
 test "a unit has one owner at a time, who alone can give it back" {

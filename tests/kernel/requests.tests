@@ -1,3 +1,5 @@
+// What the kernel does when nothing is free: requests, deadlines, takeovers and withdrawals.
+
 import lender { App, Config, Event, Guarantee, Kernel, Resource, Timing }
 
 const hog = App(0)

@@ -1,3 +1,5 @@
+// The time vector: warnings, overstays, debts and donations.
+
 import lender { App, Config, Kernel, Timing }
 
 const ann = App(0)

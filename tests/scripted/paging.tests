@@ -1,3 +1,5 @@
+// How scripts read and update blocks: faults, policies, transfers and write-backs.
+
 import lender { App, Config, Guarantee }
 import lender/scripted {
   Block, Happening, Machine, Note, Outcome, Policy, Reaction, Run, Script, Step,

@@ -1,3 +1,5 @@
+// Reading and writing the number in a page.
+
 import lender { Config, Kernel }
 
 const largest = u64.max_value()
