@@ -1,16 +1,11 @@
 // Changing a guarantee, and what that does to requests and promises.
 
 import lender { App, Config, Entry, Guarantee, Kernel, Request, Resource }
+import ./helpers { borrow_many, events, hogged, run_until }
 
-fn small_kernel() -> Kernel { Kernel.new(Config { slots: 1, pages: 4, patience: 5 }) }
-
-fn borrow_four(edit kernel: Kernel, app: App, resource: Resource) {
-  for unit in 0..4 { kernel.borrow(app, resource, u32(unit)) }
-}
-
-fn run_until(edit kernel: Kernel, tick: Int) {
-  while kernel.now() < tick { _ = kernel.tick() }
-}
+const ann = App(0)
+const bob = App(1)
+const cy = App(2)
 
 fn guarantee_of(kernel: Kernel, app: App) -> Guarantee {
   Guarantee { slots: kernel.minimum(app, :slot), pages: kernel.minimum(app, :page) }
@@ -18,8 +13,7 @@ fn guarantee_of(kernel: Kernel, app: App) -> Guarantee {
 
 test "the room that a change gives up is there for others, and only accepted changes are traced" {
   var kernel = Kernel.new(Config { slots: 4, pages: 8, patience: 5 })
-  ann = kernel.admit(Guarantee { slots: 1, pages: 6 })
-  bob = kernel.admit(Guarantee { slots: 1, pages: 2 })
+  for pages in [6, 2] { _ = kernel.admit(Guarantee { slots: 1, pages }) }
   expect kernel.admit(Guarantee { pages: 3 }) fails :overcommitted
   kernel.set_guarantee(ann, Guarantee { slots: 1, pages: 3 })
   _ = kernel.admit(Guarantee { pages: 3 })
@@ -37,9 +31,7 @@ test "the room that a change gives up is there for others, and only accepted cha
 }
 
 test "a lower guarantee takes nothing, but lets others ask" {
-  var kernel = small_kernel()
-  (ann, bob) = (kernel.admit(Guarantee { pages: 4 }), kernel.admit())
-  borrow_four(edit kernel, ann, :page)
+  var kernel = hogged(4, [4, 0], [:page])
   expect kernel.borrow_any(bob, :page) fails :none_to_spare
 
   kernel.set_guarantee(ann, Guarantee { pages: 1 })
@@ -54,9 +46,7 @@ test "a lower guarantee takes nothing, but lets others ask" {
 }
 
 test "a higher guarantee protects what's already held" {
-  var kernel = small_kernel()
-  (ann, bob) = (kernel.admit(), kernel.admit())
-  borrow_four(edit kernel, ann, :page)
+  var kernel = hogged(4, [0, 0], [:page])
   kernel.write_page(ann, 0, 7)
   kernel.set_guarantee(ann, Guarantee { pages: 4 })
   expect kernel.borrow_any(bob, :page) fails :none_to_spare
@@ -65,10 +55,7 @@ test "a higher guarantee protects what's already held" {
 }
 
 test "a promise outlasts its guarantee, until it's taken over under a new one" {
-  var kernel = small_kernel()
-  ann = kernel.admit(Guarantee { pages: 3 })
-  (bob, cy) = (kernel.admit(Guarantee { pages: 1 }), kernel.admit())
-  borrow_four(edit kernel, ann, :page)
+  var kernel = hogged(4, [3, 1, 0], [:page])
   expect kernel.borrow_any(bob, :page) == :promised(5)
 
   run_until(edit kernel, 2)
@@ -88,22 +75,12 @@ test "a promise outlasts its guarantee, until it's taken over under a new one" {
 
 test "a guarantee can be the whole machine and no more, and lends nothing" {
   too_many: Size = each(5, 1 << 32, 1 << 56)
-  var kernel = small_kernel()
-  ann = kernel.admit()
+  var kernel = Kernel.new(Config { slots: 1, pages: 4 })
+  _ = kernel.admit()
   expect kernel.set_guarantee(ann, Guarantee { pages: too_many }) fails :overcommitted
   expect kernel.set_guarantee(ann, Guarantee { slots: too_many }) fails :overcommitted
   kernel.set_guarantee(ann, Guarantee { pages: 4 })
   expect kernel.minimum(ann, :page) == 4 and kernel.free(:page) == 4
-}
-
-// Ann holds all four units, and has been asked for one of them for bob, by tick 5.
-fn with_ann_asked(resource: Resource) -> (Kernel, App, App) {
-  var kernel = Kernel.new(Config { slots: 4, pages: 4, patience: 5 })
-  (ann, bob) = (kernel.admit(), kernel.admit())
-  borrow_four(edit kernel, ann, resource)
-  expect kernel.borrow_any(bob, resource) == :promised(5)
-  _ = kernel.take_trace()
-  (kernel, ann, bob)
 }
 
 fn with_minimum(resource: Resource, minimum: Size, other: Size) -> Guarantee {
@@ -115,9 +92,11 @@ fn with_minimum(resource: Resource, minimum: Size, other: Size) -> Guarantee {
 
 test "a guarantee can't be raised over a unit that has been asked for" {
   resource = each(Resource.all)
-  var (kernel, ann, bob) = with_ann_asked(resource)
+  var kernel = hogged(4, [0, 0], [resource])
+  expect kernel.borrow_any(bob, resource) == :promised(5)
   expect kernel.set_guarantee(ann, with_minimum(resource, 4, other: 1)) fails :already_asked
-  expect guarantee_of(kernel, ann) == Guarantee {} and kernel.take_trace().is_empty()
+  expect guarantee_of(kernel, ann) == Guarantee {}
+  expect events(edit kernel) == [(ann, :asked(resource, bob, 5))]
 
   // It can be raised right up to that unit, and the request doesn't limit the other minimum.
   kernel.set_guarantee(ann, with_minimum(resource, 3, other: 4))
@@ -128,7 +107,8 @@ test "a guarantee can't be raised over a unit that has been asked for" {
 
 test "it can be once the request is closed" {
   resource = each(Resource.all)
-  var (kernel, ann, bob) = with_ann_asked(resource)
+  var kernel = hogged(4, [0, 0], [resource])
+  expect kernel.borrow_any(bob, resource) == :promised(5)
   match each(0..3) {
     0 => kernel.give_back(ann, resource, 3)
     1 => kernel.withdraw(bob, resource)
@@ -141,7 +121,8 @@ test "it can be once the request is closed" {
 
 test "a change that wouldn't fit says so, even if it also covers a unit that has been asked for" {
   resource = each(Resource.all)
-  var (kernel, ann, _) = with_ann_asked(resource)
+  var kernel = hogged(4, [0, 0], [resource])
+  expect kernel.borrow_any(bob, resource) == :promised(5)
   expect kernel.set_guarantee(ann, with_minimum(resource, 5, other: 0)) fails :overcommitted
   expect kernel.set_guarantee(ann, with_minimum(resource, 4, other: 5)) fails :overcommitted
 }
@@ -149,9 +130,9 @@ test "a change that wouldn't fit says so, even if it also covers a unit that has
 // Ann will have four pages again at tick 6, but she'd be below that minimum at tick 5.
 test "a promise doesn't make up for a unit that has been asked for" {
   var kernel = Kernel.new(Config { slots: 1, pages: 10, patience: 5 })
-  (ann, bob, cy) = (kernel.admit(), kernel.admit(Guarantee { pages: 6 }), kernel.admit())
-  borrow_four(edit kernel, ann, :page)
-  for _ in 0..6 { _ = kernel.borrow_any(bob, :page) }
+  for pages in [0, 6, 0] { _ = kernel.admit(Guarantee { pages }) }
+  borrow_many(edit kernel, ann, :page, 4)
+  borrow_many(edit kernel, bob, :page, 6)
   expect kernel.borrow_any(cy, :page) == :promised(5)
 
   run_until(edit kernel, 1)
@@ -162,9 +143,9 @@ test "a promise doesn't make up for a unit that has been asked for" {
 
 test "requests that cross between two applications don't cancel each other" {
   var kernel = Kernel.new(Config { slots: 1, pages: 6, patience: 5 })
-  (ann, bob) = (kernel.admit(), kernel.admit())
-  borrow_four(edit kernel, ann, :page)
-  for page in 4..6 { kernel.borrow(bob, :page, u32(page)) }
+  _ = (kernel.admit(), kernel.admit())
+  borrow_many(edit kernel, ann, :page, 4)
+  borrow_many(edit kernel, bob, :page, 2)
   expect kernel.borrow_any(bob, :page) == :promised(5)
 
   run_until(edit kernel, 1)

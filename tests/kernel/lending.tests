@@ -1,6 +1,7 @@
 // Admission, and borrowing and giving back while units are free.
 
 import lender { Config, Guarantee, Kernel }
+import ./helpers { events }
 
 test "a unit has one owner at a time, who alone can give it back" {
   resource = each(lender.Resource.all)
@@ -16,7 +17,7 @@ test "a unit has one owner at a time, who alone can give it back" {
   kernel.borrow(bob, resource, 2)
   expect kernel.held(ann, resource) == 0 and kernel.held(bob, resource) == 1
   expect kernel.free(resource) == 3
-  expect kernel.take_trace().map(entry => (entry.app, entry.event))
+  expect events(edit kernel)
     == [(ann, :lent(resource, 2)), (ann, :gave_back(resource, 2)), (bob, :lent(resource, 2))]
 
   expect kernel.take_trace().is_empty()

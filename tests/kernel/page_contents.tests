@@ -1,6 +1,7 @@
 // Reading and writing the number in a page.
 
 import lender { Config, Kernel }
+import ./helpers { run_until }
 
 const largest = u64.max_value()
 
@@ -23,9 +24,9 @@ test "a page keeps its number for its owner alone, and holds 0 whenever it's len
   expect kernel.read_page(b, 3) == 0
 
   expect kernel.borrow_any(b, :page) == :promised(5)
-  for _ in 0..4 { _ = kernel.tick() }
+  run_until(edit kernel, 4)
   expect kernel.read_page(a, 0) == 7
-  _ = kernel.tick()
+  run_until(edit kernel, 5)
   expect kernel.read_page(a, 0) fails :not_owner
   expect kernel.read_page(b, 0) == 0 and kernel.read_page(a, 1) == largest
 }

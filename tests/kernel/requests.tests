@@ -1,39 +1,12 @@
 // What the kernel does when nothing is free: requests, deadlines, takeovers and withdrawals.
 
 import lender { App, Config, Event, Guarantee, Kernel, Resource, Timing }
+import ./helpers { borrow_many, events, hogged, run_until }
 
 const hog = App(0)
 const ann = App(1)
 const bob = App(2)
 const cy = App(3)
-
-// Boots a machine with that many units of each kind, all of them the hog's, and a patience of five
-// ticks. It has an application for each minimum.
-fn hogged(units: Size, minimums: [Size]) -> Kernel {
-  var kernel = Kernel.new(Config { slots: units, pages: units, patience: 5 })
-  for minimum in minimums {
-    _ = kernel.admit(Guarantee { slots: minimum, pages: minimum })
-  }
-
-  for resource in Resource.all {
-    for _ in 0..units { _ = kernel.borrow_any(hog, resource) }
-  }
-
-  _ = kernel.take_trace()
-  kernel
-}
-
-fn crowded(hog_minimum: Size, ann_minimum: Size) -> Kernel {
-  hogged(6, [hog_minimum, ann_minimum, 0])
-}
-
-fn wait(edit kernel: Kernel, ticks: Int) {
-  for _ in 0..ticks { _ = kernel.tick() }
-}
-
-fn events(edit kernel: Kernel) -> List<(App, Event)> {
-  kernel.take_trace().map(entry => (entry.app, entry.event))
-}
 
 // Has an application ask once for each deadline, and expects it to be promised that one.
 fn expect_promises(edit kernel: Kernel, app: App, resource: Resource, deadlines: [Size]) {
@@ -49,51 +22,51 @@ fn owed_by(kernel: Kernel, app: App, resource: Resource) -> List<(App, Int)> {
 
 test "an application that answers in time chooses what it loses" {
   resource = each(Resource.all)
-  var kernel = crowded(0, 0)
+  var kernel = hogged(6, [0, 0, 0])
   expect kernel.borrow_any(ann, resource) == :promised(5)
   expect events(edit kernel) == [(hog, :asked(resource, ann, 5))]
 
-  wait(edit kernel, 4)
+  run_until(edit kernel, 4)
   _ = kernel.take_trace()
   kernel.give_back(hog, resource, 4)
   expect events(edit kernel) == [(hog, :surrendered(resource, 4)), (ann, :lent(resource, 4))]
 
-  wait(edit kernel, 20)
+  run_until(edit kernel, 24)
   expect kernel.held(hog, resource) == 5 and kernel.promised(ann, resource) == 0
 }
 
 test "one that stalls loses its oldest unit at each deadline, and not a tick sooner" {
   resource = each(Resource.all)
-  var kernel = crowded(0, 0)
+  var kernel = hogged(6, [0, 0, 0])
   _ = kernel.borrow_any(ann, resource)
-  wait(edit kernel, 1)
+  run_until(edit kernel, 1)
   expect kernel.borrow_any(bob, resource) == :promised(6)
-  wait(edit kernel, 3)
+  run_until(edit kernel, 4)
   expect kernel.held(hog, resource) == 6
 
-  wait(edit kernel, 1)
+  run_until(edit kernel, 5)
   expect kernel.owns(ann, resource, 0) and kernel.owns(hog, resource, 1)
   expect events(edit kernel).has((hog, :repossessed(resource, 0)))
-  wait(edit kernel, 1)
+  run_until(edit kernel, 6)
   expect kernel.owns(bob, resource, 1) and kernel.requests(hog, resource).is_empty()
 }
 
 test "open requests count against what can be spared above the minimum" {
-  var kernel = crowded(4, 2)
+  var kernel = hogged(6, [4, 2, 0])
   for _ in 0..2 { _ = kernel.borrow_any(ann, :page) }
   expect kernel.borrow_any(bob, :page) fails :none_to_spare
-  wait(edit kernel, 5)
+  run_until(edit kernel, 5)
   expect kernel.held(hog, :page) == 4 and kernel.held(ann, :page) == 2
 }
 
 test "two greedy applications settle on equal shares above their minimums" {
-  var kernel = crowded(2, 0)
-  for _ in 0..30 {
+  var kernel = hogged(6, [2, 0, 0])
+  for now in 0..30 {
     for app in [ann, hog] {
       _ = kernel.borrow_any(app, :page) catch :none_to_spare { continue }
     }
 
-    wait(edit kernel, 1)
+    run_until(edit kernel, now + 1)
   }
 
   expect kernel.held(hog, :page) == 4 and kernel.held(ann, :page) == 2
@@ -101,7 +74,7 @@ test "two greedy applications settle on equal shares above their minimums" {
 }
 
 test "a unit that somebody else gives back excuses the application that was asked" {
-  var kernel = crowded(0, 0)
+  var kernel = hogged(6, [0, 0, 0])
   kernel.give_back(hog, :page, 5)
   kernel.borrow(bob, :page, 5)
   _ = kernel.borrow_any(ann, :page)
@@ -110,13 +83,13 @@ test "a unit that somebody else gives back excuses the application that was aske
   expect events(edit kernel)
     == [(bob, :gave_back(:page, 5)), (hog, :excused(:page)), (ann, :lent(:page, 5))]
 
-  wait(edit kernel, 20)
+  run_until(edit kernel, 20)
   expect kernel.held(hog, :page) == 5
 }
 
 test "a minimum isn't held up by promises to others, and the trace says who lost one" {
   resource = each(Resource.all)
-  var kernel = crowded(0, 5)
+  var kernel = hogged(6, [0, 5, 0])
   expect_promises(edit kernel, bob, resource, [5, 5, 5])
   expect_promises(edit kernel, ann, resource, [5, 5, 5])
   _ = kernel.take_trace()
@@ -124,26 +97,26 @@ test "a minimum isn't held up by promises to others, and the trace says who lost
   expect events(edit kernel) == List.filled(2, (bob, Event.lost_promise(resource, ann, 5)))
   expect kernel.borrow_any(ann, resource) fails :none_to_spare
 
-  wait(edit kernel, 5)
+  run_until(edit kernel, 5)
   expect kernel.held(ann, resource) == 5 and kernel.owns(bob, resource, 0)
 }
 
 test "the longest patience doesn't wrap around to an early deadline" {
   var kernel = Kernel.new(Config { slots: 1, pages: 2, patience: 0xffff_ffff })
   _ = (kernel.admit(), kernel.admit())
-  for _ in 0..2 { _ = kernel.borrow_any(hog, :page) }
-  wait(edit kernel, 3)
+  borrow_many(edit kernel, hog, :page, 2)
+  run_until(edit kernel, 3)
   expect kernel.borrow_any(ann, :page) == :promised(0x1_0000_0002)
-  wait(edit kernel, 3)
+  run_until(edit kernel, 6)
   expect kernel.held(hog, :page) == 2
 }
 
 test "one that's short of its minimum takes over promises, the latest first" {
   resource = each(Resource.all)
   var kernel = hogged(4, [0, 0, 4])
-  for deadline in 5..=6 {
-    expect_promises(edit kernel, ann, resource, [deadline])
-    wait(edit kernel, 1)
+  for now in 0..2 {
+    expect_promises(edit kernel, ann, resource, [now + 5])
+    run_until(edit kernel, now + 1)
   }
 
   expect_promises(edit kernel, bob, resource, [7, 7, 6, 5])
@@ -152,9 +125,8 @@ test "one that's short of its minimum takes over promises, the latest first" {
   expect kernel.borrow_any(ann, resource) fails :none_to_spare
   expect owed_by(kernel, hog, resource) == [(bob, 5), (bob, 6), (bob, 7), (bob, 7)]
 
-  wait(edit kernel, 2)
-  for held in [1, 2, 4] {
-    wait(edit kernel, 1)
+  for (tick, held) in [(5, 1), (6, 2), (7, 4)] {
+    run_until(edit kernel, tick)
     expect kernel.held(bob, resource) == held
   }
 }
@@ -164,12 +136,12 @@ test "the promise is taken from whoever is furthest above their minimum, or firs
   var kernel = hogged(8, [0, 1, 0, 6])
   for now, app in [ann, ann, bob, bob] {
     expect_promises(edit kernel, app, resource, [now + 5])
-    wait(edit kernel, 1)
+    run_until(edit kernel, now + 1)
   }
 
   expect_promises(edit kernel, cy, resource, [9, 9, 9, 9, 8, 6])
   expect kernel.borrow_any(cy, resource) fails :none_to_spare
-  wait(edit kernel, 5)
+  run_until(edit kernel, 9)
   expect [hog, ann, bob, cy].map(app => kernel.held(app, resource)) == [0, 1, 1, 6]
 }
 
@@ -177,14 +149,14 @@ test "a withdrawal cancels the latest promise, and leaves the other" {
   resource = each(Resource.all)
   var kernel = hogged(4, [0, 0])
   expect_promises(edit kernel, ann, resource, [5])
-  wait(edit kernel, 1)
+  run_until(edit kernel, 1)
   expect_promises(edit kernel, ann, resource, [6])
   _ = kernel.take_trace()
   kernel.withdraw(ann, resource)
   expect events(edit kernel) == [(ann, :withdrew(resource, 6)), (hog, :released(resource, ann, 6))]
   expect owed_by(kernel, hog, resource) == [(ann, 5)]
 
-  wait(edit kernel, 6)
+  run_until(edit kernel, 7)
   expect kernel.held(hog, resource) == 3 and kernel.owns(ann, resource, 0)
   _ = kernel.take_trace()
   expect kernel.withdraw(ann, resource) fails :no_promise
@@ -195,7 +167,7 @@ test "the giver is excused from that very request, wherever it stands among its 
   var kernel = hogged(6, [0, 0, 0])
   for now, app in [bob, ann, bob] {
     expect_promises(edit kernel, app, :page, [now + 5])
-    wait(edit kernel, 1)
+    run_until(edit kernel, now + 1)
   }
 
   expect kernel.withdraw(ann, :slot) fails :no_promise
@@ -241,7 +213,7 @@ test "an application's requests are counted and indexed without the one that was
   var kernel = hogged(8, [0, 0, 0])
   for now, app in [bob, ann, bob, bob] {
     expect_promises(edit kernel, app, :page, [now + 5])
-    wait(edit kernel, 1)
+    run_until(edit kernel, now + 1)
   }
 
   kernel.withdraw(ann, :page)
