@@ -1,7 +1,9 @@
 // What a run records, and how its log, its chart and the scoreboard are printed.
 
 import lender { Config, Timing }
+import random
 import lender/scripted { Machine, Script }
+import ./generators { any_config, any_scripts }
 
 fn mule_and_ann() -> Machine {
   config = Config {
@@ -110,4 +112,14 @@ test "the log, the chart and the scoreboard show paging" {
     "disk ticks           6    3",
     "updates lost         2    0",
   ]
+}
+
+test "a run can be made in pieces" (seed: u32, split: u8) {
+  var rng = random.new(seed)
+  config = any_config(edit rng)
+  var whole = Machine.new(config, any_scripts(edit rng))
+  var pieces = copy whole
+  expected = whole.run(255)
+  (start, rest) = (pieces.run(split), pieces.run(255 - split))
+  expect start.ticks + rest.ticks == expected.ticks and start.notes + rest.notes == expected.notes
 }

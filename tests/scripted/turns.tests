@@ -1,7 +1,9 @@
 // How scripts boot, get slots and use their turns: saving, eviction and donation.
 
 import lender { App, Config, Guarantee, Timing }
+import random
 import lender/scripted { BootError, Machine, Outcome, Script }
+import ./generators { any_config, any_reaction, between }
 
 const first = App(0)
 const second = App(1)
@@ -165,4 +167,47 @@ test "a script that's evicted while it saves for an end_turn gives up its next t
 
   expect run.chart().lines()[1] == "ann   ####ww!#....####ww!#"
   expect machine.outcome(first) == Outcome { evictions: 2, lost_work: 12 }
+}
+
+fn work_done(machine: Machine, app: App) -> Int {
+  outcome = machine.outcome(app)
+  outcome.saved_work + outcome.unsaved_work + outcome.lost_work
+}
+
+// Ann works in bursts, with an end_turn after each, so she always has work for her next turn.
+test "an end_turn ends one turn, however it falls against the warning" {
+  set_time_limit(120s)
+  ann = App(0)
+  var rng = random.new(4), ended_under_warning = 0
+  for _ in 0..300 {
+    burst = between(edit rng, 1, 9)
+    script = Script {
+      name: "ann",
+      slots: [0],
+      steps: [:work(burst), :end_turn],
+      save_time: between(edit rng, 1, 3),
+      on_warning: any_reaction(edit rng),
+    }
+
+    var machine = Machine.new(Config { ..any_config(edit rng), slots: 1 }, [script])
+    var has_yielded = true
+    for _ in 0..100 {
+      before = work_done(machine, ann)
+      run = machine.run(1)
+      has_worked = work_done(machine, ann) > before
+      is_between_bursts = before % burst == 0
+
+      // She wastes no turn that follows one she gave up, and starts no burst without giving one up.
+      if has_yielded and run.ticks[0] is :running(_) { expect has_worked }
+      if has_worked and is_between_bursts { expect has_yielded }
+
+      if has_worked { has_yielded = false }
+      if run.notes.any(note => note.what == :kernel(:yielded)) {
+        has_yielded = true
+        ended_under_warning += Int(is_between_bursts and run.ticks[0] is :warned(_))
+      }
+    }
+  }
+
+  expect ended_under_warning > 100
 }

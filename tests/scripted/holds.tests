@@ -1,56 +1,13 @@
-import lender { App, Config, Event, Guarantee, Resource, Timing }
-import lender/scripted { Machine, Note, Reaction, Run, Script, Step }
+// The hold step: what it borrows, withdraws and gives back, and what becomes of its promises.
+
+import lender { App, Config, Guarantee, Resource }
+import random
+import lender/scripted { Machine, Purpose, Script, Step }
+import ./generators { any_config, any_scripts, between }
+import ./helpers { times_of }
 
 const hog = App(0)
 const newcomer = App(1)
-
-// The hog fills all six pages, two of them essential, and at tick 5 the newcomer wants some. The
-// hog next runs on ticks 9 to 12, and the deadline is at 12.
-fn shortage(on_request: Reaction, wanted: Size) -> Machine {
-  timing = Timing { turn: 4, warning: 1 }
-  var machine = Machine.new(Config { slots: 2, pages: 6, timing, patience: 7 }, [
-    Script {
-      name: "hog",
-      slots: [0],
-      guarantee: Guarantee { pages: 1 },
-      steps: [:hold(2, :essential, :page), :hold(4, :spare, :page), :work(1000)],
-      on_request,
-    },
-    Script {
-      name: "newcomer",
-      slots: [1],
-      guarantee: Guarantee { pages: 5 },
-      steps: [:hold(wanted, :essential, :page), :work(1000)],
-    },
-  ])
-
-  _ = machine.run(12)
-  machine
-}
-
-test "an application that answers in time gives up only spare pages" {
-  machine = shortage(each(Reaction.at_once, Reaction.after(6)), 2)
-  outcome = machine.outcome(hog)
-  expect (outcome.surrendered, outcome.repossessed, outcome.essentials_lost) == (2, 0, 0)
-  expect machine.kernel.owns(newcomer, :page, 5) and machine.kernel.owns(newcomer, :page, 4)
-}
-
-test "one that's late or stubborn loses its essential pages" {
-  machine = shortage(each(Reaction.ignore, Reaction.after(7)), 3)
-  outcome = machine.outcome(hog)
-  expect (outcome.surrendered, outcome.repossessed, outcome.essentials_lost) == (0, 3, 2)
-  expect [0, 1, 2].all(page => machine.kernel.owns(newcomer, :page, u32(page)))
-}
-
-test "either kind keeps its minimum, however much is wanted" {
-  machine = shortage(each(Reaction.at_once, Reaction.ignore), 1000)
-  expect machine.kernel.held(hog, :page) == 1 and machine.kernel.held(newcomer, :page) == 5
-}
-
-test "an application with nothing spare surrenders an essential page" {
-  machine = shortage(:at_once, 5)
-  expect machine.outcome(hog).essentials_lost == 1 and machine.kernel.owns(hog, :page, 0)
-}
 
 test "holding fewer gives the newest back" {
   steps: List<Step> = [:hold(3, :spare, :slot), :hold(1, :spare, :slot), :work(9)]
@@ -89,13 +46,6 @@ test "holding none gets rid of both the page that it has and those that it await
 fn mule(pages: Size) -> Script {
   steps: List<Step> = [:hold(pages, :essential, :page), :work(1000)]
   Script { name: "mule", slots: [0], steps, on_request: :ignore }
-}
-
-// Lists the ticks on which the kernel did something to an application.
-fn times_of(run: Run, app: App, event: Event) -> List<Int> {
-  run.notes
-    .filter(note => note.app == app and note.what == :kernel(event))
-    .map(note => Int(note.at))
 }
 
 test "a script gets its whole guarantee, though another asked first" {
@@ -209,100 +159,41 @@ test "a hold only withdraws what it awaits for its own purpose" {
   expect machine.kernel.held(ann, :page) == 2 and machine.outcome(hog).repossessed == 1
 }
 
-// Tidy is asked for two pages at tick 11, and its next turn begins at tick 121.
-fn tidy_and_late(config: Config) -> Machine {
-  tidy = Script {
-    name: "tidy",
-    slots: [0],
-    guarantee: Guarantee { pages: 2 },
-    steps: [:hold(2, :essential, :page), :hold(2, :spare, :page), :work(1000)],
+// Ann only holds, and ignores warnings, so each tick that she runs is one step.
+test "a hold ends with that many, counting its promises, unless it's refused" {
+  set_time_limit(120s)
+
+  // The slot that she boots with is essential, so it would upset a count of spare ones.
+  (purpose, resource): (Purpose, Resource) =
+    each((:spare, :page), (:essential, :page), (:essential, :slot))
+  ann = App(0)
+  var rng = random.new(3), cut_while_waiting = 0
+  for _ in 0..100 {
+    counts = List.filled_by(between(edit rng, 2, 5), _ => between(edit rng, 0, 7))
+    var scripts = any_scripts(edit rng)
+    scripts[0].steps = counts.map(count => :hold(count, purpose, resource))
+    scripts[0].on_warning = :ignore
+    var machine = Machine.new(any_config(edit rng), scripts)
+    for _ in 0..200 {
+      wanted = counts[machine.kernel.usage(ann).ran % counts.size]
+      awaited = machine.kernel.promised(ann, resource)
+      run = machine.run(1)
+      if run.ticks[0].app() != ann { continue }
+
+      promised = machine.kernel.promised(ann, resource)
+      total = machine.kernel.held(ann, resource) + promised
+      expect total <= wanted
+      expect (total < wanted) == run.notes.any(note => note.what is :refused(_))
+
+      // She only parts with a unit unasked once she awaits none, so none comes straight back.
+      hers = run.notes.filter(note => note.app == ann)
+      if hers.find_where(note => note.what is :kernel(:gave_back(_, _))) is some(at) {
+        expect promised == 0 and not hers[at..].any(note => note.what is :kernel(:lent(_, _)))
+      }
+
+      cut_while_waiting += Int(awaited > wanted)
+    }
   }
 
-  Machine.new(config, [
-    tidy,
-    Script { ..tidy, name: "late", slots: [1], steps: [:hold(2, :essential, :page), :work(1000)] },
-  ])
-}
-
-test "by default, a cooperative script gets a turn in which to answer, even in a long vector" {
-  (tidy, late) = (App(0), App(1))
-  var machine = tidy_and_late(Config { slots: 12, pages: 4 })
-  run = machine.run(200)
-  expect machine.outcome(tidy).essentials_lost == 0
-  expect times_of(run, tidy, :asked(:page, late, 179)) == [11, 11]
-  expect run.notes.filter(note => note.what is :kernel(:surrendered(_, _))) == [
-    Note { at: 121, app: tidy, what: :kernel(:surrendered(:page, 3)) },
-    Note { at: 121, app: tidy, what: :kernel(:surrendered(:page, 2)) },
-  ]
-}
-
-test "a patience that's given is used, though it's too short for that" {
-  var machine = tidy_and_late(Config { slots: 12, pages: 4, patience: 100 })
-  run = machine.run(200)
-  for page in 0..2 {
-    expect times_of(run, App(0), :repossessed(:page, u32(page))) == [111]
-  }
-}
-
-// Tidy's save runs through the whole grace, and it's asked for a page as the next turn begins.
-fn slow_saver(grace: u32) -> Machine {
-  tidy = Script {
-    name: "tidy",
-    slots: [0],
-    steps: [:hold(1, :essential, :page), :hold(1, :spare, :page), :work(1000)],
-    save_time: 6,
-  }
-
-  db = Script {
-    name: "db",
-    slots: [1],
-    guarantee: Guarantee { pages: 1 },
-    steps: [:end_turn, :hold(1, :essential, :page), :work(1000)],
-  }
-
-  steps: List<Step> = [:end_turn, :end_turn, :work(1000)]
-  ox = Script { name: "ox", slots: [3], steps, on_warning: :ignore }
-  config = Config { slots: 13, pages: 2, timing: Timing { turn: 4, grace } }
-  Machine.new(config, [tidy, db, Script { ..ox, name: "mule", slots: [2] }, ox])
-}
-
-test "with a grace as long as a turn, a debt can swallow the only turn before the deadline" {
-  tidy = App(0)
-  var machine = slow_saver(4)
-  run = machine.run(200)
-  expect not run.ticks[60..164].any(activity => activity.app() == tidy)
-  expect times_of(run, tidy, :repossessed(:page, 0)) == [165]
-}
-
-test "with a shorter grace, some of that turn is left in which to answer" {
-  (tidy, db) = (App(0), App(1))
-  var machine = slow_saver(3)
-  run = machine.run(200)
-  expect times_of(run, tidy, :asked(:page, db, 160)) == [60]
-  expect times_of(run, tidy, :deducted(3)).has(108)
-  expect times_of(run, tidy, :surrendered(:page, 1)) == [108]
-  expect machine.outcome(tidy).repossessed == 0
-}
-
-test "a script that answers as it's warned surrenders, saves and ends its turn, in that order" {
-  (ann, bob) = (App(0), App(1))
-  var machine = Machine.new(Config { slots: 2, pages: 2 }, [
-    Script {
-      name: "ann",
-      slots: [0],
-      steps: [:hold(2, :spare, :page), :work(1000)],
-      on_request: :after(18),
-    },
-    Script { name: "bob", slots: [1], steps: [:hold(1, :essential, :page), :work(1000)] },
-  ])
-
-  run = machine.run(29)
-  expect times_of(run, ann, :asked(:page, bob, 111)) == [11]
-  expect run.notes.filter(note => note.at == 29).map(note => (note.app, note.what)) == [
-    (ann, :kernel(:warned)),
-    (ann, :kernel(:surrendered(:page, 1))),
-    (bob, :kernel(:lent(:page, 1))),
-    (ann, :saved_work(8)),
-    (ann, :kernel(:yielded)),
-  ]
+  expect cut_while_waiting > 10
 }
