@@ -4,7 +4,7 @@ import lender { App, Config, Guarantee, Timing }
 import random
 import lender/scripted { Machine, Reaction, Script, Step }
 import ./generators { any_pagers, between }
-import ./helpers { times_of }
+import ./helpers { doing, essential, spare, times_of }
 
 const hog = App(0)
 const newcomer = App(1)
@@ -14,19 +14,8 @@ const newcomer = App(1)
 fn shortage(on_request: Reaction, wanted: Size) -> Machine {
   timing = Timing { turn: 4, warning: 1 }
   var machine = Machine.new(Config { slots: 2, pages: 6, timing, patience: 7 }, [
-    Script {
-      name: "hog",
-      slots: [0],
-      guarantee: Guarantee { pages: 1 },
-      steps: [:hold(2, :essential, :page), :hold(4, :spare, :page), :work(1000)],
-      on_request,
-    },
-    Script {
-      name: "newcomer",
-      slots: [1],
-      guarantee: Guarantee { pages: 5 },
-      steps: [:hold(wanted, :essential, :page), :work(1000)],
-    },
+    doing("hog", 0, [essential(2), spare(4)], guaranteed: 1, on_request),
+    doing("newcomer", 1, [essential(wanted)], guaranteed: 5),
   ])
 
   _ = machine.run(12)
@@ -60,13 +49,8 @@ test "an application with nothing spare surrenders an essential page" {
 test "a script that answers as it's warned surrenders, saves and ends its turn, in that order" {
   (ann, bob) = (App(0), App(1))
   var machine = Machine.new(Config { slots: 2, pages: 2 }, [
-    Script {
-      name: "ann",
-      slots: [0],
-      steps: [:hold(2, :spare, :page), :work(1000)],
-      on_request: :after(18),
-    },
-    Script { name: "bob", slots: [1], steps: [:hold(1, :essential, :page), :work(1000)] },
+    doing("ann", 0, [spare(2)], on_request: :after(18)),
+    doing("bob", 1, [essential(1)]),
   ])
 
   run = machine.run(29)
@@ -88,7 +72,7 @@ test "however slow its disk, a script with an empty spare page answers on its ne
   var rng = random.new(12), answered_while_busy = 0
   for _ in 0..200 {
     var (config, scripts) = any_pagers(edit rng)
-    var steps: List<Step> = [:hold(2, :essential, :page), :hold(6, :spare, :page)]
+    var steps: List<Step> = [essential(2), spare(6)]
     for _ in 0..6 {
       block = between(edit rng, 0, 1)
       steps.push([Step.read(block), :update(block), :flush, :work(block + 1)][rng.below(4)])

@@ -2,32 +2,23 @@
 
 import lender { App, Config, Guarantee }
 import lender/scripted { Machine, Outcome, Script }
+import ./helpers { doing, essential }
 
 test "a guarantee passes from one script to another" {
   (ann, bob) = (App(0), App(1))
   var machine = Machine.new(Config { slots: 2, pages: 4, patience: 30 }, [
-    Script {
-      name: "ann",
-      slots: [0],
-      guarantee: Guarantee { pages: 4 },
-      steps: [
-        :hold(4, :essential, :page),
-        :work(8),
-        :set_guarantee(Guarantee { pages: 1 }),
-        :work(1000),
-      ],
-    },
-    Script {
-      name: "bob",
-      slots: [1],
-      steps: [
-        :set_guarantee(Guarantee { pages: 3 }),
-        :work(7),
-        :set_guarantee(Guarantee { pages: 3 }),
-        :hold(3, :essential, :page),
-        :work(1000),
-      ],
-    },
+    doing(
+      "ann",
+      0,
+      [essential(4), :work(8), :set_guarantee(Guarantee { pages: 1 })],
+      guaranteed: 4,
+    ),
+    doing("bob", 1, [
+      :set_guarantee(Guarantee { pages: 3 }),
+      :work(7),
+      :set_guarantee(Guarantee { pages: 3 }),
+      essential(3),
+    ]),
   ])
 
   log = machine.run(60).log()
@@ -71,18 +62,13 @@ test "a script's change takes one tick and isn't work, whether or not it's refus
 // The mule is asked for a page at tick 11, and tries to keep both of its pages at tick 22.
 test "a stubborn script can't get out of a request by raising its guarantee" {
   var machine = Machine.new(Config { slots: 2, pages: 2, patience: 15 }, [
-    Script {
-      name: "mule",
-      slots: [0],
-      steps: [
-        :hold(2, :essential, :page),
-        :work(8),
-        :set_guarantee(Guarantee { pages: 2 }),
-        :work(1000),
-      ],
+    doing(
+      "mule",
+      0,
+      [essential(2), :work(8), :set_guarantee(Guarantee { pages: 2 })],
       on_request: :ignore,
-    },
-    Script { name: "ann", slots: [1], steps: [:hold(1, :essential, :page), :work(1000)] },
+    ),
+    doing("ann", 1, [essential(1)]),
   ])
 
   log = machine.run(30).log()

@@ -4,20 +4,11 @@ import lender { App, Config, Guarantee }
 import lender/scripted {
   Block, Happening, Machine, Note, Outcome, Policy, Reaction, Run, Script, Step,
 }
+import ./helpers { doing, essential, spare }
 
 const ann = App(0)
 const bob = App(1)
 
-fn ann_doing(steps: [Step]) -> Script {
-  Script { name: "ann", slots: [0], steps: steps + [:work(1000)] }
-}
-
-fn bob_doing(steps: [Step]) -> Script {
-  Script { ..ann_doing(steps), name: "bob", slots: [1], guarantee: Guarantee { pages: 1 } }
-}
-
-fn essential(count: Size) -> Step { :hold(count, :essential, :page) }
-fn spare(count: Size) -> Step { :hold(count, :spare, :page) }
 fn reads(blocks: [Block]) -> List<Step> { blocks.map(block => :read(block)) }
 fn updates(blocks: [Block]) -> List<Step> { blocks.map(block => :update(block)) }
 
@@ -46,7 +37,7 @@ test "the policies differ, and a fourth page makes first loaded worse" {
     (4, :most_recently_used, 6),
     (4, :first_loaded, 10),
   )
-  script = ann_doing([essential(pages)] + reads([1, 2, 3, 4, 1, 2, 5, 1, 2, 3, 4, 5]))
+  script = doing("ann", 0, [essential(pages)] + reads([1, 2, 3, 4, 1, 2, 5, 1, 2, 3, 4, 5]))
   var machine = Machine.new(Config { slots: 1, pages: 4 }, [Script { ..script, policy }])
   _ = machine.run(100)
   outcome = machine.outcome(ann)
@@ -55,7 +46,7 @@ test "the policies differ, and a fourth page makes first loaded worse" {
 
 test "a fault fills essential pages before spare ones, and then the policy chooses among all" {
   last = u32.max_value()
-  script = ann_doing([spare(2), essential(2)] + reads([0, 1, 2, last, 0, 1, 4]))
+  script = doing("ann", 0, [spare(2), essential(2)] + reads([0, 1, 2, last, 0, 1, 4]))
   var machine = Machine.new(Config { slots: 1, pages: 5 }, [script])
   _ = machine.run(40)
   expect [0, 1, 2, last, 4].map(block => machine.page_of(ann, block)) == [2, 3, none, 1, 0]
@@ -64,7 +55,7 @@ test "a fault fills essential pages before spare ones, and then the policy choos
 
 test "a load takes effect on its last tick" {
   var machine =
-    Machine.new(Config { slots: 1, pages: 1 }, [ann_doing([essential(1)] + reads([7, 8]))])
+    Machine.new(Config { slots: 1, pages: 1 }, [doing("ann", 0, [essential(1)] + reads([7, 8]))])
   _ = machine.run(7)
   expect (machine.page_of(ann, 7), machine.page_of(ann, 8)) == (0, none)
   _ = machine.run(1)
@@ -72,7 +63,7 @@ test "a load takes effect on its last tick" {
 }
 
 test "a fault never borrows, so with no page its step is skipped" {
-  var machine = Machine.new(Config { slots: 1, pages: 1 }, [ann_doing(reads([5, 6]))])
+  var machine = Machine.new(Config { slots: 1, pages: 1 }, [doing("ann", 0, reads([5, 6]))])
   run = machine.run(3)
   expect story(run, ann) == [(1, :skipped(5)), (2, :skipped(6))]
   expect machine.outcome(ann) == Outcome { unsaved_work: 1 }
@@ -82,8 +73,8 @@ test "a fault never borrows, so with no page its step is skipped" {
 test "a script keeps the page that it's loading, and answers before it reads the block" {
   hold = each(essential(1), spare(1))
   var machine = Machine.new(Config { slots: 2, pages: 1 }, [
-    Script { ..ann_doing([hold, :read(0)]), disk_time: 10 },
-    bob_doing([essential(1), :read(0)]),
+    Script { ..doing("ann", 0, [hold, :read(0)]), disk_time: 10 },
+    doing("bob", 1, [essential(1), :read(0)], guaranteed: 1),
   ])
 
   run = machine.run(40)
@@ -94,8 +85,8 @@ test "a script keeps the page that it's loading, and answers before it reads the
 
 test "but it does surrender a slot" {
   var machine = Machine.new(Config { slots: 3, pages: 1 }, [
-    Script { ..ann_doing([essential(1), :read(0)]), slots: [0, 2], disk_time: 30 },
-    Script { ..bob_doing([:hold(2, :essential, :slot)]), guarantee: Guarantee { slots: 2 } },
+    Script { ..doing("ann", 0, [essential(1), :read(0)]), slots: [0, 2], disk_time: 30 },
+    Script { ..doing("bob", 1, [:hold(2, :essential, :slot)]), guarantee: Guarantee { slots: 2 } },
   ])
 
   _ = machine.run(21)
@@ -106,8 +97,8 @@ test "but it does surrender a slot" {
 test "an empty spare page is surrendered, though a flush takes the whole turn" {
   steps: List<Step> = [essential(1), spare(1), :update(0), :work(2), :flush]
   var machine = Machine.new(Config { slots: 8, pages: 2 }, [
-    Script { ..ann_doing(steps), disk_time: 10 },
-    bob_doing([:end_turn, essential(1)]),
+    Script { ..doing("ann", 0, steps), disk_time: 10 },
+    doing("bob", 1, [:end_turn, essential(1)], guaranteed: 1),
   ])
 
   run = machine.run(250)
@@ -122,8 +113,8 @@ test "an empty spare page is surrendered, though a flush takes the whole turn" {
 test "so is one whose block is unchanged, and the write-back carries on" {
   steps: List<Step> = [essential(1), spare(1), :update(0), :read(1), :flush]
   var machine = Machine.new(Config { slots: 2, pages: 2, patience: 11 }, [
-    Script { ..ann_doing(steps), disk_time: 10 },
-    bob_doing([:end_turn, :end_turn, :end_turn, essential(1)]),
+    Script { ..doing("ann", 0, steps), disk_time: 10 },
+    doing("bob", 1, [:end_turn, :end_turn, :end_turn, essential(1)], guaranteed: 1),
   ])
 
   var run = machine.run(80)
@@ -141,8 +132,8 @@ test "repossession abandons that page's load and no other" {
   )
   second = if first == spare(1) { essential(1) } else { spare(1) }
   var machine = Machine.new(Config { slots: 2, pages: 2, patience: 5 }, [
-    Script { ..ann_doing([first, second, :read(0)]), disk_time: 7 },
-    bob_doing([essential(1)]),
+    Script { ..doing("ann", 0, [first, second, :read(0)]), disk_time: 7 },
+    doing("bob", 1, [essential(1)], guaranteed: 1),
   ])
 
   expect story(machine.run(30), ann).filter(entry => entry.1 is :faulted(_, _)) == faults
@@ -152,7 +143,7 @@ test "repossession abandons that page's load and no other" {
 test "a hold gives back the newest empty page, and then the policy's choice" {
   (policy, order): (Policy, List<u32>) =
     each((:least_recently_used, [1, 0]), (:most_recently_used, [0, 1]), (:first_loaded, [0, 1]))
-  script = ann_doing([essential(4)] + reads([0, 1, 0]) + [essential(0)])
+  script = doing("ann", 0, [essential(4)] + reads([0, 1, 0]) + [essential(0)])
   var machine =
     Machine.new(Config { slots: 1, pages: 4 }, [Script { ..script, policy, disk_time: 1 }])
   expect story(machine.run(7), ann)[2..]
@@ -160,7 +151,7 @@ test "a hold gives back the newest empty page, and then the policy's choice" {
 }
 
 test "an updated block is written back before another takes its page" {
-  script = ann_doing([essential(1), :update(0), :update(0), :read(1)])
+  script = doing("ann", 0, [essential(1), :update(0), :update(0), :read(1)])
   var machine = Machine.new(Config { slots: 1, pages: 1 }, [script])
   var in_one_run = copy machine
   expect marks(in_one_run.run(20)) == "#ddd##ddw.dddd####w."
@@ -176,10 +167,10 @@ test "an updated block is written back before another takes its page" {
 
 // Ann has updated a block in each of the three pages when bob asks for one, at tick 11.
 fn three_updated_pages(on_request: Reaction, more_steps: [Step]) -> Machine {
-  script = ann_doing([essential(3)] + updates([0, 1, 2, 0]) + more_steps)
+  script = doing("ann", 0, [essential(3)] + updates([0, 1, 2, 0]) + more_steps)
   Machine.new(Config { slots: 2, pages: 3, patience: 30 }, [
     Script { ..script, disk_time: 1, on_request },
-    bob_doing([essential(1), :read(0)]),
+    doing("bob", 1, [essential(1), :read(0)], guaranteed: 1),
   ])
 }
 
@@ -215,8 +206,8 @@ test "a deadline doesn't wait for a write-back" {
     (14, 2, [(23, :wrote_back(0, 0, 2)), (24, :kernel(:surrendered(:page, 0))), (24, :skipped(0))]),
   )
   var machine = Machine.new(Config { slots: 2, pages: 1, patience }, [
-    ann_doing([essential(1), :update(0), :update(0), :work(2), :read(0)]),
-    bob_doing([essential(1)]),
+    doing("ann", 0, [essential(1), :update(0), :update(0), :work(2), :read(0)]),
+    doing("bob", 1, [essential(1)], guaranteed: 1),
   ])
 
   run = machine.run(30)
@@ -227,7 +218,7 @@ test "a deadline doesn't wait for a write-back" {
 }
 
 test "a hold writes back what it gives back, and lasts until it has finished" {
-  script = ann_doing([spare(2), essential(1), :update(0), :update(1), spare(0)])
+  script = doing("ann", 0, [spare(2), essential(1), :update(0), :update(1), spare(0)])
   var machine = Machine.new(Config { slots: 1, pages: 3 }, [Script { ..script, disk_time: 2 }])
   run = machine.run(20)
   expect story(run, ann) == [
@@ -243,7 +234,7 @@ test "a hold writes back what it gives back, and lasts until it has finished" {
 }
 
 test "the log has a hold's give-backs and write-backs in order, even within a tick" {
-  script = ann_doing([spare(2), essential(1), :update(0), :update(1), spare(0)])
+  script = doing("ann", 0, [spare(2), essential(1), :update(0), :update(1), spare(0)])
   var machine = Machine.new(Config { slots: 1, pages: 3 }, [Script { ..script, disk_time: 1 }])
   expect story(machine.run(20), ann)[2..] == [
     (7, :kernel(:gave_back(:page, 1))),
@@ -253,7 +244,12 @@ test "the log has a hold's give-backs and write-backs in order, even within a ti
 }
 
 test "an eviction only pauses a transfer, and leaves pages alone" {
-  script = Script { ..ann_doing([essential(1), :update(0)]), on_warning: :ignore, disk_time: 15 }
+  script = Script {
+    ..doing("ann", 0, [essential(1), :update(0)]),
+    on_warning: :ignore,
+    disk_time: 15,
+  }
+
   var machine = Machine.new(Config { slots: 2, pages: 1 }, [script])
   expect marks(machine.run(40)) == "#dddddddww!!!!..........dd##ww!!!!......"
   expect machine.outcome(ann)
@@ -263,8 +259,8 @@ test "an eviction only pauses a transfer, and leaves pages alone" {
 
 test "a write-back that has had a tick finishes, though its request is withdrawn" {
   var machine = Machine.new(Config { slots: 2, pages: 1 }, [
-    Script { ..ann_doing([essential(1), :update(0)]), disk_time: 10 },
-    bob_doing([:work(8), essential(1), :work(7), essential(0)]),
+    Script { ..doing("ann", 0, [essential(1), :update(0)]), disk_time: 10 },
+    doing("bob", 1, [:work(8), essential(1), :work(7), essential(0)], guaranteed: 1),
   ])
 
   run = machine.run(70)
@@ -279,10 +275,10 @@ test "a write-back that has had a tick finishes, though its request is withdrawn
 // Ann is ready to answer on tick 29, just as she's warned, and bob withdraws at tick 31.
 test "no write-back begins on a tick that's spent heeding a warning" {
   next_step = each(Step.work(1), Step.end_turn)
-  script = ann_doing([essential(1), :update(0), :work(11), next_step])
+  script = doing("ann", 0, [essential(1), :update(0), :work(11), next_step])
   var machine = Machine.new(Config { slots: 2, pages: 1 }, [
     Script { ..script, on_request: :after(18) },
-    bob_doing([essential(1), :work(7), essential(0)]),
+    doing("bob", 1, [essential(1), :work(7), essential(0)], guaranteed: 1),
   ])
 
   expect story(machine.run(60), ann) == [(2, :faulted(0, 0))]
@@ -292,8 +288,8 @@ test "no write-back begins on a tick that's spent heeding a warning" {
 // Ann begins a write-back at tick 41, with an end_turn as her next step, and is warned at tick 49.
 test "an end_turn waits for a transfer, like any other step" {
   var machine = Machine.new(Config { slots: 2, pages: 1 }, [
-    Script { ..ann_doing([essential(1), :update(0), :end_turn, :end_turn]), disk_time: 9 },
-    bob_doing([:work(8), essential(1)]),
+    Script { ..doing("ann", 0, [essential(1), :update(0), :end_turn, :end_turn]), disk_time: 9 },
+    doing("bob", 1, [:work(8), essential(1)], guaranteed: 1),
   ])
 
   run = machine.run(70)
@@ -315,7 +311,8 @@ test "a stubborn script that flushes loses a page, but no update" {
 }
 
 test "a flush goes from the lowest block, leaves out those only read, and then takes a tick" {
-  script = ann_doing([essential(3), :update(9), :read(1), :update(4), :flush, :flush, :read(2)])
+  script =
+    doing("ann", 0, [essential(3), :update(9), :read(1), :update(4), :flush, :flush, :read(2)])
   config = Config { slots: 1, pages: 3, timing: lender.Timing { turn: 100 } }
   var machine = Machine.new(config, [Script { ..script, disk_time: 1 }])
 
@@ -327,8 +324,8 @@ test "a flush goes from the lowest block, leaves out those only read, and then t
 // Ann is asked at tick 31, while her load into page 1 is paused.
 test "a request for an updated spare page waits for a load, and then for its write-back" {
   var machine = Machine.new(Config { slots: 2, pages: 2 }, [
-    Script { ..ann_doing([spare(1), :update(0), essential(1), :read(1)]), disk_time: 10 },
-    bob_doing([:end_turn, essential(1)]),
+    Script { ..doing("ann", 0, [spare(1), :update(0), essential(1), :read(1)]), disk_time: 10 },
+    doing("bob", 1, [:end_turn, essential(1)], guaranteed: 1),
   ])
 
   expect machine.run(46).notes

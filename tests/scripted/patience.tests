@@ -2,22 +2,15 @@
 
 import lender { App, Config, Guarantee, Timing }
 import random
-import lender/scripted { Machine, Note, Script, Step }
+import lender/scripted { Machine, Note, Script }
 import ./generators { any_config, any_scripts, between }
-import ./helpers { times_of }
+import ./helpers { doing, essential, spare, times_of }
 
 // Tidy is asked for two pages at tick 11, and its next turn begins at tick 121.
 fn tidy_and_late(config: Config) -> Machine {
-  tidy = Script {
-    name: "tidy",
-    slots: [0],
-    guarantee: Guarantee { pages: 2 },
-    steps: [:hold(2, :essential, :page), :hold(2, :spare, :page), :work(1000)],
-  }
-
   Machine.new(config, [
-    tidy,
-    Script { ..tidy, name: "late", slots: [1], steps: [:hold(2, :essential, :page), :work(1000)] },
+    doing("tidy", 0, [essential(2), spare(2)], guaranteed: 2),
+    doing("late", 1, [essential(2)], guaranteed: 2),
   ])
 }
 
@@ -43,24 +36,12 @@ test "a patience that's given is used, though it's too short for that" {
 
 // Tidy's save runs through the whole grace, and it's asked for a page as the next turn begins.
 fn slow_saver(grace: u32) -> Machine {
-  tidy = Script {
-    name: "tidy",
-    slots: [0],
-    steps: [:hold(1, :essential, :page), :hold(1, :spare, :page), :work(1000)],
-    save_time: 6,
-  }
-
-  db = Script {
-    name: "db",
-    slots: [1],
-    guarantee: Guarantee { pages: 1 },
-    steps: [:end_turn, :hold(1, :essential, :page), :work(1000)],
-  }
-
-  steps: List<Step> = [:end_turn, :end_turn, :work(1000)]
-  ox = Script { name: "ox", slots: [3], steps, on_warning: :ignore }
-  config = Config { slots: 13, pages: 2, timing: Timing { turn: 4, grace } }
-  Machine.new(config, [tidy, db, Script { ..ox, name: "mule", slots: [2] }, ox])
+  Machine.new(Config { slots: 13, pages: 2, timing: Timing { turn: 4, grace } }, [
+    Script { ..doing("tidy", 0, [essential(1), spare(1)]), save_time: 6 },
+    doing("db", 1, [:end_turn, essential(1)], guaranteed: 1),
+    Script { ..doing("mule", 2, [:end_turn, :end_turn]), on_warning: :ignore },
+    Script { ..doing("ox", 3, [:end_turn, :end_turn]), on_warning: :ignore },
+  ])
 }
 
 test "with a grace as long as a turn, a debt can swallow the only turn before the deadline" {
@@ -95,7 +76,7 @@ test "with the default patience, nothing is repossessed from a script that coope
       name: "ann",
       slots: [0],
       guarantee: Guarantee { slots: 1 },
-      steps: [:hold(12, :spare, :page), :work(between(edit rng, 1, 9))],
+      steps: [spare(12), :work(between(edit rng, 1, 9))],
     }
 
     for slot in 4..slots { scripts[between(edit rng, 1, 3)].slots.push(slot) }
@@ -123,7 +104,7 @@ test "if the grace is shorter than a turn, it gives a turn to a script that over
     scripts[0] = Script {
       ..scripts[0],
       guarantee: Guarantee { slots: 1 },
-      steps: [:hold(12, :spare, :page), :work(between(edit rng, 1, 9))],
+      steps: [spare(12), :work(between(edit rng, 1, 9))],
       save_time: between(edit rng, 1, 12),
       on_request: :at_once,
     }

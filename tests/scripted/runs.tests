@@ -4,6 +4,7 @@ import lender { Config, Timing }
 import random
 import lender/scripted { Machine, Script }
 import ./generators { any_config, any_scripts }
+import ./helpers { doing, essential, spare }
 
 fn mule_and_ann() -> Machine {
   config = Config {
@@ -14,13 +15,8 @@ fn mule_and_ann() -> Machine {
   }
 
   Machine.new(config, [
-    Script {
-      name: "mule",
-      slots: [0],
-      steps: [:hold(2, :essential, :page), :work(9)],
-      on_warning: :ignore,
-    },
-    Script { name: "ann", slots: [1], steps: [:hold(2, :spare, :page), :work(9)] },
+    Script { ..doing("mule", 0, [essential(2)]), on_warning: :ignore },
+    doing("ann", 1, [spare(2)]),
   ])
 }
 
@@ -59,31 +55,12 @@ test "a machine with no applications idles, and a run of no ticks prints nothing
 
 // The mule writes back block 4 to make room for block 5, and loses that with its page at tick 19.
 test "the log, the chart and the scoreboard show paging" {
-  var machine = Machine.new(
-    Config { slots: 2, pages: 1, timing: Timing { turn: 16 }, patience: 2 },
-    [
-      Script {
-        name: "mule",
-        slots: [0],
-        steps: [
-          :read(3),
-          :hold(1, :spare, :page),
-          :update(4),
-          :update(5),
-          :update(5),
-          :read(5),
-          :work(9),
-        ],
-        disk_time: 2,
-      },
-      Script {
-        name: "ann",
-        slots: [1],
-        guarantee: lender.Guarantee { pages: 1 },
-        steps: [:hold(1, :spare, :page), :read(0), :work(9)],
-      },
-    ],
-  )
+  mule = doing("mule", 0, [:read(3), spare(1), :update(4), :update(5), :update(5), :read(5)])
+  config = Config { slots: 2, pages: 1, timing: Timing { turn: 16 }, patience: 2 }
+  var machine = Machine.new(config, [
+    Script { ..mule, disk_time: 2 },
+    doing("ann", 1, [spare(1), :read(0)], guaranteed: 1),
+  ])
 
   expect machine.run(2).log().contains("1  mule  skips its step on block 3, since it has no page")
   run = machine.run(20)

@@ -4,16 +4,15 @@ import lender { App, Config, Guarantee, Timing }
 import random
 import lender/scripted { BootError, Machine, Outcome, Script }
 import ./generators { any_config, any_reaction, between }
+import ./helpers { doing }
 
 const first = App(0)
 const second = App(1)
 const config = Config { slots: 2, pages: 0, timing: Timing { turn: 6, warning: 2, grace: 3 } }
 
-fn worker(name: Str, slot: u32) -> Script { Script { name, slots: [slot], steps: [:work(100)] } }
-
 test "one that saves when warned keeps its work, and one that doesn't loses it all" {
   var machine =
-    Machine.new(config, [worker("ann", 0), Script { ..worker("mule", 1), on_warning: :ignore }])
+    Machine.new(config, [doing("ann", 0), Script { ..doing("mule", 1), on_warning: :ignore }])
   _ = machine.run(15 + 12 + 1)
   expect machine.outcome(first) == Outcome { saved_work: 8, unsaved_work: 1 }
   expect machine.outcome(second) == Outcome { lost_work: 9 + 6, evictions: 2 }
@@ -23,7 +22,7 @@ test "a late save is kept if it ends within the grace" {
   (delay, save_time, saved): (u32, u32, Int) =
     each((0, 5, 4), (0, 6, 0), (4, 1, 8), (5, 1, 0), (2, 3, 6))
   var machine =
-    Machine.new(config, [Script { ..worker("ann", 0), on_warning: :after(delay), save_time }])
+    Machine.new(config, [Script { ..doing("ann", 0), on_warning: :after(delay), save_time }])
   _ = machine.run(10)
   expect machine.outcome(first).saved_work == saved
   expect machine.outcome(first).evictions == Int(saved == 0)
@@ -55,7 +54,7 @@ test "a script can claim a free slot, and carries on if it's taken" {
   steps: List<scripted.Step> = [:claim_slot(1), :claim_slot(2), :end_turn]
   var machine = Machine.new(Config { ..config, slots: 3 }, [
     Script { name: "ann", slots: [0], steps },
-    worker("bob", 1),
+    doing("bob", 1),
   ])
   run = machine.run(18)
   expect machine.kernel.owns(first, :slot, 2) and machine.app("bob") == second
@@ -64,13 +63,13 @@ test "a script can claim a free slot, and carries on if it's taken" {
 }
 
 test "a machine that can't boot says which script is at fault" {
-  ann = worker("ann", 0)
-  expect Machine.new(config, [ann, worker("ann", 1)]) fails BootError {
+  ann = doing("ann", 0)
+  expect Machine.new(config, [ann, doing("ann", 1)]) fails BootError {
     name: "ann",
     problem: :name_taken,
   }
 
-  expect Machine.new(config, [ann, worker("bob", 0)]) fails BootError {
+  expect Machine.new(config, [ann, doing("bob", 0)]) fails BootError {
     name: "bob",
     problem: :refused(:not_free),
   }
@@ -93,7 +92,7 @@ test "a machine that can't boot says which script is at fault" {
 test "a warning doesn't make one end_turn give up two turns" {
   (work, save_time): (u32, u32) = each((4, 1), (3, 2))
   var machine =
-    Machine.new(config, [Script { ..worker("ann", 0), steps: [:work(work), :end_turn], save_time }])
+    Machine.new(config, [Script { ..doing("ann", 0), steps: [:work(work), :end_turn], save_time }])
   _ = machine.run(4 * 12)
   expect machine.outcome(first) == Outcome { saved_work: 4 * work }
 }
@@ -107,31 +106,24 @@ test "a guarantee lends no slot, so a script that boots with none never starts" 
 // The hog is guaranteed both slots for long enough to get ann's, and then gives that one back.
 test "a script that surrenders its only slot never runs again, unless a guarantee protects it" {
   (slots, runs_again): (Size, Bool) = each((0, false), (1, true))
-  steps: List<scripted.Step> = [
+  hog = doing("hog", 0, [
     :set_guarantee(Guarantee { slots: 2 }),
     :hold(1, :spare, :slot),
     :end_turn,
     :hold(0, :spare, :slot),
     :set_guarantee(Guarantee {}),
-    :work(1000),
-  ]
+  ])
 
-  ann = Script { ..worker("ann", 1), guarantee: Guarantee { slots } }
-  var machine = Machine.new(config, [Script { name: "hog", slots: [0], steps }, ann])
+  ann = Script { ..doing("ann", 1), guarantee: Guarantee { slots } }
+  var machine = Machine.new(config, [hog, ann])
   _ = machine.run(24)
   expect machine.kernel.owner(:slot, 1) == if runs_again { second } else { none }
   expect machine.run(100).ticks.any(activity => activity.app() == second) == runs_again
 }
 
 test "claiming a slot that a script already has borrows nothing, and leaves a spare one spare" {
-  steps: List<scripted.Step> = [
-    :hold(1, :spare, :slot),
-    :claim_slot(1),
-    :hold(0, :spare, :slot),
-    :work(1000),
-  ]
-  var machine =
-    Machine.new(Config { slots: 3, pages: 0 }, [Script { name: "ann", slots: [0, 0], steps }])
+  ann = doing("ann", 0, [:hold(1, :spare, :slot), :claim_slot(1), :hold(0, :spare, :slot)])
+  var machine = Machine.new(Config { slots: 3, pages: 0 }, [Script { ..ann, slots: [0, 0] }])
   expect machine.run(3).log().lines() == [
     "0  ann  borrows slot 0",
     "1  ann  gets its turn in slot 0",
@@ -141,7 +133,7 @@ test "claiming a slot that a script already has borrows nothing, and leaves a sp
 }
 
 test "a script can't boot with a slot past the end of the vector" {
-  _ = Machine.new(Config { slots: 3, pages: 0 }, [worker("ann", 3)]) catch error {
+  _ = Machine.new(Config { slots: 3, pages: 0 }, [doing("ann", 3)]) catch error {
     expect "{error}" == "can't start ann: there's no slot or page with that number"
     return
   }
@@ -152,7 +144,7 @@ test "a script can't boot with a slot past the end of the vector" {
 test "a script that's evicted while it saves for an end_turn gives up its next turn" {
   timing = Timing { turn: 6, warning: 2, grace: 1 }
   var machine = Machine.new(Config { slots: 1, pages: 0, timing }, [
-    Script { ..worker("ann", 0), steps: [:work(6), :end_turn], on_warning: :ignore, save_time: 3 },
+    Script { ..doing("ann", 0), steps: [:work(6), :end_turn], on_warning: :ignore, save_time: 3 },
   ])
 
   run = machine.run(20)
