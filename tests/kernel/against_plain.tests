@@ -1,6 +1,6 @@
 // Makes the same random calls of the kernel and of the plain one, and compares them after each.
 
-import lender { App, Config, Guarantee, Kernel, Offer, Refusal, Resource, Timing }
+import lender { App, Config, Entry, Guarantee, Kernel, Refusal, Resource, Timing }
 import random
 import ./plain { PlainPool, PlainProcessor }
 
@@ -173,7 +173,7 @@ fn few(edit rng: random.Rng) -> Few { u32(rng.below(8)) }
 // Generated lists are too short to reach many deadlines.
 test "so do long runs on a crowded machine" {
   set_time_limit(120s)
-  var rng = random.new(1), seen = Set<Text>()
+  var rng = random.new(1), trace = List<Entry>()
   for _ in 0..100 {
     var sizes: [Few; 6] = [0; 6]
     for edit size in sizes { size = few(edit rng) }
@@ -194,12 +194,16 @@ test "so do long runs on a crowded machine" {
       pair.make(:write_page(few(edit rng), few(edit rng), u64(1 + rng.below(1000))))
     }
 
-    for entry in pair.kernel.take_trace() { seen.add("{entry.event}".cut('(').0) }
+    trace.append(pair.kernel.take_trace())
   }
 
-  expect seen.has_all(Set.of([
-    "surrendered", "excused", "repossessed", "withdrew", "deducted", "donated", "evicted",
-  ]))
+  expect trace.any(entry => entry.event is :surrendered(_, _))
+  expect trace.any(entry => entry.event is :excused(_))
+  expect trace.any(entry => entry.event is :repossessed(_, _))
+  expect trace.any(entry => entry.event is :withdrew(_, _))
+  expect trace.any(entry => entry.event is :deducted(_))
+  expect trace.any(entry => entry.event is :donated(_, _))
+  expect trace.any(entry => entry.event is :evicted)
 }
 
 // Every unit is guaranteed to somebody, so takeovers are common, and so are ties among them.
@@ -231,7 +235,7 @@ test "so do shortages in which the guarantees fill the machine" {
 // Nothing is free for long, so guarantees change in the middle of requests and promises.
 test "so do shortages in which the guarantees keep changing" {
   set_time_limit(120s)
-  var rng = random.new(10), already_asked = 0, seen = Map<Text, Int>()
+  var rng = random.new(10), already_asked = 0, trace = List<Entry>()
   for _ in 0..300 {
     var pair = Pair.new(Config { slots: 8, pages: 8, patience: few(edit rng) + 1 })
     for _ in 0..3 { pair.admit(0, 0) }
@@ -251,17 +255,19 @@ test "so do shortages in which the guarantees keep changing" {
     }
 
     already_asked += pair.already_asked
-    for entry in pair.kernel.take_trace() { seen.increment("{entry.event}".cut('(').0) }
+    trace.append(pair.kernel.take_trace())
   }
 
   expect already_asked > 100
-  for event in ["guaranteed", "lost_promise", "repossessed"] { expect seen[event] > 100 }
+  expect trace.count(entry => entry.event is :guaranteed(_, _)) > 100
+  expect trace.count(entry => entry.event is :lost_promise(_, _, _)) > 100
+  expect trace.count(entry => entry.event is :repossessed(_, _)) > 100
 }
 
 // Three waiters' requests are mixed in two givers' long queues, and go from the middle of them.
 test "so do takeovers and withdrawals among many requests" {
   set_time_limit(120s)
-  var rng = random.new(14), seen = Map<Text, Int>()
+  var rng = random.new(14), trace = List<Entry>()
   for _ in 0..8 {
     var pair = Pair.new(Config { slots: 1, pages: 60, patience: 30 })
     for minimum in [0, 20, 20, 20, 0] { pair.admit(0, minimum) }
@@ -284,8 +290,10 @@ test "so do takeovers and withdrawals among many requests" {
       })
     }
 
-    for entry in pair.kernel.take_trace() { seen.increment("{entry.event}".cut('(').0) }
+    trace.append(pair.kernel.take_trace())
   }
 
-  for event in ["withdrew", "lost_promise", "repossessed"] { expect seen[event] > 100 }
+  expect trace.count(entry => entry.event is :withdrew(_, _)) > 100
+  expect trace.count(entry => entry.event is :lost_promise(_, _, _)) > 100
+  expect trace.count(entry => entry.event is :repossessed(_, _)) > 100
 }

@@ -7,13 +7,9 @@ import ./auditor { audit_lending }
 import ./generators { any_pagers, between, blocks }
 import ./plain { PlainMachine }
 
-fn is_about_a_block(note: Note) -> Bool {
-  note.what is :faulted(_, _) | :wrote_back(_, _, _) | :lost_updates(_, _, _) | :skipped(_)
-}
-
 test "random scripts page just as the plain player does, and log it all in the same order" {
   set_time_limit(120s)
-  var rng = random.new(9), seen = Map<Text, Int>()
+  var rng = random.new(9), notes = List<Note>()
   for _ in 0..500 {
     (config, scripts) = any_pagers(edit rng)
     var machine = Machine.new(config, scripts), plain = PlainMachine.new(config, scripts)
@@ -29,10 +25,13 @@ test "random scripts page just as the plain player does, and log it all in the s
       }
     }
 
-    for note in run.notes.filter(is_about_a_block) { seen.increment("{note.what}".cut('(').0) }
+    notes.append(run.notes)
   }
 
-  expect seen.size == 4 and seen.all((_, count) => count > 100)
+  expect notes.count(note => note.what is :faulted(_, _)) > 100
+  expect notes.count(note => note.what is :wrote_back(_, _, _)) > 100
+  expect notes.count(note => note.what is :lost_updates(_, _, _)) > 100
+  expect notes.count(note => note.what is :skipped(_)) > 100
 }
 
 test "random scripts that change their guarantees keep the rules, and match the plain player" {
