@@ -21,7 +21,9 @@ test "a ledger may have no units" {
 type FewUnits = u32 where it < 5
 type FewApps = u32 where it < 3
 
-test "it agrees with a list of units in order of arrival" (moves: List<(FewUnits, FewApps?)>) {
+test "a ledger agrees with a list of units in order of arrival" (
+  moves: List<(FewUnits, FewApps?)>,
+) {
   var ledger = ledger_for(3, 5)
   var model: List<(Unit, App?)> = [(0, none), (1, none), (2, none), (3, none), (4, none)]
   owners: List<App?> = [none, App(0), App(1), App(2)]

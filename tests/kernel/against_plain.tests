@@ -171,7 +171,7 @@ test "any calls get the plain kernel's answers" (sizes: [Few; 6], calls: List<Ca
 fn few(edit rng: random.Rng) -> Few { u32(rng.below(8)) }
 
 // Generated lists are too short to reach many deadlines.
-test "so do long runs on a crowded machine" {
+test "long runs on a crowded machine get the plain kernel's answers" {
   set_time_limit(120s)
   var rng = random.new(1), trace = List<Entry>()
   for _ in 0..100 {
@@ -207,7 +207,7 @@ test "so do long runs on a crowded machine" {
 }
 
 // Every unit is guaranteed to somebody, so takeovers are common, and so are ties among them.
-test "so do shortages in which the guarantees fill the machine" {
+test "shortages in which the guarantees fill the machine get the plain kernel's answers" {
   set_time_limit(120s)
   resource = each(Resource.all)
   var rng = random.new(5), takeovers = 0
@@ -233,7 +233,7 @@ test "so do shortages in which the guarantees fill the machine" {
 }
 
 // Nothing is free for long, so guarantees change in the middle of requests and promises.
-test "so do shortages in which the guarantees keep changing" {
+test "shortages in which the guarantees keep changing get the plain kernel's answers" {
   set_time_limit(120s)
   var rng = random.new(10), already_asked = 0, trace = List<Entry>()
   for _ in 0..300 {
@@ -265,7 +265,7 @@ test "so do shortages in which the guarantees keep changing" {
 }
 
 // Three waiters' requests are mixed in two givers' long queues, and go from the middle of them.
-test "so do takeovers and withdrawals among many requests" {
+test "takeovers and withdrawals among many requests get the plain kernel's answers" {
   set_time_limit(120s)
   var rng = random.new(14), trace = List<Entry>()
   for _ in 0..8 {

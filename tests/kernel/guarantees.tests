@@ -11,7 +11,7 @@ fn guarantee_of(kernel: Kernel, app: App) -> Guarantee {
   Guarantee { slots: kernel.minimum(app, :slot), pages: kernel.minimum(app, :page) }
 }
 
-test "the room that a change gives up is there for others, and only accepted changes are traced" {
+test "a lower guarantee leaves room for others, and only accepted changes are traced" {
   var kernel = Kernel.new(Config { slots: 4, pages: 8, patience: 5 })
   for pages in [6, 2] { _ = kernel.admit(Guarantee { slots: 1, pages }) }
   expect kernel.admit(Guarantee { pages: 3 }) fails :overcommitted
@@ -105,7 +105,7 @@ test "a guarantee can't be raised over a unit that has been asked for" {
   expect kernel.held(ann, resource) == 3 and kernel.held(bob, resource) == 1
 }
 
-test "it can be once the request is closed" {
+test "a guarantee can be raised over a unit once the request for it is closed" {
   resource = each(Resource.all)
   var kernel = hogged(4, [0, 0], [resource])
   expect kernel.borrow_any(bob, resource) == :promised(5)
@@ -119,7 +119,7 @@ test "it can be once the request is closed" {
   expect kernel.minimum(ann, resource) == 4
 }
 
-test "a change that wouldn't fit says so, even if it also covers a unit that has been asked for" {
+test "a guarantee that wouldn't fit says so, even if it also covers a unit that's asked for" {
   resource = each(Resource.all)
   var kernel = hogged(4, [0, 0], [resource])
   expect kernel.borrow_any(bob, resource) == :promised(5)
@@ -128,7 +128,7 @@ test "a change that wouldn't fit says so, even if it also covers a unit that has
 }
 
 // Ann will have four pages again at tick 6, but she'd be below that minimum at tick 5.
-test "a promise doesn't make up for a unit that has been asked for" {
+test "in raising a guarantee, a promise doesn't make up for a unit that has been asked for" {
   var kernel = Kernel.new(Config { slots: 1, pages: 10, patience: 5 })
   for pages in [0, 6, 0] { _ = kernel.admit(Guarantee { pages }) }
   borrow_many(edit kernel, ann, :page, 4)

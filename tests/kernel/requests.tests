@@ -35,7 +35,7 @@ test "an application that answers in time chooses what it loses" {
   expect kernel.held(hog, resource) == 5 and kernel.promised(ann, resource) == 0
 }
 
-test "one that stalls loses its oldest unit at each deadline, and not a tick sooner" {
+test "an application that stalls loses its oldest unit at each deadline, and not a tick sooner" {
   resource = each(Resource.all)
   var kernel = hogged(6, [0, 0, 0])
   _ = kernel.borrow_any(ann, resource)
@@ -111,7 +111,7 @@ test "the longest patience doesn't wrap around to an early deadline" {
   expect kernel.held(hog, :page) == 2
 }
 
-test "one that's short of its minimum takes over promises, the latest first" {
+test "an application that's short of its minimum takes over promises, the latest first" {
   resource = each(Resource.all)
   var kernel = hogged(4, [0, 0, 4])
   for now in 0..2 {
@@ -131,7 +131,7 @@ test "one that's short of its minimum takes over promises, the latest first" {
   }
 }
 
-test "the promise is taken from whoever is furthest above their minimum, or first admitted" {
+test "a promise is taken over from whoever is furthest above their minimum, or first admitted" {
   resource = each(Resource.all)
   var kernel = hogged(8, [0, 1, 0, 6])
   for now, app in [ann, ann, bob, bob] {
@@ -163,7 +163,7 @@ test "a withdrawal cancels the latest promise, and leaves the other" {
   expect events(edit kernel).is_empty()
 }
 
-test "the giver is excused from that very request, wherever it stands among its others" {
+test "a withdrawal excuses the giver from its own request, wherever that stands among the others" {
   var kernel = hogged(6, [0, 0, 0])
   for now, app in [bob, ann, bob] {
     expect_promises(edit kernel, app, :page, [now + 5])
@@ -176,7 +176,7 @@ test "the giver is excused from that very request, wherever it stands among its 
 }
 
 // Ann has more to spare, so she's asked before the hog.
-test "of promises with one deadline, the one from the last admitted giver goes first" {
+test "of promises with one deadline, the one from the last admitted giver is withdrawn first" {
   var kernel = hogged(7, [0, 0, 0])
   for page in 0..4 {
     kernel.give_back(hog, :page, u32(page))

@@ -22,26 +22,26 @@ fn shortage(on_request: Reaction, wanted: Size) -> Machine {
   machine
 }
 
-test "an application that answers in time gives up only spare pages" {
+test "a script that answers in time gives up only spare pages" {
   machine = shortage(each(Reaction.at_once, Reaction.after(6)), 2)
   outcome = machine.outcome(hog)
   expect (outcome.surrendered, outcome.repossessed, outcome.essentials_lost) == (2, 0, 0)
   expect machine.kernel.owns(newcomer, :page, 5) and machine.kernel.owns(newcomer, :page, 4)
 }
 
-test "one that's late or stubborn loses its essential pages" {
+test "a script that answers late or never loses its essential pages" {
   machine = shortage(each(Reaction.ignore, Reaction.after(7)), 3)
   outcome = machine.outcome(hog)
   expect (outcome.surrendered, outcome.repossessed, outcome.essentials_lost) == (0, 3, 2)
   expect [0, 1, 2].all(page => machine.kernel.owns(newcomer, :page, u32(page)))
 }
 
-test "either kind keeps its minimum, however much is wanted" {
+test "a script keeps its minimum whether or not it answers, however much is wanted" {
   machine = shortage(each(Reaction.at_once, Reaction.ignore), 1000)
   expect machine.kernel.held(hog, :page) == 1 and machine.kernel.held(newcomer, :page) == 5
 }
 
-test "an application with nothing spare surrenders an essential page" {
+test "a script with nothing spare surrenders an essential page" {
   machine = shortage(:at_once, 5)
   expect machine.outcome(hog).essentials_lost == 1 and machine.kernel.owns(hog, :page, 0)
 }

@@ -33,7 +33,7 @@ test "whatever the scripts do, the trace shows that the rules were kept" {
 
 // The usual guarantees are too small for takeovers. Here di's is most of the machine, and she comes
 // for all of it after the others have made their requests.
-test "and so it does when one script's guarantee squeezes the others" {
+test "the trace shows that the rules were kept when one script's guarantee squeezes the others" {
   set_time_limit(120s)
   resource = each(Resource.all)
   var rng = random.new(6), takeovers = 0

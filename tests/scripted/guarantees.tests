@@ -38,7 +38,7 @@ test "a guarantee passes from one script to another" {
   expect machine.outcome(ann).saved_work == 22 and machine.outcome(bob).saved_work == 21
 }
 
-test "a script's change takes one tick and isn't work, whether or not it's refused" {
+test "a script's change of guarantee takes one tick and isn't work, whether or not it's refused" {
   var machine = Machine.new(Config { slots: 1, pages: 2 }, [
     Script {
       name: "ann",

@@ -9,7 +9,7 @@ import ./helpers { doing, essential, spare, times_of }
 // Where there's a mule, it's the first script. It takes most of the pages, and ignores requests.
 const mule = App(0)
 
-test "holding fewer gives the newest back" {
+test "a hold of fewer slots gives the newest back" {
   steps: List<Step> = [:hold(3, :spare, :slot), :hold(1, :spare, :slot), :work(9)]
   var machine =
     Machine.new(Config { slots: 4, pages: 0 }, [Script { name: "ann", slots: [0], steps }])
@@ -20,7 +20,7 @@ test "holding fewer gives the newest back" {
 }
 
 // The newcomer borrows the one free page and is promised three more, and then it wants none.
-test "holding none gets rid of both the page that it has and those that it awaits" {
+test "a hold of none gets rid of both the page that a script has and those that it awaits" {
   newcomer = App(1)
   var machine = Machine.new(Config { slots: 2, pages: 10, patience: 30 }, [
     doing("mule", 0, [essential(9)], on_request: :ignore),

@@ -83,7 +83,7 @@ test "a script keeps the page that it's loading, and answers before it reads the
   expect story(run, bob) == [(31, :faulted(0, 0))]
 }
 
-test "but it does surrender a slot" {
+test "a script surrenders a slot while it's loading a page" {
   var machine = Machine.new(Config { slots: 3, pages: 1 }, [
     Script { ..doing("ann", 0, [essential(1), :read(0)]), slots: [0, 2], disk_time: 30 },
     Script { ..doing("bob", 1, [:hold(2, :essential, :slot)]), guarantee: Guarantee { slots: 2 } },
@@ -110,7 +110,7 @@ test "an empty spare page is surrendered, though a flush takes the whole turn" {
   expect machine.on_disk(ann, 0) == 1
 }
 
-test "so is one whose block is unchanged, and the write-back carries on" {
+test "a spare page with an unchanged block is surrendered during a write-back, which carries on" {
   steps: List<Step> = [essential(1), spare(1), :update(0), :read(1), :flush]
   var machine = Machine.new(Config { slots: 2, pages: 2, patience: 11 }, [
     Script { ..doing("ann", 0, steps), disk_time: 10 },

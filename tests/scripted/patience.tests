@@ -26,7 +26,7 @@ test "by default, a cooperative script gets a turn in which to answer, even in a
   ]
 }
 
-test "a patience that's given is used, though it's too short for that" {
+test "a patience that's given is used, though it leaves a cooperative script no turn" {
   var machine = tidy_and_late(Config { slots: 12, pages: 4, patience: 100 })
   run = machine.run(200)
   for page in 0..2 {
@@ -52,7 +52,7 @@ test "with a grace as long as a turn, a debt can swallow the only turn before th
   expect times_of(run, tidy, :repossessed(:page, 0)) == [165]
 }
 
-test "with a shorter grace, some of that turn is left in which to answer" {
+test "with a grace shorter than a turn, a debt leaves some of the turn in which to answer" {
   (tidy, db) = (App(0), App(1))
   var machine = slow_saver(3)
   run = machine.run(200)
@@ -91,7 +91,7 @@ test "with the default patience, nothing is repossessed from a script that coope
 
 // Ann keeps her slot, but saves so late or so slowly that she often overstays. She could be asked
 // just after any tick of hers, so her next has to come within the patience.
-test "if the grace is shorter than a turn, it gives a turn to a script that overstays too" {
+test "the default patience gives a turn to a script that overstays, if the grace is under a turn" {
   set_time_limit(120s)
   ann = App(0)
   var rng = random.new(13), surrendered = 0, overstayed = 0

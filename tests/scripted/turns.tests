@@ -10,7 +10,7 @@ const first = App(0)
 const second = App(1)
 const config = Config { slots: 2, pages: 0, timing: Timing { turn: 6, warning: 2, grace: 3 } }
 
-test "one that saves when warned keeps its work, and one that doesn't loses it all" {
+test "a script that saves when warned keeps its work, and one that doesn't loses it all" {
   var machine =
     Machine.new(config, [doing("ann", 0), Script { ..doing("mule", 1), on_warning: :ignore }])
   _ = machine.run(15 + 12 + 1)
