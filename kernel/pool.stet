@@ -152,7 +152,7 @@ pub fn Pool.borrow_any(edit self, app: App, patience: Ticks, edit trace: Trace) 
   }
 
   asked = @whom_to_ask(app) else {
-    if @surplus(app) >= 0 { fail :none_to_spare }
+    if @margin_with_promises(app) >= 0 { fail :none_to_spare }
     return :promised(@take_over(app, edit trace))
   }
 
@@ -303,11 +303,10 @@ fn Pool.take_over(edit self, taker: App, edit trace: Trace) -> Tick {
   claim trace.now == old trace.now
 
   loser = @best_off()
-  proof somebody_has_a_surplus(self, taker)
-  prove @surplus(loser) > 0 and @accounts[Int(loser)].promised > 0
+  proof somebody_has_a_margin(self, taker)
+  prove @margin_with_promises(loser) > 0 and @accounts[Int(loser)].promised > 0
   @update_indexes()
-  Promise { giver, deadline } =
-    @latest_promise(loser) else panic("all that it has to spare is promised")
+  Promise { giver, deadline } = @latest_promise(loser) else panic("all of its margin is promised")
   proof counts_are_small(self, Int(taker))
   @accounts[giver].requests.hand_over_newest(loser, taker)
   @accounts[Int(loser)].promised -= 1
@@ -317,7 +316,7 @@ fn Pool.take_over(edit self, taker: App, edit trace: Trace) -> Tick {
 }
 
 // How far above its minimum an application will be once it has answered its requests.
-fn Pool.spare(self, app: App) -> Int {
+fn Pool.margin(self, app: App) -> Int {
   require Int(app) < @accounts.size
   claim never panics
 
@@ -326,50 +325,53 @@ fn Pool.spare(self, app: App) -> Int {
 }
 
 // How far above its minimum it will be once its promises have arrived too.
-fn Pool.surplus(self, app: App) -> Int {
+fn Pool.margin_with_promises(self, app: App) -> Int {
   require Int(app) < @accounts.size
   claim never panics
 
-  @spare(app) + @accounts[Int(app)].promised
+  @margin(app) + @accounts[Int(app)].promised
 }
 
-// Chooses the application with the most to spare. It must be left no worse off than the borrower
+// Chooses the application with the greatest margin. It must be left no worse off than the borrower
 // becomes, or the two would ask each other for the same unit forever.
 fn Pool.whom_to_ask(self, borrower: App) -> App? {
   claim if result is some(app) {
-    Int(app) < @accounts.size and @spare(app) > 0 and app != borrower
+    Int(app) < @accounts.size and @margin(app) > 0 and app != borrower
   } else {
-    @surplus(borrower) >= 0 or @is_all_asked_for()
+    @margin_with_promises(borrower) >= 0 or @is_all_asked_for()
   }
 
   var richest: App? = none
-  var most = max(0, @surplus(borrower) + 1)
+  var most = max(0, @margin_with_promises(borrower) + 1)
   for number in 0..@accounts.size {
-    invariant most >= 0 and most > @spare(borrower)
+    invariant most >= 0 and most > @margin(borrower)
     invariant if richest is some(app) {
-      Int(app) < number and @spare(app) > 0 and app != borrower
+      Int(app) < number and @margin(app) > 0 and app != borrower
     } else {
-      most == max(0, @surplus(borrower) + 1)
-        and every earlier in 0..number { @spare(App(u32(earlier))) <= most }
+      most == max(0, @margin_with_promises(borrower) + 1)
+        and every earlier in 0..number { @margin(App(u32(earlier))) <= most }
     }
 
     app = App(u32(number))
-    if @spare(app) > most { (richest, most) = (app, @spare(app)) }
+    if @margin(app) > most { (richest, most) = (app, @margin(app)) }
   }
 
   richest
 }
 
-// Returns the application with the greatest surplus, or the first admitted of those that tie.
+// Returns the application with the greatest margin once promises count, or the first admitted of
+// those that tie.
 fn Pool.best_off(self) -> App {
   require @accounts.size > 0
   claim Int(result) < @accounts.size
-  claim every number in 0..@accounts.size { @surplus(App(u32(number))) <= @surplus(result) }
+  claim every number in 0..@accounts.size {
+    @margin_with_promises(App(u32(number))) <= @margin_with_promises(result)
+  }
 
   var best = App(0)
   for number in 1..@accounts.size {
     app = App(u32(number))
-    if @surplus(app) > @surplus(best) { best = app }
+    if @margin_with_promises(app) > @margin_with_promises(best) { best = app }
   }
 
   best

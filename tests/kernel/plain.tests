@@ -32,7 +32,7 @@ pub fn PlainPool.is_overcommitted(self) -> Bool { @minimums.sum() > @units.size 
 
 // Says whether the open requests would take anybody below their minimum, if no promise arrived.
 pub fn PlainPool.threatens_a_minimum(self) -> Bool {
-  @demands.any(demand => @surplus(demand.asked) < 0)
+  @demands.any(demand => @margin(demand.asked) < 0)
 }
 
 pub fn PlainPool.read(self, app: App, unit: Unit) -> u64? {
@@ -60,16 +60,16 @@ pub fn PlainPool.borrow_any(edit self, app: App, deadline: Size) -> Offer? {
   }
 
   apps = List.filled_by(@minimums.size, number => App(u32(number)))
-  richest = try apps.sorted_by(other => -@surplus(other)).first()
-  keeps = @surplus(richest) - 1
-  reaches = @surplus(app) + @promised(app) + 1
+  richest = try apps.sorted_by(other => -@margin(other)).first()
+  keeps = @margin(richest) - 1
+  reaches = @margin(app) + @promised(app) + 1
   if keeps >= 0 and keeps >= reaches {
     @demands.push(Demand { asked: richest, waiter: app, deadline })
     return :promised(deadline)
   }
 
   if @units_of(app).size + @promised(app) >= @minimums[Int(app)] { return none }
-  loser = apps.sorted_by(other => -(@surplus(other) + @promised(other)))[0]
+  loser = apps.sorted_by(other => -(@margin(other) + @promised(other)))[0]
   @sort_demands()
   at = @demands.find_last_where(demand => demand.waiter == loser) else panic("it has no promise")
   @demands[at].waiter = app
@@ -106,7 +106,8 @@ fn PlainPool.sort_demands(edit self) {
   @demands.sort_by(demand => (demand.deadline, Int(demand.asked)))
 }
 
-fn PlainPool.surplus(self, app: App) -> Int {
+// How far above its minimum an application is, less its requests and without its promises.
+fn PlainPool.margin(self, app: App) -> Int {
   @units_of(app).size - @demands.count(demand => demand.asked == app) - @minimums[Int(app)]
 }
 

@@ -175,7 +175,7 @@ test "a withdrawal excuses the giver from its own request, wherever that stands 
   expect owed_by(kernel, hog, :page) == [(bob, 5), (bob, 7)]
 }
 
-// Ann has more to spare, so she's asked before the hog.
+// Ann has the greater margin, so she's asked before the hog.
 test "of promises with one deadline, the one from the last admitted giver is withdrawn first" {
   var kernel = hogged(7, [0, 0, 0])
   for page in 0..4 {

@@ -32,8 +32,9 @@ pub fn audit_lending(machine: Machine, scripts: [Script], notes: [Note], audited
       }
       :lost_promise(resource, taker, deadline) if resource == audited => {
         expect promises[number].max() == deadline
-        expect surplus(taker, owners, promises, minimums) < 0
-        expect surplus(note.app, owners, promises, minimums) > deadlines[number].size
+        expect held_or_promised(taker, owners, promises) < minimums[Int(taker)]
+        expect held_or_promised(note.app, owners, promises) - deadlines[number].size
+          > minimums[number]
         cross_off(edit promises[number], deadline)
         promises[Int(taker)].push(deadline)
       }
@@ -82,9 +83,8 @@ fn cross_off(edit deadlines: List<Int>, deadline: Int) {
   _ = deadlines.remove(deadlines.find(deadline) else panic("nothing is due at {deadline}"))
 }
 
-// How far above its minimum an application is, by the trace's count of its units and promises.
-fn surplus(app: App, owners: Map<Unit, App>, promises: [List<Int>], minimums: [Int]) -> Int {
-  owners.count((_, owner) => owner == app) + promises[Int(app)].size - minimums[Int(app)]
+fn held_or_promised(app: App, owners: Map<Unit, App>, promises: [List<Int>]) -> Int {
+  owners.count((_, owner) => owner == app) + promises[Int(app)].size
 }
 
 fn minimum_in(guarantee: Guarantee, resource: Resource) -> Int {
