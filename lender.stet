@@ -182,7 +182,7 @@ pub fn Kernel.admit(edit self, guarantee: Guarantee = Guarantee {}) -> App fails
     fail :overcommitted
   }
 
-  app = App(u32(@app_count()))
+  app = ledger.app_at(@app_count())
   @slots.admit(guarantee.slots)
   @pages.admit(guarantee.pages)
   @processor.admit()

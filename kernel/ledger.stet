@@ -6,6 +6,13 @@
 // An application, numbered from 0 in the order of admission.
 pub type App = distinct u32
 
+// The application at that position in a list with an item for each. `Int(app)` is the reverse.
+pub fn app_at(number: Int) -> App {
+  require 0 <= number <= u32.max_value()
+
+  App(u32(number))
+}
+
 // The number of a time slot or a page.
 pub type Unit = u32
 
@@ -200,7 +207,7 @@ pub spec fn Ledger.count_owned_by(self, owner: App?) -> Int {
 // Amounts that are each within an application's holding add up to no more than the whole ledger.
 pub proof fn shares_fit(ledger: Ledger, shares: [Int]) {
   require shares.size == ledger.app_count()
-  require every number, share in shares { share <= ledger.held(App(u32(number))) }
+  require every number, share in shares { share <= ledger.held(app_at(number)) }
   claim shares.sum() <= ledger.size
 
   prove every done in 0..=shares.size { shares[..done].sum() <= ledger.counts[..done + 1].sum() }
@@ -208,10 +215,10 @@ pub proof fn shares_fit(ledger: Ledger, shares: [Int]) {
 
 // The applications between them hold every unit that isn't free.
 pub proof fn holdings_add_up(ledger: Ledger) {
-  claim range_list(0, ledger.app_count()).sum(number => ledger.held(App(u32(number))))
+  claim range_list(0, ledger.app_count()).sum(number => ledger.held(app_at(number)))
     == ledger.size - ledger.free()
 
-  held = range_list(0, ledger.app_count()).map(number => ledger.held(App(u32(number))))
+  held = range_list(0, ledger.app_count()).map(number => ledger.held(app_at(number)))
   prove ledger.counts == [ledger.free()] + held
 }
 

@@ -6,7 +6,7 @@
 
 part pool_terms, pool_lemmas
 
-import ./ledger { App, Ledger, Unit, UnitCount, max_apps }
+import ./ledger { App, Ledger, Unit, UnitCount, app_at, max_apps }
 import ./queue { Queue, Request }
 import ./refusal { Refusal }
 import ./trace { Resource, Tick, Ticks, Trace, last_tick }
@@ -44,7 +44,7 @@ pub type Pool {
   // An application is only ever asked for what it holds above its minimum.
   claim every number, account in @accounts {
     account.requests.size == 0
-      or @ledger.held(App(u32(number))) - account.requests.size >= account.minimum
+      or @ledger.held(app_at(number)) - account.requests.size >= account.minimum
   }
 
   // A request is always on behalf of some other application, and the counts of them are true.
@@ -189,7 +189,7 @@ pub fn Pool.withdraw(edit self, app: App, edit trace: Trace) fails Refusal {
   @accounts[Int(app)].promised -= 1
   @open_requests -= 1
   trace.record(app, :withdrew(@resource, deadline))
-  trace.record(App(u32(giver)), :released(@resource, app, deadline))
+  trace.record(app_at(giver), :released(@resource, app, deadline))
 }
 
 pub fn Pool.give_back(edit self, app: App, unit: Unit, edit trace: Trace) fails Refusal {
@@ -236,7 +236,7 @@ pub fn Pool.repossess_overdue(edit self, edit trace: Trace) {
     invariant has_repossessed(old self, self, trace.now, number) and trace.now == old trace.now
     invariant only_takes_old_units(old self, self)
 
-    app = App(u32(number))
+    app = app_at(number)
     while @next_deadline(app) is some(deadline) and deadline <= trace.now {
       decreases @accounts[number].requests.size
       invariant has_repossessed(old self, self, trace.now, number) and trace.now == old trace.now
@@ -349,10 +349,10 @@ fn Pool.whom_to_ask(self, borrower: App) -> App? {
       Int(app) < number and @margin(app) > 0 and app != borrower
     } else {
       most == max(0, @margin_with_promises(borrower) + 1)
-        and every earlier in 0..number { @margin(App(u32(earlier))) <= most }
+        and every earlier in 0..number { @margin(app_at(earlier)) <= most }
     }
 
-    app = App(u32(number))
+    app = app_at(number)
     if @margin(app) > most { (richest, most) = (app, @margin(app)) }
   }
 
@@ -365,12 +365,12 @@ fn Pool.best_off(self) -> App {
   require @accounts.size > 0
   claim Int(result) < @accounts.size
   claim every number in 0..@accounts.size {
-    @margin_with_promises(App(u32(number))) <= @margin_with_promises(result)
+    @margin_with_promises(app_at(number)) <= @margin_with_promises(result)
   }
 
   var best = App(0)
   for number in 1..@accounts.size {
-    app = App(u32(number))
+    app = app_at(number)
     if @margin_with_promises(app) > @margin_with_promises(best) { best = app }
   }
 
@@ -444,7 +444,7 @@ fn Pool.most_pressed(self) -> App? {
     }
 
     if account.requests.first() is some(request) and request.deadline < nearest {
-      (pressed, nearest) = (App(u32(number)), request.deadline)
+      (pressed, nearest) = (app_at(number), request.deadline)
     }
   }
 
