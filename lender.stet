@@ -43,7 +43,9 @@ pub data Config {
   timing: Timing = Timing {},
 
   // The ticks from a request to its deadline. The default allows for a round of the vector in which
-  // every turn is overstayed. With less, an application may get no turn in which to answer.
+  // every turn is overstayed, but not for write-backs. Even so, an application may get no turn in
+  // which to answer, as when it has no slot or a debt swallows its turn. README.md says when it
+  // does.
   patience: Ticks? = none,
 } where slots >= 1 and patience != 0
 

@@ -209,6 +209,8 @@ pub fn Queue.iter(self) -> Requests { Requests { size: @size, rest: @places[@fro
 
 pub fn Requests.is_empty(self) -> Bool { @size == 0 }
 
+// An iterator's own `count` takes no test. This lets callers count some of the requests just as
+// they would the items of a list.
 pub fn Requests.count(self, is_counted: fn(Request) -> Bool) -> Int {
   @rest.count(place => place is some(request) and is_counted(request))
 }
