@@ -43,9 +43,8 @@ pub data Config {
   timing: Timing = Timing {},
 
   // The ticks from a request to its deadline. The default allows for a round of the vector in which
-  // every turn is overstayed, but not for write-backs. Even so, an application may get no turn in
-  // which to answer, as when it has no slot or a debt swallows its turn. README.md says when it
-  // does.
+  // every turn is overstayed, but not for write-backs. An application can still get no turn in
+  // which to answer, if it has no slot or a debt swallows its turn. See README.md's "The patience".
   patience: Ticks? = none,
 } where slots >= 1 and patience != 0
 
@@ -122,7 +121,9 @@ pub type Kernel {
 
   // Nothing is lent unasked. The calls that are left out say what they move.
   claim every pub method except [tick, borrow, borrow_any, give_back] {
-    @moves_at_most(old self, none)
+    every resource: Resource {
+      pool.moves_at_most((old self).pool(resource), @pool(resource), none)
+    }
   }
 
   // No other call alters a guarantee, and set_guarantee says whose it does.
@@ -315,7 +316,8 @@ pub fn Kernel.borrow(edit self, app: App, resource: Resource, unit: Unit) fails 
   claim succeeds
     == (unit < (old self).pool(resource).ledger.size and (old self).owner(resource, unit) is none)
   claim if succeeds { @owns(app, resource, unit) } else { identical(self, old self) }
-  claim @moves_at_most(old self, (resource, unit))
+  claim pool.moves_at_most((old self).pool(resource), @pool(resource), unit)
+  claim @keeps_other_pool(old self, resource)
 
   @pool(resource).borrow(app, unit, edit @trace)
 }
@@ -334,11 +336,12 @@ pub fn Kernel.borrow_any(edit self, app: App, resource: Resource) -> Offer fails
     identical(self, old self) and @free(resource) == 0
   }
 
-  claim if succeeds and result is :lent(unit) { @moves_at_most(old self, (resource, unit)) }
-  claim if succeeds and result is :promised(_) { @moves_at_most(old self, none) }
-  claim every kind: Resource {
-    kind == resource or identical(@pool(kind), (old self).pool(kind))
+  claim if succeeds {
+    moved: Unit? = if result is :lent(unit) { unit } else { none }
+    pool.moves_at_most((old self).pool(resource), @pool(resource), moved)
   }
+
+  claim @keeps_other_pool(old self, resource)
 
   @pool(resource).borrow_any(app, @patience, edit @trace)
 }
@@ -355,9 +358,7 @@ pub fn Kernel.withdraw(edit self, app: App, resource: Resource) fails Refusal {
   }
 
   claim if fails { identical(self, old self) }
-  claim every kind: Resource {
-    kind == resource or identical(@pool(kind), (old self).pool(kind))
-  }
+  claim @keeps_other_pool(old self, resource)
 
   @pool(resource).withdraw(app, edit @trace)
 }
@@ -373,11 +374,8 @@ pub fn Kernel.give_back(edit self, app: App, resource: Resource, unit: Unit) fai
     pool.passes_on((old self).pool(resource), @pool(resource), app, unit)
   }
 
-  claim every kind: Resource {
-    kind == resource or identical(@pool(kind), (old self).pool(kind))
-  }
-
-  claim @moves_at_most(old self, (resource, unit))
+  claim pool.moves_at_most((old self).pool(resource), @pool(resource), unit)
+  claim @keeps_other_pool(old self, resource)
 
   // A page is wiped even if it comes straight back.
   claim if succeeds and resource is :page { pool.wipes(old @pages, @pages, unit) }
@@ -458,12 +456,10 @@ spec fn Kernel.is_asked_below(self, app: App, resource: Resource, minimum: Int) 
   asked > 0 and @held(app, resource) - asked < minimum
 }
 
-// Every unit apart from `moved` has the owner that it had before, or is still free.
-spec fn Kernel.moves_at_most(self, before: Kernel, moved: (Resource, Unit)?) -> Bool {
-  every resource: Resource {
-    every unit: Unit {
-      moved == (resource, unit) or @owner(resource, unit) == before.owner(resource, unit)
-    }
+// A call about one resource leaves the other's pool exactly as it was.
+spec fn Kernel.keeps_other_pool(self, before: Kernel, resource: Resource) -> Bool {
+  every other: Resource {
+    other == resource or identical(@pool(other), before.pool(other))
   }
 }
 

@@ -196,10 +196,7 @@ pub fn Pool.give_back(edit self, app: App, unit: Unit, edit trace: Trace) fails 
   claim fails == ((old self).ledger.owner(unit) != app)
   claim if fails { identical(self, old self) and identical(trace, old trace) }
   claim if succeeds { passes_on(old self, self, app, unit) }
-  claim every other: Unit {
-    other == unit or @ledger.owner(other) == (old self).ledger.owner(other)
-  }
-
+  claim moves_at_most(old self, self, unit)
   claim if succeeds { wipes(old self, self, unit) }
   claim adds_no_requests(old self, self) and keeps_minimums(old self, self)
   claim trace.now == old trace.now
@@ -263,7 +260,8 @@ fn Pool.settle(edit self, asked: App, unit: Unit, edit trace: Trace) {
   proved require Int(asked) < @accounts.size and @accounts[Int(asked)].requests.size > 0
   proved require @ledger.owner(unit) is some(owner)
     and (owner == asked or @accounts[Int(owner)].requests.size == 0)
-  claim settles(old self, self, Int(asked), unit) and moves_only(old self, self, unit)
+  claim settles(old self, self, Int(asked), unit)
+  claim moves_at_most(old self, self, unit) and costs_only_its_owner(old self, self, unit)
   claim wipes(old self, self, unit) and ledger.dates_one_move(old @ledger, @ledger, unit)
   claim if (old self).ledger.owner(unit) == asked
       and (old @accounts)[Int(asked)].requests.items()[0].deadline <= trace.now {
