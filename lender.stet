@@ -112,14 +112,8 @@ pub type Kernel {
     }
   }
 
-  // Only a tick takes a unit from anybody.
-  claim every pub method except [tick, give_back] {
-    every resource: Resource {
-      pool.takes_nothing((old self).pool(resource), @pool(resource))
-    }
-  }
-
-  // Nothing is lent unasked. The calls that are left out say what they move.
+  // Nothing is lent unasked, and only a tick takes a unit from anybody. The calls that are left out
+  // say what they move, and the two borrows only move a unit that was free.
   claim every pub method except [tick, borrow, borrow_any, give_back] {
     every resource: Resource {
       pool.moves_at_most((old self).pool(resource), @pool(resource), none)
