@@ -71,60 +71,99 @@ fn withdraw_all() {
   check([mule, db].all(app => machine.kernel.held(app, :page) == half), "each ends with half")
 }
 
-// Makes as many calls as there are pages, in bursts of a drawn length. Each burst is one
-// application's, and the clock ticks at a drawn rate.
-fn in_bursts(edit kernel: Kernel, edit rng: random.Rng, call: fn(edit Kernel, Int)) {
-  (burst, per_tick) = (1 << rng.below(5).pow(2), 1 << rng.below(21))
-  var pick = 0
-  for done in 0..pages {
-    if done % burst == 0 { pick = rng.below(1 << 30) }
-    if done % per_tick == 0 { _ = kernel.tick() }
-    if done % 1024 == 0 { _ = kernel.take_trace() }
-    call(edit kernel, pick)
+// The rest has no scripts. A queue can be quick for one order of promises and slow for another, so
+// it draws the order from a seed.
+
+// The givers hold every page, the waiters ask for them all, and the taker is then guaranteed them.
+type Shortage { kernel: Kernel, givers: List<App>, waiters: List<App>, taker: App }
+
+type Call =
+  | waiter_insists
+  | waiter_asks
+  | waiter_withdraws
+  | taker_asks  // This is a takeover, unless a withdrawal has left a page that can be asked for.
+  | taker_withdraws
+  | giver_surrenders
+
+// The ways to get rid of the promises: takeovers, withdrawals, or both among new requests and
+// surrenders.
+const mixes: List<List<Call>> = [
+  [:taker_asks],
+  [:waiter_withdraws],
+  [:taker_asks, :waiter_withdraws, :taker_withdraws, :waiter_asks, :giver_surrenders],
+]
+
+fn in_drawn_order(seed: u32) {
+  var rng = random.new(seed)
+  var shortage = Shortage.new(giver_count: 1 + rng.below(3), waiter_count: 2 + rng.below(4))
+  shortage.call_in_bursts([:waiter_insists], edit rng)
+  shortage.kernel.set_guarantee(shortage.taker, Guarantee { pages })
+
+  // The mix isn't drawn, so that a range of seeds has as many of each.
+  shortage.call_in_bursts(mixes[Int(seed) % mixes.size], edit rng)
+
+  // A run whose calls were nearly all refused would be quick, and show nothing.
+  left = shortage.waiters.sum(waiter => shortage.kernel.promised(waiter, :page))
+  check(left < pages * 3 / 4, "many of the promises have gone")
+}
+
+// Deals the pages round the givers. No deadline comes during a run, so nothing is repossessed.
+fn Shortage.new(giver_count: Size, waiter_count: Size) -> Shortage {
+  var kernel = Kernel.new(Config { slots: 1, pages, patience: u32.max_value() })
+  givers = List.filled_by(giver_count, _ => kernel.admit())
+  waiters = List.filled_by(waiter_count, _ => kernel.admit())
+  taker = kernel.admit()
+  for page in 0..pages { kernel.borrow(givers[page % givers.size], :page, u32(page)) }
+  Shortage { kernel, givers, waiters, taker }
+}
+
+// Makes as many calls as there are pages, in bursts that each repeat one call. Short bursts mix the
+// waiters finely in a queue, and long ones bury one's requests under another's. The clock's rate
+// decides how many requests share a deadline.
+fn Shortage.call_in_bursts(edit self, calls: [Call], edit rng: random.Rng) {
+  burst_size = [1, 2, 16, 512, 65_536][rng.below(5)]
+  calls_per_tick = 1 << rng.below(21)  // From one call up to all of them.
+  for start in 0..pages by burst_size {
+    // One number makes all three choices. The call comes from its higher bits, or else five waiters
+    // would each be tied to one of five calls.
+    drawn = rng.below(1 << 30)
+    (waiter, giver) = (@waiters[drawn % @waiters.size], @givers[drawn % @givers.size])
+    call = calls[(drawn >> 6) % calls.size]
+    for done in start..start + burst_size {
+      if done % calls_per_tick == 0 { _ = @kernel.tick() }
+      if done % 1024 == 0 { _ = @kernel.take_trace() }  // Or it would pile up.
+      @make(call, waiter, giver)
+    }
   }
 }
 
-// Some waiters ask for every page that some givers hold. Then the promises are taken over, or
-// withdrawn, or both of those among new requests and surrenders.
-fn in_drawn_order(seed: u32) {
-  var rng = random.new(seed)
-  var kernel = Kernel.new(Config { slots: 1, pages, patience: u32.max_value() })
-  givers = List.filled_by(1 + rng.below(3), _ => kernel.admit())
-  waiters = List.filled_by(2 + rng.below(4), _ => kernel.admit())
-  taker = kernel.admit()
-  for page in 0..pages { kernel.borrow(givers[page % givers.size], :page, u32(page)) }
+// The calls are drawn blindly, so one may find nothing left to ask for or to withdraw. Any other
+// refusal fails the run.
+fn Shortage.make(edit self, call: Call, waiter: App, giver: App) {
+  match call {
+    :waiter_insists => @insist(waiter)
+    :waiter_asks => _ = @kernel.borrow_any(waiter, :page) catch :none_to_spare { return }
+    :taker_asks => _ = @kernel.borrow_any(@taker, :page) catch :none_to_spare { return }
+    :waiter_withdraws => @kernel.withdraw(waiter, :page) catch :no_promise {}
+    :taker_withdraws => @kernel.withdraw(@taker, :page) catch :no_promise {}
+    :giver_surrenders => @surrender_if_asked(giver)
+  }
+}
 
-  // A waiter that's short of its minimum is never refused.
-  in_bursts(edit kernel, edit rng, (edit asked, pick) => {
-    waiter = waiters[pick % waiters.size]
-    asked.set_guarantee(waiter, Guarantee { pages }) catch _ { panic("no other has a guarantee") }
-    _ = asked.borrow_any(waiter, :page) catch _ { panic("it's short") }
-    asked.set_guarantee(waiter, Guarantee {}) catch _ { panic("it's lower") }
-  })
+// An application that's short of its minimum is never refused, so the waiter is briefly guaranteed
+// everything. It's left with no guarantee, so that all its promises can be taken over.
+fn Shortage.insist(edit self, waiter: App) {
+  @kernel.set_guarantee(waiter, Guarantee { pages })
+  _ = @kernel.borrow_any(waiter, :page)
+  @kernel.set_guarantee(waiter, Guarantee {})
+}
 
-  kernel.set_guarantee(taker, Guarantee { pages })
-  in_bursts(edit kernel, edit rng, (edit asked, pick) => {
-    kind = if seed % 3 < 2 { Int(seed % 3) } else { pick / 64 % 5 }
-    (waiter, giver) = (waiters[pick % waiters.size], givers[pick % givers.size])
-    {
-      match kind {
-        0 => _ = asked.borrow_any(taker, :page)
-        1 => asked.withdraw(waiter, :page)
-        2 => asked.withdraw(taker, :page)
-        3 => _ = asked.borrow_any(waiter, :page)
-        else => if asked.requests(giver, :page).first() is not none {
-          asked.give_back(
-            giver,
-            :page,
-            u32((asked.held(giver, :page) - 1) * givers.size + Int(giver)),
-          )
-        }
-      }
-    } catch _ {}
-  })
-
-  left = waiters.sum(waiter => kernel.promised(waiter, :page))
-  check(left < pages * 3 / 4, "many of the promises have gone")
+// A giver always surrenders its highest page. They were dealt in turn, starting from its own
+// number, so the count that it still holds says which page that is.
+fn Shortage.surrender_if_asked(edit self, giver: App) {
+  if @kernel.requests(giver, :page).is_empty() { return }
+  highest = Int(giver) + (@kernel.held(giver, :page) - 1) * @givers.size
+  @kernel.give_back(giver, :page, u32(highest))
 }
 
 fn main() {
