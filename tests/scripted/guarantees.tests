@@ -1,42 +1,8 @@
-// Scripts that change their guarantees.
+// Scripts that change their guarantees. demo/handover.tests has two that pass one between them.
 
 import lender { App, Config, Guarantee }
 import lender/scripted { Machine, Outcome, Script }
 import ./helpers { doing, essential }
-
-test "a guarantee passes from one script to another" {
-  (ann, bob) = (App(0), App(1))
-  var machine = Machine.new(Config { slots: 2, pages: 4, patience: 30 }, [
-    doing(
-      "ann",
-      0,
-      [essential(4), :work(8), :set_guarantee(Guarantee { pages: 1 })],
-      guaranteed: 4,
-    ),
-    doing("bob", 1, [
-      :set_guarantee(Guarantee { pages: 3 }),
-      :work(7),
-      :set_guarantee(Guarantee { pages: 3 }),
-      essential(3),
-    ]),
-  ])
-
-  log = machine.run(60).log()
-  words: List<Text> = ["guarantee", "asked", "surrenders"]
-  expect log.lines().filter(line => words.any(word => line.contains(word))) == [
-    "11  bob  is refused: the guaranteed minimums wouldn't fit in the machine",
-    "22  ann  changes its guarantee to 0 slots and 1 page",
-    "31  bob  changes its guarantee to 0 slots and 3 pages",
-    "32  ann  is asked for a page for bob, before tick 62",
-    "32  ann  is asked for a page for bob, before tick 62",
-    "32  ann  is asked for a page for bob, before tick 62",
-    "41  ann  surrenders page 3",
-    "41  ann  surrenders page 2",
-    "41  ann  surrenders page 1",
-  ]
-
-  expect machine.outcome(ann).saved_work == 22 and machine.outcome(bob).saved_work == 21
-}
 
 test "a script's change of guarantee takes one tick and isn't work, whether or not it's refused" {
   var machine = Machine.new(Config { slots: 1, pages: 2 }, [
